@@ -1,0 +1,13 @@
+# Notes
+
+## Open questions
+- **Who keeps the common starting point?** SPEC.md doesn't say. The caller does: it passes a base branch to `merge`, and leaves that branch unchanged until then. The map records no ancestry.
+- **What does a merge with conflicts give back?** SPEC.md only says that the conflicts are returned by key. It also returns a draft branch that has every other change, where each conflicting key is as it was in the base, so that neither side wins silently.
+
+## Rules that must always hold
+1. A branch gives back exactly what was put in it and not removed since.
+2. Changing, merging or releasing one branch never changes another.
+3. A diff lists every key whose value differs, once, and nothing else. An entry that only moved to another slot isn't a difference.
+4. A merge reports a conflict exactly when both sides changed the same key to different outcomes, and loses no other change.
+5. A fork copies no entries, and a write copies only the shared pages that it changes. A diff or a merge doesn't read the pages that are shared.
+6. A page is freed when the last branch lets go of it, and never before.

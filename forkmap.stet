@@ -1,0 +1,3 @@
+// A flat hash map that forks by sharing pages of slots.
+
+pub module
