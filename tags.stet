@@ -1,0 +1,64 @@
+// Slots come in groups of eight, and one word holds a group's tags, a byte for each slot. A vacant
+// slot's tag is 0, and any other has its top bit set above seven bits of its key's hash. So a
+// search tests eight slots at once, and seldom reads a key other than the one that it wants.
+
+pub const group_size = 8
+
+const low_bits: u64 = 0x0101_0101_0101_0101
+const high_bits: u64 = 0x8080_8080_8080_8080
+
+// A slot's position in its group.
+pub type Lane = Int where 0 <= it < group_size
+
+// A set of lanes, as the top bit of each lane's byte.
+pub type Lanes { bits: u64 }
+
+Lanes is Iterator {
+  fn next(edit self) -> Lane? {
+    if @bits == 0 { return none }
+    lane = @bits.trailing_zeros() >> 3
+    @bits &= @bits - 1
+    lane
+  }
+}
+
+pub fn Lanes.is_empty(self) -> Bool { @bits == 0 }
+
+pub fn Lanes.has(self, lane: Lane) -> Bool { ((@bits >> (8 * lane)) & 0x80) != 0 }
+
+// The tag of a slot whose key has this hash.
+pub fn of_hash(hash: u64) -> u8 {
+  claim result >= 0x80
+
+  u8(hash >> 57) | 0x80
+}
+
+pub fn tag_at(word: u64, lane: Lane) -> u8 { u8.wrap(word >> (8 * lane)) }
+
+pub fn with_tag(word: u64, lane: Lane, tag: u8) -> u64 {
+  claim every other in 0..8 {
+    tag_at(result, other) == if other == lane { tag } else { tag_at(word, other) }
+  } by bits
+
+  (word & ~(u64(0xff) << (8 * lane))) | (u64(tag) << (8 * lane))
+}
+
+pub fn matching(word: u64, tag: u8) -> Lanes {
+  claim every lane in 0..8 { result.has(lane) == (tag_at(word, lane) == tag) } by bits
+
+  // The sum carries into a byte's top bit unless the seven bits below it are all 0.
+  different = word ^ (low_bits * tag)
+  Lanes { bits: ~(((different & ~high_bits) + ~high_bits) | different) & high_bits }
+}
+
+pub fn occupied(word: u64) -> Lanes {
+  claim every lane in 0..8 { result.has(lane) == (tag_at(word, lane) >= 0x80) } by bits
+
+  Lanes { bits: word & high_bits }
+}
+
+pub fn vacant(word: u64) -> Lanes {
+  claim every lane in 0..8 { result.has(lane) == (tag_at(word, lane) < 0x80) } by bits
+
+  Lanes { bits: ~word & high_bits }
+}
