@@ -18,7 +18,7 @@ pub data Entry<K, V> { key: K, value: V }
 pub const blank: PageId = 0
 
 pub type Pool<K: Owned + Copy, V: Owned + Copy> {
-  page_bits: Int where 3 <= it < 63,
+  pub readonly page_bits: Int where 3 <= it < 63,
   // The tags of all the pages, end to end. They're apart from the slots so that they stay in cache.
   tags: List<u64>,
   slots: List<List<Entry<K, V>?>>,
@@ -37,6 +37,9 @@ pub fn Pool.new(page_size: PageSize) -> Pool<K, V> {
 }
 
 pub fn Pool.page_size(self) -> Int { 1 << @page_bits }
+
+// Where a slot of a whole array is within its page.
+pub fn Pool.offset_of(self, slot: Int) -> Int { slot & (@page_size() - 1) }
 
 // The number of pages that are in use, apart from the blank one.
 pub fn Pool.page_count(self) -> Int { @slots.size - @free.size - 1 }
@@ -64,6 +67,13 @@ pub fn Pool.release(edit self, pages: [PageId]) {
       @free.push(page)
     }
   }
+}
+
+// Gives up a reference to a page, and returns its slots. They're copied only if it's still in use.
+pub fn Pool.take_slots(edit self, page: PageId) -> List<Entry<K, V>?> {
+  slots = if @references[page] == 1 { @slots[page].take() } else { copy @slots[page] }
+  @release([page])
+  slots
 }
 
 // Trades a reference to a page for the only reference to a page with the same contents.

@@ -13,7 +13,7 @@ pub type Lane = Int where 0 <= it < group_size
 // A set of lanes, as the top bit of each lane's byte.
 pub type Lanes { bits: u64 }
 
-Lanes is Iterator {
+pub Lanes is Iterator {
   fn next(edit self) -> Lane? {
     if @bits == 0 { return none }
     lane = @bits.trailing_zeros() >> 3

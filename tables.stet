@@ -1,0 +1,134 @@
+// One branch's open-addressed array, as a directory of pages in a pool.
+//
+// A key's hash picks its home group. Its entry is in that group or a later one, wrapping at the end
+// of the array, and every group that it passed on the way is full. So a search stops at the first
+// group that has a vacancy.
+
+import ./hashing { Hashed }
+import ./pages { Entry, PageId, Pool }
+import ./tags { group_size }
+
+pub type Table<K: Key + Hashed + Owned + Copy, V: Owned + Copy> {
+  // Each id here holds one reference. The number of them is a power of two.
+  pub readonly directory: List<PageId>,
+  pub readonly size: Size = 0,
+}
+
+// Where a search ended: at the key's slot, or at the one that it would be given.
+type Search = found(Int) | vacant(Int)
+
+pub fn Table.new(edit pool: Pool<K, V>, page_count: Size = 1) -> Table<K, V> {
+  require page_count.is_power_of_two()
+
+  directory = List.filled(page_count, pages.blank)
+  pool.share(directory)
+  Table { directory }
+}
+
+pub fn Table.get(self, pool: Pool<K, V>, key: K) -> read V? {
+  from pool
+
+  :found(slot) = @search(pool, key, key.hash(0)) else return none
+  @entry_at(pool, slot).value
+}
+
+// Returns the value that the key had before.
+pub fn Table.put(edit self, edit pool: Pool<K, V>, take key: K, take value: V) -> V? {
+  hash = key.hash(0)
+  match @search(pool, key, hash) {
+    :found(slot) => {
+      before = @replace_slot(edit pool, slot, tags.of_hash(hash), Entry { key, value })
+      entry = before else panic("a slot with a tag has no entry")
+      entry.value
+    }
+    :vacant(slot) => {
+      if @size < max_size(@slot_count(pool)) {
+        _ = @replace_slot(edit pool, slot, tags.of_hash(hash), Entry { key, value })
+        @size += 1
+      } else {
+        @grow(edit pool, @directory.size * 2)
+        @add_absent(edit pool, hash, Entry { key, value })
+      }
+
+      none
+    }
+  }
+}
+
+// The most entries that this many slots may hold. Some stay vacant, so every search ends.
+fn max_size(slot_count: Int) -> Int { slot_count / 4 * 3 }
+
+// Moves every entry to a new directory. Each old page is let go as soon as it's been read, so the
+// two arrays are never both in memory in full.
+fn Table.grow(edit self, edit pool: Pool<K, V>, page_count: Size) {
+  before = replace(edit self, Table.new(edit pool, page_count))
+  for page in before.directory {
+    for slot in take pool.take_slots(page) {
+      if take slot is some(entry) { @add_absent(edit pool, entry.key.hash(0), entry) }
+    }
+  }
+}
+
+// Adds an entry whose key isn't in the table, which must have room for it.
+fn Table.add_absent(edit self, edit pool: Pool<K, V>, hash: u64, take entry: Entry<K, V>) {
+  var group = @home(pool, hash)
+  loop {
+    if tags.vacant(@tags_at(pool, group)).first() is some(lane) {
+      _ = @replace_slot(edit pool, group + lane, tags.of_hash(hash), entry)
+      @size += 1
+      return
+    }
+
+    group = @next_group(pool, group)
+  }
+}
+
+inline fn Table.search(self, pool: Pool<K, V>, key: K, hash: u64) -> Search {
+  var group = @home(pool, hash)
+  loop {
+    word = @tags_at(pool, group)
+    for lane in tags.matching(word, tags.of_hash(hash)) {
+      if @entry_at(pool, group + lane).key == key { return :found(group + lane) }
+    }
+
+    if tags.vacant(word).first() is some(lane) { return :vacant(group + lane) }
+    group = @next_group(pool, group)
+  }
+}
+
+// Slots are numbered across the whole array, and a group goes by the number of its first slot.
+
+fn Table.slot_count(self, pool: Pool<K, V>) -> Int { @directory.size << pool.page_bits }
+
+fn Table.home(self, pool: Pool<K, V>, hash: u64) -> Int {
+  Int.wrap(hash) & (@slot_count(pool) - group_size)
+}
+
+fn Table.next_group(self, pool: Pool<K, V>, group: Int) -> Int {
+  (group + group_size) & (@slot_count(pool) - 1)
+}
+
+fn Table.tags_at(self, pool: Pool<K, V>, group: Int) -> u64 {
+  pool.tags_at(@directory[group >> pool.page_bits], pool.offset_of(group))
+}
+
+// The entry in a slot whose tag says that it has one.
+fn Table.entry_at(self, pool: Pool<K, V>, slot: Int) -> read Entry<K, V> {
+  from pool
+
+  slots = pool.slots_of(@directory[slot >> pool.page_bits])
+  slots[pool.offset_of(slot)] else panic("a slot with a tag has no entry")
+}
+
+// Every write goes through here, and copies the slot's page first if that's shared.
+fn Table.replace_slot(
+  edit self,
+  edit pool: Pool<K, V>,
+  slot: Int,
+  tag: u8,
+  take entry: Entry<K, V>?,
+) -> Entry<K, V>? {
+  edit page = @directory[slot >> pool.page_bits]
+  page = pool.unshare(page)
+  pool.replace_slot(page, pool.offset_of(slot), tag, entry)
+}
