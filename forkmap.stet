@@ -11,43 +11,88 @@ import ./tables { Table }
 // The number of slots in a page, which is a power of two from 8 up.
 pub type PageSize = pages.PageSize
 
-// Names one branch of a ForkMap. A copy of it names the same branch. Nothing ties it to one
-// ForkMap, so use it only with the one that it came from.
-pub type Branch { index: Size }
+// Names one branch of a ForkMap. A copy of it names the same branch, so use `fork` to make another.
+// Nothing ties it to one ForkMap, so use it only with the one that it came from.
+pub type Branch { index: Size, generation: Size }
 
 Branch is Equal
 
-pub type ForkMap<K: Key + Hashed + Owned + Copy, V: Owned + Copy> {
+// The generation counts the branches that have been released from this place, so that an old Branch
+// can't reach the one that came after it.
+type Place<K: Hashed, V: Owned + Copy> { generation: Size, table: Table<K, V>? }
+
+// Every call that takes a Branch, apart from `has_branch`, panics if it has been released.
+pub type ForkMap<K: Hashed, V: Owned + Copy> {
   pool: Pool<K, V>,
-  tables: List<Table<K, V>>,
+  places: List<Place<K, V>>,
+  vacant: List<Size>,
 }
 
 // Makes a map with no branches yet.
 pub fn ForkMap.new(page_size: PageSize = 256) -> ForkMap<K, V> {
-  ForkMap { pool: Pool.new(page_size), tables: [] }
+  ForkMap { pool: Pool.new(page_size), places: [], vacant: [] }
 }
 
 // Starts a branch that has no entries.
-pub fn ForkMap.new_branch(edit self) -> Branch {
-  @tables.push(Table.new(edit @pool))
-  Branch { index: @tables.size - 1 }
+pub fn ForkMap.new_branch(edit self) -> Branch { @add_branch(Table.new(edit @pool)) }
+
+// Starts a branch with the same entries as another. It copies the page directory and no entries.
+pub fn ForkMap.fork(edit self, branch: Branch) -> Branch {
+  @add_branch(table_of(@places, branch).fork(edit @pool))
 }
 
+// Ends a branch, and frees the pages that no other branch has. Dropping the map ends them all.
+pub fn ForkMap.release(edit self, branch: Branch) {
+  @pool.release(table_of(@places, branch).directory)
+  @places[branch.index] = Place { generation: branch.generation + 1, table: none }
+  @vacant.push(branch.index)
+}
+
+// Whether a branch is still in use, and hasn't been released.
+pub fn ForkMap.has_branch(self, branch: Branch) -> Bool { find_table(@places, branch) is not none }
+
+// The number of branches that haven't been released.
+pub fn ForkMap.branch_count(self) -> Int { @places.size - @vacant.size }
+
 // The number of entries in a branch.
-pub fn ForkMap.size(self, branch: Branch) -> Size { @tables[branch.index].size }
+pub fn ForkMap.size(self, branch: Branch) -> Size { table_of(@places, branch).size }
 
 pub fn ForkMap.get(self, branch: Branch, key: K) -> read V? {
   from self
 
-  @tables[branch.index].get(@pool, key)
+  table_of(@places, branch).get(@pool, key)
 }
 
 pub fn ForkMap.has(self, branch: Branch, key: K) -> Bool { @get(branch, key) is not none }
 
 // Sets a key's value in one branch, and returns the value that it had before.
 pub fn ForkMap.put(edit self, branch: Branch, take key: K, take value: V) -> ignorable V? {
-  @tables[branch.index].put(edit @pool, key, value)
+  table_of(edit @places, branch).put(edit @pool, key, value)
 }
 
 // The number of pages that the branches have between them. A shared page counts once.
 pub fn ForkMap.page_count(self) -> Int { @pool.page_count() }
+
+fn ForkMap.add_branch(edit self, take table: Table<K, V>) -> Branch {
+  index = @vacant.pop() else {
+    @places.push(Place { generation: 0, table: none })
+    @places.size - 1
+  }
+
+  @places[index].table = table
+  Branch { index, generation: @places[index].generation }
+}
+
+// These take the places and not the map, so that a caller can edit the pool beside the result.
+
+fn find_table<K: Hashed, V: Owned + Copy>(
+  places: [Place<K, V>],
+  branch: Branch,
+) -> edit Table<K, V>? {
+  edit place = try places.get(branch.index)
+  if place.generation == branch.generation { try place.table } else { none }
+}
+
+fn table_of<K: Hashed, V: Owned + Copy>(places: [Place<K, V>], branch: Branch) -> edit Table<K, V> {
+  find_table(edit places, branch) else panic("this branch has been released")
+}

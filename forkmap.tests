@@ -1,3 +1,6 @@
+import sim
+import tasks
+
 test "a branch gives back what was put in it" {
   var map = ForkMap<Text, Text>.new()
   rooms = map.new_branch()
@@ -17,4 +20,51 @@ test "a branch keeps its entries as it grows, and lets go of its old pages" {
   }
 
   expect map.size(squares) == 3000 and map.page_count() <= 4096 / page_size
+}
+
+// Starts a branch where each of the numbers below `count` is its own value.
+fn numbers(edit map: ForkMap<Int, Int>, count: Int) -> Branch {
+  branch = map.new_branch()
+  for n in 0..count { map.put(branch, n, n) }
+  branch
+}
+
+test "a fork copies no page, and a write copies one the first time" {
+  var map = ForkMap<Int, Int>.new(16)
+  base = numbers(edit map, 1000)
+  pages_before = map.page_count()
+  trial = map.fork(base)
+  expect map.page_count() == pages_before
+
+  for value in [-1, -2] {
+    map.put(trial, 7, value)
+    expect map.page_count() == pages_before + 1
+    expect map.get(trial, 7) == value and map.get(base, 7) == 7
+  }
+
+  map.put(base, 8, -8)
+  expect map.get(trial, 8) == 8
+}
+
+test "a fork outlives its parent, and the last release frees every page" {
+  var map = ForkMap<Int, Int>.new(16)
+  base = numbers(edit map, 1000)
+  trial = map.fork(base)
+  map.put(trial, 1000, 1000)
+  map.release(base)
+  for n in 0..=1000 { expect map.get(trial, n) == n }
+  map.release(trial)
+  expect map.page_count() == 0 and map.branch_count() == 0
+}
+
+test "a released branch isn't mistaken for the one that takes its place" {
+  var map = ForkMap<Int, Int>.new()
+  released = numbers(edit map, 3)
+  map.release(released)
+  later = numbers(edit map, 5)
+  expect later.index == released.index and not map.has_branch(released)
+  expect map.has_branch(later) and map.size(later) == 5
+
+  sim.allow_panics(1)
+  expect tasks.isolated(() => map.size(released)) fails tasks.StopReport { .. }
 }

@@ -9,7 +9,7 @@ import xxh
 
 // A record with private fields opts in with `Account is Hashed { may read }`, or gives its own
 // `hash`. Equal values must have equal hashes, and a map relies on all 64 bits being well mixed.
-pub trait Hashed reads {
+pub trait Hashed: Key + Owned + Copy reads {
   // Folds this value into `state`, which is the hash of the parts of the key that came before it.
   hash(self, state: u64) -> u64 uses nothing
 }

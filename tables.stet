@@ -8,7 +8,7 @@ import ./hashing { Hashed }
 import ./pages { Entry, PageId, Pool }
 import ./tags { group_size }
 
-pub type Table<K: Key + Hashed + Owned + Copy, V: Owned + Copy> {
+pub type Table<K: Hashed, V: Owned + Copy> {
   // Each id here holds one reference. The number of them is a power of two.
   pub readonly directory: List<PageId>,
   pub readonly size: Size = 0,
@@ -23,6 +23,12 @@ pub fn Table.new(edit pool: Pool<K, V>, page_count: Size = 1) -> Table<K, V> {
   directory = List.filled(page_count, pages.blank)
   pool.share(directory)
   Table { directory }
+}
+
+// Makes a table with the same entries. A plain copy would hold pages that the pool hadn't counted.
+pub fn Table.fork(self, edit pool: Pool<K, V>) -> Table<K, V> {
+  pool.share(@directory)
+  Table { directory: @directory, size: @size }
 }
 
 pub fn Table.get(self, pool: Pool<K, V>, key: K) -> read V? {
