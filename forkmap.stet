@@ -70,6 +70,17 @@ pub fn ForkMap.put(edit self, branch: Branch, take key: K, take value: V) -> ign
   table_of(edit @places, branch).put(edit @pool, key, value)
 }
 
+// Removes a key from one branch, and returns the value that it had.
+pub fn ForkMap.remove(edit self, branch: Branch, key: K) -> ignorable V? {
+  table_of(edit @places, branch).remove(edit @pool, key)
+}
+
+// Calls `visit` with each entry of a branch, in no particular order, until a call fails.
+pub fn ForkMap.each<K: Hashed, V: Owned + Copy, E>(self, branch: Branch, visit: fn(K, V) fails E)
+    fails E {
+  table_of(@places, branch).each(@pool, visit)
+}
+
 // The number of pages that the branches have between them. A shared page counts once.
 pub fn ForkMap.page_count(self) -> Int { @pool.page_count() }
 

@@ -61,6 +61,48 @@ pub fn Table.put(edit self, edit pool: Pool<K, V>, take key: K, take value: V) -
   }
 }
 
+// Returns the value that the key had.
+pub fn Table.remove(edit self, edit pool: Pool<K, V>, key: K) -> V? {
+  :found(slot) = @search(pool, key, key.hash(0)) else return none
+  was_full = tags.vacant(@tags_at(pool, group_of(slot))).is_empty()
+  entry = @replace_slot(edit pool, slot, 0, none) else panic("a slot with a tag has no entry")
+  @size -= 1
+  if was_full { @close_gap(edit pool, slot) }
+  entry.value
+}
+
+// A vacancy in a group that was full would hide the entries that had passed it. So this shifts one
+// of those back into the gap, and then does the same for the gap that leaves. There are no
+// tombstones, and the only pages that are written are those where an entry moves.
+fn Table.close_gap(edit self, edit pool: Pool<K, V>, first_gap: Int) {
+  var gap = first_gap, group = group_of(first_gap)
+  loop {
+    group = @next_group(pool, group)
+    word = @tags_at(pool, group)
+    for lane in tags.occupied(word) {
+      home = @home(pool, @entry_at(pool, group + lane).key.hash(0))
+      if @distance(pool, home, group) >= @distance(pool, group_of(gap), group) {
+        entry = @replace_slot(edit pool, group + lane, 0, none)
+        _ = @replace_slot(edit pool, gap, tags.tag_at(word, lane), entry)
+        gap = group + lane
+        break
+      }
+    }
+
+    // No entry has passed a group that had a vacancy.
+    if not tags.vacant(word).is_empty() { return }
+  }
+}
+
+pub fn Table.each<K: Hashed, V: Owned + Copy, E>(self, pool: Pool<K, V>, visit: fn(K, V) fails E)
+    fails E {
+  for page in @directory {
+    for slot in pool.slots_of(page) {
+      if slot is some(entry) { visit(entry.key, entry.value) }
+    }
+  }
+}
+
 // The most entries that this many slots may hold. Some stay vacant, so every search ends.
 fn max_size(slot_count: Int) -> Int { slot_count / 4 * 3 }
 
@@ -112,6 +154,13 @@ fn Table.home(self, pool: Pool<K, V>, hash: u64) -> Int {
 
 fn Table.next_group(self, pool: Pool<K, V>, group: Int) -> Int {
   (group + group_size) & (@slot_count(pool) - 1)
+}
+
+fn group_of(slot: Int) -> Int { slot & ~(group_size - 1) }
+
+// How many slots a search goes forward to get from one to the other.
+fn Table.distance(self, pool: Pool<K, V>, from: Int, to: Int) -> Int {
+  (to - from) & (@slot_count(pool) - 1)
 }
 
 fn Table.tags_at(self, pool: Pool<K, V>, group: Int) -> u64 {

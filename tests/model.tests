@@ -1,0 +1,92 @@
+// Compares a ForkMap with the plain version: a list of Maps, where a fork copies every entry.
+
+import forkmap { Branch, ForkMap }
+import random
+import /hashing { Hashed }
+import ./placed_keys { Placed }
+
+// The first number of a step picks a branch, from those that there are by then.
+type Step = put(u8, u8, u8) | remove(u8, u8) | fork(u8) | release(u8) | new_branch
+
+type Twin<K: Hashed> { branch: Branch, entries: Map<K, Text> }
+type World<K: Hashed> { map: ForkMap<K, Text>, twins: List<Twin<K>> = [] }
+
+fn World.pick(self, number: u8) -> Int { Int(number) % @twins.size }
+
+fn World.take_step(edit self, step: Step, key_of: fn(u8) -> K) {
+  if @twins.is_empty() {
+    @twins.push(Twin { branch: @map.new_branch(), entries: Map() })
+  }
+
+  match step {
+    :put(number, key, value) => {
+      edit twin = @twins[@pick(number)]
+      text = "{value % 3}"  // With few values, two branches often agree.
+      expect @map.put(twin.branch, key_of(key), text) == twin.entries.get(key_of(key))
+      twin.entries[key_of(key)] = text
+    }
+    :remove(number, key) => {
+      edit twin = @twins[@pick(number)]
+      expect @map.remove(twin.branch, key_of(key)) == twin.entries.swap_remove(key_of(key))
+    }
+    :fork(number) => {
+      twin = @twins[@pick(number)]
+      @twins.push(Twin { branch: @map.fork(twin.branch), entries: twin.entries })
+    }
+    :release(number) => @map.release(@twins.swap_remove(@pick(number)).branch)
+    :new_branch => @twins.push(Twin { branch: @map.new_branch(), entries: Map() })
+  }
+}
+
+// This looks at every branch, and not only the one that changed.
+fn World.expect_agreement(self) {
+  expect @map.branch_count() == @twins.size
+  for twin in @twins {
+    var visits = 0
+    @map.each(twin.branch, (key, value) => {
+      expect twin.entries.get(key) == value
+      visits += 1
+    })
+
+    expect visits == twin.entries.size and @map.size(twin.branch) == twin.entries.size
+    expect twin.entries.all((key, value) => @map.get(twin.branch, key) == value)
+  }
+}
+
+fn run<K: Hashed>(page_size: forkmap.PageSize, steps: [Step], key_of: fn(u8) -> K) {
+  var world = World<K> { map: ForkMap.new(page_size) }
+  for step in steps {
+    world.take_step(step, key_of)
+    world.expect_agreement()
+  }
+
+  for twin in world.twins { world.map.release(twin.branch) }
+  expect world.map.page_count() == 0
+}
+
+// Generated lists are short, so these make a long one that fills a few branches.
+fn long_history(seed: u64) -> List<Step> {
+  var rng = random.new(seed)
+  List.filled_by(600, turn => {
+    (a, b, c) = (u8(rng.below(256)), u8(rng.below(64)), u8(rng.below(256)))
+    match if turn < 50 { 0 } else { rng.below(40) } {
+      0..=19 => Step.put(a, b, c)
+      20..=33 => :remove(a, b)
+      34..=36 => :fork(a)
+      else => if turn % 2 == 0 { :release(a) } else { :put(a, b, c) }
+    }
+  })
+}
+
+// Keys crowd into the groups at both ends of the array, so runs are long and wrap around.
+fn crowded_key(id: u8) -> Placed { Placed { group: (id % 3) -% 2, id } }
+
+test "any steps agree with the plain version" (steps: List<Step>) { run(8, steps, id => id) }
+
+test "a long history agrees with the plain version" (seed: u64) {
+  run<Text>(16, long_history(seed), id => "key {id}")
+}
+
+test "a long history with colliding keys agrees with the plain version" (seed: u64) {
+  run(8, long_history(seed), crowded_key)
+}
