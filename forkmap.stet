@@ -4,12 +4,16 @@
 
 pub module
 
+import ./diffs
 import ./hashing { Hashed }
 import ./pages { Pool }
 import ./tables { Table }
 
 // The number of slots in a page, which is a power of two from 8 up.
 pub type PageSize = pages.PageSize
+
+// A `key`, with its value `before` and `after`. Either is none if that branch doesn't have the key.
+pub type Difference<K, V> = diffs.Difference<K, V>
 
 // Names one branch of a ForkMap. A copy of it names the same branch, so use `fork` to make another.
 // Nothing ties it to one ForkMap, so use it only with the one that it came from.
@@ -79,6 +83,29 @@ pub fn ForkMap.remove(edit self, branch: Branch, key: K) -> ignorable V? {
 pub fn ForkMap.each<K: Hashed, V: Owned + Copy, E>(self, branch: Branch, visit: fn(K, V) fails E)
     fails E {
   table_of(@places, branch).each(@pool, visit)
+}
+
+// Lists the keys whose values differ between two branches, once each and in no particular order.
+//
+// The values have to be a `Key`, which rules out floats: a NaN isn't equal to itself, so it would
+// count as changed whenever its page had been copied. For such values, use `diff_by`.
+pub fn ForkMap.diff<K: Hashed, V: Key + Owned + Copy>(
+  self,
+  before: Branch,
+  after: Branch,
+) -> List<Difference<K, V>> {
+  @diff_by(before, after, (a, b) => a == b)
+}
+
+// Like `diff`, with your own test of whether two values are the same. It has to be an equivalence,
+// such as `(a, b) => a.bits() == b.bits()`, since it isn't called for the pages that are shared.
+pub fn ForkMap.diff_by(
+  self,
+  before: Branch,
+  after: Branch,
+  is_same: fn(V, V) -> Bool,
+) -> List<Difference<K, V>> {
+  diffs.between(@pool, table_of(@places, before), table_of(@places, after), is_same)
 }
 
 // The number of pages that the branches have between them. A shared page counts once.

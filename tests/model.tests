@@ -1,12 +1,12 @@
 // Compares a ForkMap with the plain version: a list of Maps, where a fork copies every entry.
 
-import forkmap { Branch, ForkMap }
+import forkmap { Branch, Difference, ForkMap }
 import random
 import /hashing { Hashed }
 import ./placed_keys { Placed }
 
-// The first number of a step picks a branch, from those that there are by then.
-type Step = put(u8, u8, u8) | remove(u8, u8) | fork(u8) | release(u8) | new_branch
+// A step's first number picks a branch, as do all of a diff's, from those that there are by then.
+type Step = put(u8, u8, u8) | remove(u8, u8) | fork(u8) | release(u8) | new_branch | diff(u8, u8)
 
 type Twin<K: Hashed> { branch: Branch, entries: Map<K, Text> }
 type World<K: Hashed> { map: ForkMap<K, Text>, twins: List<Twin<K>> = [] }
@@ -35,7 +35,24 @@ fn World.take_step(edit self, step: Step, key_of: fn(u8) -> K) {
     }
     :release(number) => @map.release(@twins.swap_remove(@pick(number)).branch)
     :new_branch => @twins.push(Twin { branch: @map.new_branch(), entries: Map() })
+    :diff(before, after) => @expect_diff(@twins[@pick(before)], @twins[@pick(after)])
   }
+}
+
+fn World.expect_diff(self, before: Twin<K>, after: Twin<K>) {
+  var expected = Set<Difference<K, Text>>()
+  for key in before.entries.keys() + after.entries.keys() {
+    if before.entries.get(key) != after.entries.get(key) {
+      expected.add(Difference {
+        key,
+        before: before.entries.get(key),
+        after: after.entries.get(key),
+      })
+    }
+  }
+
+  found = @map.diff(before.branch, after.branch)
+  expect found.size == expected.size and Set.of(found) == expected
 }
 
 // This looks at every branch, and not only the one that changed.
@@ -69,10 +86,11 @@ fn long_history(seed: u64) -> List<Step> {
   var rng = random.new(seed)
   List.filled_by(600, turn => {
     (a, b, c) = (u8(rng.below(256)), u8(rng.below(64)), u8(rng.below(256)))
-    match if turn < 50 { 0 } else { rng.below(40) } {
+    match if turn < 50 { 0 } else { rng.below(48) } {
       0..=19 => Step.put(a, b, c)
       20..=33 => :remove(a, b)
       34..=36 => :fork(a)
+      37..=44 => :diff(a, c)
       else => if turn % 2 == 0 { :release(a) } else { :put(a, b, c) }
     }
   })

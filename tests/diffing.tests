@@ -1,0 +1,67 @@
+import forkmap { Difference, ForkMap }
+import ./placed_keys { Placed, crowd }
+
+test "a diff lists what was added, changed and removed" {
+  var map = ForkMap<Text, Int>.new()
+  base = map.new_branch()
+  for name in ["kept", "changed", "removed", "restored"] { map.put(base, name, 1) }
+  trial = map.fork(base)
+  map.put(trial, "added", 2)
+  map.put(trial, "changed", 2)
+  map.remove(trial, "removed")
+  map.remove(trial, "restored")
+  map.put(trial, "restored", 1)
+  expect map.diff(base, trial).sorted_by(difference => difference.key) == [
+    Difference { key: "added", before: none, after: 2 },
+    Difference { key: "changed", before: 1, after: 2 },
+    Difference { key: "removed", before: 1, after: none },
+  ]
+
+  expect map.diff(trial, trial).is_empty()
+}
+
+test "an entry that a removal shifted to another page isn't a difference" {
+  var map = ForkMap<Placed, Int>.new(8)
+  base = crowd(edit map, 3, 20)
+  key = Placed { group: 3, id: u8(each(0..20)) }
+  trial = map.fork(base)
+  map.remove(trial, key)
+  expect map.diff(base, trial) == [Difference { key, before: Int(key.id), after: none }]
+  map.put(trial, key, Int(key.id))
+  expect map.diff(base, trial).is_empty() and map.diff(trial, base).is_empty()
+}
+
+test "an entry that moved as its branch grew isn't a difference" {
+  var map = ForkMap<Int, Int>.new(8)
+  base = map.new_branch()
+  for n in 0..100 { map.put(base, n, n) }
+  trial = map.fork(base)
+  for n in 100..1000 { map.put(trial, n, n) }
+  for n in 100..1000 { map.remove(trial, n) }
+  expect map.diff(base, trial).is_empty() and map.diff(trial, base).is_empty()
+}
+
+test "a diff compares no value in a shared page" {
+  var map = ForkMap<Int, Int>.new(16)
+  base = map.new_branch()
+  for n in 0..5000 { map.put(base, n, n) }
+  trial = map.fork(base)
+  map.put(trial, 7, -7)
+  var compared = 0
+  found = map.diff_by(base, trial, (a, b) => {
+    compared += 1
+    a == b
+  })
+
+  expect found.size == 1 and compared <= 16
+}
+
+test "floats can be compared by their bits, and then a NaN in a copied page isn't a difference" {
+  var map = ForkMap<Int, F64>.new()
+  base = map.new_branch()
+  map.put(base, 1, 0.0 / 0.0)
+  trial = map.fork(base)
+  map.put(trial, 2, 0.5)
+  found = map.diff_by(base, trial, (a, b) => a.bits() == b.bits())
+  expect found == [Difference { key: 2, before: none, after: 0.5 }]
+}
