@@ -6,6 +6,7 @@ pub module
 
 import ./diffs
 import ./hashing { Hashed }
+import ./merge_rule
 import ./pages { Pool }
 import ./tables { Table }
 
@@ -14,6 +15,13 @@ pub type PageSize = pages.PageSize
 
 // A `key`, with its value `before` and `after`. Either is none if that branch doesn't have the key.
 pub type Difference<K, V> = diffs.Difference<K, V>
+
+// A key's value in each branch of a merge, or none in a branch that doesn't have the key.
+pub data Conflict<V> { base: V?, ours: V?, theirs: V? }
+
+// Either way, a merge makes a new branch. If there are conflicts, that's a draft with all the other
+// changes, where each conflicting key is as it was in the base. Settle those keys, or release it.
+pub type Merge<K: Key, V> = clean(Branch) | conflicted(Branch, Map<K, Conflict<V>>)
 
 // Names one branch of a ForkMap. A copy of it names the same branch, so use `fork` to make another.
 // Nothing ties it to one ForkMap, so use it only with the one that it came from.
@@ -79,6 +87,15 @@ pub fn ForkMap.remove(edit self, branch: Branch, key: K) -> ignorable V? {
   table_of(edit @places, branch).remove(edit @pool, key)
 }
 
+// Puts the value, or removes the key if it's none. That applies a Difference, or settles a
+// Conflict.
+pub fn ForkMap.set(edit self, branch: Branch, take key: K, take value: V?) {
+  match take value {
+    some(new_value) => @put(branch, key, new_value)
+    none => @remove(branch, key)
+  }
+}
+
 // Calls `visit` with each entry of a branch, in no particular order, until a call fails.
 pub fn ForkMap.each<K: Hashed, V: Owned + Copy, E>(self, branch: Branch, visit: fn(K, V) fails E)
     fails E {
@@ -106,6 +123,48 @@ pub fn ForkMap.diff_by(
   is_same: fn(V, V) -> Bool,
 ) -> List<Difference<K, V>> {
   diffs.between(@pool, table_of(@places, before), table_of(@places, after), is_same)
+}
+
+// Makes a branch with the changes that `ours` and `theirs` have each made to `base`, and leaves all
+// three as they are. A key conflicts if both changed it to different outcomes, and removing a key
+// is one outcome. The work depends on what `theirs` changed, so pass the smaller change as that.
+//
+// As with `diff`, the values have to be a `Key`. For any others, use `merge_by`.
+pub fn ForkMap.merge<K: Hashed, V: Key + Owned + Copy>(
+  edit self,
+  base: Branch,
+  ours: Branch,
+  theirs: Branch,
+) -> Merge<K, V> {
+  @merge_by(base, ours, theirs, (a, b) => a == b)
+}
+
+// Like `merge`, with a test of whether two values are the same, as `diff_by` has.
+pub fn ForkMap.merge_by(
+  edit self,
+  base: Branch,
+  ours: Branch,
+  theirs: Branch,
+  is_same: fn(V, V) -> Bool,
+) -> Merge<K, V> {
+  // Their changes are made key by key. Taking one of their pages whole wouldn't be safe, even where
+  // we left it alone, since one of our entries may rely on that page being full.
+  changes = @diff_by(base, theirs, is_same)
+  merged = @fork(ours)
+  var conflicts = Map<K, Conflict<V>>()
+  for change in take changes {
+    Difference { key, before, after } = take change
+    match merge_rule.decide<V>(before, @get(ours, key), after, is_same) {
+      :keep_ours => {}
+      :take_theirs => @set(merged, key, after)
+      :conflict => {
+        conflicts[key] = Conflict { base: before, ours: @get(ours, key), theirs: after }
+        @set(merged, key, before)
+      }
+    }
+  }
+
+  if conflicts.is_empty() { :clean(merged) } else { :conflicted(merged, conflicts) }
 }
 
 // The number of pages that the branches have between them. A shared page counts once.

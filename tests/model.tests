@@ -1,12 +1,20 @@
 // Compares a ForkMap with the plain version: a list of Maps, where a fork copies every entry.
 
-import forkmap { Branch, Difference, ForkMap }
+import forkmap { Branch, Conflict, Difference, ForkMap }
 import random
 import /hashing { Hashed }
 import ./placed_keys { Placed }
 
-// A step's first number picks a branch, as do all of a diff's, from those that there are by then.
-type Step = put(u8, u8, u8) | remove(u8, u8) | fork(u8) | release(u8) | new_branch | diff(u8, u8)
+// A step's first number picks a branch, as do all of a diff's or a merge's, from those that there
+// are by then.
+type Step =
+  | put(u8, u8, u8)
+  | remove(u8, u8)
+  | fork(u8)
+  | release(u8)
+  | new_branch
+  | diff(u8, u8)
+  | merge(u8, u8, u8)
 
 type Twin<K: Hashed> { branch: Branch, entries: Map<K, Text> }
 type World<K: Hashed> { map: ForkMap<K, Text>, twins: List<Twin<K>> = [] }
@@ -36,6 +44,7 @@ fn World.take_step(edit self, step: Step, key_of: fn(u8) -> K) {
     :release(number) => @map.release(@twins.swap_remove(@pick(number)).branch)
     :new_branch => @twins.push(Twin { branch: @map.new_branch(), entries: Map() })
     :diff(before, after) => @expect_diff(@twins[@pick(before)], @twins[@pick(after)])
+    :merge(base, ours, theirs) => @merge(@pick(base), @pick(ours), @pick(theirs))
   }
 }
 
@@ -53,6 +62,31 @@ fn World.expect_diff(self, before: Twin<K>, after: Twin<K>) {
 
   found = @map.diff(before.branch, after.branch)
   expect found.size == expected.size and Set.of(found) == expected
+}
+
+// Any three branches will do, whether or not one is the others' ancestor.
+fn World.merge(edit self, base: Int, ours: Int, theirs: Int) {
+  var entries = Map<K, Text>(), conflicts = Map<K, Conflict<Text>>()
+  for key in [base, ours, theirs].flat_map(at => @twins[at].entries.keys()) {
+    start: Text? = @twins[base].entries.get(key)
+    left: Text? = @twins[ours].entries.get(key)
+    right: Text? = @twins[theirs].entries.get(key)
+    changes = Set.of([left, right].filter(outcome => outcome != start)).keys()
+    if changes.size == 2 {
+      conflicts[key] = Conflict { base: start, ours: left, theirs: right }
+    }
+
+    outcome = if changes.size == 1 { changes[0] } else { start }
+    if outcome is some(value) { entries[key] = value }
+  }
+
+  merge = @map.merge(@twins[base].branch, @twins[ours].branch, @twins[theirs].branch)
+  branch = match merge {
+    :clean(made) | :conflicted(made, _) => made
+  }
+
+  expect merge == if conflicts.is_empty() { :clean(branch) } else { :conflicted(branch, conflicts) }
+  @twins.push(Twin { branch, entries })
 }
 
 // This looks at every branch, and not only the one that changed.
@@ -86,12 +120,13 @@ fn long_history(seed: u64) -> List<Step> {
   var rng = random.new(seed)
   List.filled_by(600, turn => {
     (a, b, c) = (u8(rng.below(256)), u8(rng.below(64)), u8(rng.below(256)))
-    match if turn < 50 { 0 } else { rng.below(48) } {
+    match if turn < 50 { 0 } else { rng.below(50) } {
       0..=19 => Step.put(a, b, c)
       20..=33 => :remove(a, b)
       34..=36 => :fork(a)
-      37..=44 => :diff(a, c)
-      else => if turn % 2 == 0 { :release(a) } else { :put(a, b, c) }
+      37..=42 => :diff(a, c)
+      43..=44 => :merge(a, b, c)
+      else => :release(a)
     }
   })
 }

@@ -1,0 +1,18 @@
+// What a merge does with one key.
+
+pub type Decision = keep_ours | take_theirs | conflict
+
+// Each argument is the key's value in one branch, or none if it isn't there.
+pub fn decide<V: Owned>(
+  base: read V?,
+  ours: read V?,
+  theirs: read V?,
+  is_same: fn(V, V) -> Bool,
+) -> Decision {
+  if agree(base, theirs, is_same) or agree(ours, theirs, is_same) { return :keep_ours }
+  if agree(base, ours, is_same) { :take_theirs } else { :conflict }
+}
+
+fn agree<V: Owned>(a: read V?, b: read V?, is_same: fn(V, V) -> Bool) -> Bool {
+  if a is some(x) and b is some(y) { is_same(x, y) } else { a is none and b is none }
+}
