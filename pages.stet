@@ -4,6 +4,7 @@
 // The pool does its own counting, because a diff has to see at a glance that two branches hold the
 // same page. Two ids can be compared like that, where two Frozen values compare by their contents.
 
+import hint
 import ./tags { group_size }
 
 pub type PageId = u32
@@ -77,11 +78,13 @@ pub fn Pool.take_slots(edit self, page: PageId) -> List<Entry<K, V>?> {
 }
 
 // Trades a reference to a page for the only reference to a page with the same contents.
-pub fn Pool.unshare(edit self, page: PageId) -> PageId {
+pub inline fn Pool.unshare(edit self, page: PageId) -> PageId {
   if @references[page] == 1 { page } else { @copy_page(page) }
 }
 
 fn Pool.copy_page(edit self, page: PageId) -> PageId {
+  hint.no_inline()
+
   new_page = @free.pop() else { @add_page() }
   @tags.copy_items(@tags_index(page, 0), @tags_index(new_page, 0), @page_size() / group_size)
   @slots[new_page] = copy @slots[page]
@@ -99,7 +102,7 @@ fn Pool.add_page(edit self) -> PageId {
 }
 
 // Fills a slot, and returns what it held. An empty `entry` goes with a tag of 0.
-pub fn Pool.replace_slot(
+pub inline fn Pool.replace_slot(
   edit self,
   page: PageId,
   offset: Int,

@@ -15,7 +15,7 @@ pub type Table<K: Hashed, V: Owned + Copy> {
 }
 
 // Where a search ended: at the key's slot, or at the one that it would be given.
-type Search = found(Int) | vacant(Int)
+type Search<V> = found(Int, read V) | vacant(Int)
 
 pub fn Table.new(edit pool: Pool<K, V>, page_count: Size = 1) -> Table<K, V> {
   require page_count.is_power_of_two()
@@ -34,15 +34,15 @@ pub fn Table.fork(self, edit pool: Pool<K, V>) -> Table<K, V> {
 pub fn Table.get(self, pool: Pool<K, V>, key: K) -> read V? {
   from pool
 
-  :found(slot) = @search(pool, key, key.hash(0)) else return none
-  @entry_at(pool, slot).value
+  :found(_, value) = @search(pool, key, key.hash(0)) else return none
+  value
 }
 
 // Returns the value that the key had before.
 pub fn Table.put(edit self, edit pool: Pool<K, V>, take key: K, take value: V) -> V? {
   hash = key.hash(0)
   match @search(pool, key, hash) {
-    :found(slot) => {
+    :found(slot, _) => {
       before = @replace_slot(edit pool, slot, tags.of_hash(hash), Entry { key, value })
       entry = before else panic("a slot with a tag has no entry")
       entry.value
@@ -63,7 +63,7 @@ pub fn Table.put(edit self, edit pool: Pool<K, V>, take key: K, take value: V) -
 
 // Returns the value that the key had.
 pub fn Table.remove(edit self, edit pool: Pool<K, V>, key: K) -> V? {
-  :found(slot) = @search(pool, key, key.hash(0)) else return none
+  :found(slot, _) = @search(pool, key, key.hash(0)) else return none
   was_full = tags.vacant(@tags_at(pool, group_of(slot))).is_empty()
   entry = @replace_slot(edit pool, slot, 0, none) else panic("a slot with a tag has no entry")
   @size -= 1
@@ -118,7 +118,7 @@ fn Table.grow(edit self, edit pool: Pool<K, V>, page_count: Size) {
 }
 
 // Adds an entry whose key isn't in the table, which must have room for it.
-fn Table.add_absent(edit self, edit pool: Pool<K, V>, hash: u64, take entry: Entry<K, V>) {
+inline fn Table.add_absent(edit self, edit pool: Pool<K, V>, hash: u64, take entry: Entry<K, V>) {
   var group = @home(pool, hash)
   loop {
     if tags.vacant(@tags_at(pool, group)).first() is some(lane) {
@@ -131,12 +131,23 @@ fn Table.add_absent(edit self, edit pool: Pool<K, V>, hash: u64, take entry: Ent
   }
 }
 
-inline fn Table.search(self, pool: Pool<K, V>, key: K, hash: u64) -> Search {
+inline fn Table.search(self, pool: Pool<K, V>, key: K, hash: u64) -> Search<V> {
+  from pool
+
   var group = @home(pool, hash)
   loop {
-    word = @tags_at(pool, group)
+    page = @directory[group >> pool.page_bits]
+    offset = pool.offset_of(group)
+    slots = pool.slots_of(page)
+
+    // Groups fill from the front, so the entry is likely to be here. This fetches it beside the
+    // tags.
+    slots.prefetch(offset)
+    slots.prefetch(offset + 3)
+    word = pool.tags_at(page, offset)
     for lane in tags.matching(word, tags.of_hash(hash)) {
-      if @entry_at(pool, group + lane).key == key { return :found(group + lane) }
+      entry = slots[offset + lane] else panic("a slot with a tag has no entry")
+      if entry.key == key { return :found(group + lane, entry.value) }
     }
 
     if tags.vacant(word).first() is some(lane) { return :vacant(group + lane) }
@@ -176,7 +187,7 @@ fn Table.entry_at(self, pool: Pool<K, V>, slot: Int) -> read Entry<K, V> {
 }
 
 // Every write goes through here, and copies the slot's page first if that's shared.
-fn Table.replace_slot(
+inline fn Table.replace_slot(
   edit self,
   edit pool: Pool<K, V>,
   slot: Int,
