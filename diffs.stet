@@ -16,7 +16,9 @@ pub fn between<K: Hashed, V: Owned + Copy>(
   is_same: fn(V, V) -> Bool,
 ) -> List<Difference<K, V>> {
   var found = List<Difference<K, V>>()
-  for index in 0..max(before.directory.size, after.directory.size) {
+  page_count = max(before.directory.size, after.directory.size)
+  for turn in 0..page_count {
+    index = tables.scattered(turn, page_count)
     old_page = page_at(before, index)
     new_page = page_at(after, index)
     if old_page == new_page { continue }

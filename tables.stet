@@ -96,11 +96,22 @@ fn Table.close_gap(edit self, edit pool: Pool<K, V>, first_gap: Int) {
 
 pub fn Table.each<K: Hashed, V: Owned + Copy, E>(self, pool: Pool<K, V>, visit: fn(K, V) fails E)
     fails E {
-  for page in @directory {
-    for slot in pool.slots_of(page) {
+  for turn in 0..@directory.size {
+    for slot in pool.slots_of(@directory[scattered(turn, @directory.size)]) {
       if slot is some(entry) { visit(entry.key, entry.value) }
     }
   }
+}
+
+// The index of the page to visit on this turn, when entries are handed out. In the array's own
+// order, putting them in a smaller table would overfill one end of it, and take quadratic time.
+pub fn scattered(turn: Int, page_count: Size) -> Int {
+  require page_count.is_power_of_two()
+
+  // The stride is odd, so each page comes up once. It also spreads the turns evenly over a table of
+  // any size: divided by 2^n, for n up to 32, its continued fraction has no term above 14.
+  stride = 0x5131_5d93
+  (turn *% stride) & (page_count - 1)
 }
 
 // The most entries that this many slots may hold. Some stay vacant, so every search ends.

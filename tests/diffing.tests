@@ -65,3 +65,19 @@ test "floats can be compared by their bits, and then a NaN in a copied page isn'
   found = map.diff_by(base, trial, (a, b) => a.bits() == b.bits())
   expect found == [Difference { key: 2, before: none, after: 0.5 }]
 }
+
+// In the array's own order, putting the entries in another branch would take quadratic time.
+test "the first entries that a diff or each hands out come from all over the array" {
+  var map = ForkMap<Placed, Int>.new(8)
+  empty = map.new_branch()
+  full = map.new_branch()
+  for group in 0..256 {
+    for id in u8(0)..4 { map.put(full, Placed { group: u8(group), id }, 0) }
+  }
+
+  var visited = List<u8>()
+  map.each(full, (key, _) => visited.push(key.group))
+  for groups in [visited, map.diff(empty, full).map(difference => difference.key.group)] {
+    expect groups.size == 1024 and Set.of(groups[..128].map(group => group / 32)).size == 8
+  }
+}
