@@ -96,6 +96,12 @@ pub fn ForkMap.set(edit self, branch: Branch, take key: K, take value: V?) {
   }
 }
 
+// Makes room for `more` entries in a branch, and in the forks that are then made of it. A branch
+// that has to grow stops sharing its pages, so call this before forking one that will be added to.
+pub fn ForkMap.reserve(edit self, branch: Branch, more: Size) {
+  table_of(edit @places, branch).reserve(edit @pool, more)
+}
+
 // Calls `visit` with each entry of a branch, in no particular order, until a call fails.
 pub fn ForkMap.each<K: Hashed, V: Owned + Copy, E>(self, branch: Branch, visit: fn(K, V) fails E)
     fails E {

@@ -68,3 +68,21 @@ test "a released branch isn't mistaken for the one that takes its place" {
   sim.allow_panics(1)
   expect tasks.isolated(() => map.size(released)) fails tasks.StopReport { .. }
 }
+
+test "a fork of a full branch keeps sharing its pages if room was reserved" {
+  var map = ForkMap<Int, Int>.new(16)
+  base = numbers(edit map, 768)  // This is all that 1,024 slots may hold.
+  map.reserve(base, 3)
+  pages_before = map.page_count()
+  trial = map.fork(base)
+  map.reserve(trial, 3)
+  for n in 768..771 { map.put(trial, n, n) }
+  expect map.page_count() <= pages_before + 3 and map.diff(base, trial).size == 3
+}
+
+test "reserved room takes no pages until it's written" {
+  var map = ForkMap<Int, Int>.new()
+  branch = numbers(edit map, 2)
+  map.reserve(branch, 100_000)
+  expect map.page_count() <= 2 and map.get(branch, 1) == 1
+}

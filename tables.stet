@@ -114,6 +114,13 @@ pub fn scattered(turn: Int, page_count: Size) -> Int {
   (turn *% stride) & (page_count - 1)
 }
 
+// Grows now, if that's needed for `more` entries to be added without growing.
+pub fn Table.reserve(edit self, edit pool: Pool<K, V>, more: Size) {
+  var page_count = @directory.size
+  while max_size(page_count << pool.page_bits) < @size + more { page_count *= 2 }
+  if page_count > @directory.size { @grow(edit pool, page_count) }
+}
+
 // The most entries that this many slots may hold. Some stay vacant, so every search ends.
 fn max_size(slot_count: Int) -> Int { slot_count / 4 * 3 }
 

@@ -12,6 +12,7 @@ type Step =
   | remove(u8, u8)
   | fork(u8)
   | release(u8)
+  | reserve(u8, u8)
   | new_branch
   | diff(u8, u8)
   | merge(u8, u8, u8)
@@ -42,6 +43,7 @@ fn World.take_step(edit self, step: Step, key_of: fn(u8) -> K) {
       @twins.push(Twin { branch: @map.fork(twin.branch), entries: twin.entries })
     }
     :release(number) => @map.release(@twins.swap_remove(@pick(number)).branch)
+    :reserve(number, more) => @map.reserve(@twins[@pick(number)].branch, more)
     :new_branch => @twins.push(Twin { branch: @map.new_branch(), entries: Map() })
     :diff(before, after) => @expect_diff(@twins[@pick(before)], @twins[@pick(after)])
     :merge(base, ours, theirs) => @merge(@pick(base), @pick(ours), @pick(theirs))
