@@ -4,7 +4,6 @@
 // The pool does its own counting, because a diff has to see at a glance that two branches hold the
 // same page. Two ids can be compared like that, where two Frozen values compare by their contents.
 
-import hint
 import ./tags { group_size }
 
 pub type PageId = u32
@@ -83,8 +82,6 @@ pub inline fn Pool.unshare(edit self, page: PageId) -> PageId {
 }
 
 fn Pool.copy_page(edit self, page: PageId) -> PageId {
-  hint.no_inline()
-
   new_page = @free.pop() else { @add_page() }
   @tags.copy_items(@tags_index(page, 0), @tags_index(new_page, 0), @page_size() / group_size)
   @slots[new_page] = copy @slots[page]
