@@ -61,3 +61,16 @@ test "a merge reads and copies only the pages that changed" {
   expect merge is :clean(merged) and map.get(merged, 1) == -1 and map.get(merged, 2) == -2
   expect compared <= 16 + 3 and map.page_count() == pages_before + 1
 }
+
+test "a value that's none isn't mistaken for a removal" {
+  var map = ForkMap<Int, Int?>.new()
+  base = map.new_branch()
+  map.put(base, 1, 5)
+  ours = map.fork(base)
+  theirs = map.fork(base)
+  map.put(ours, 1, none)
+  map.remove(theirs, 1)
+  map.put(theirs, 2, none)
+  :conflicted(draft, conflicts) = map.merge(base, ours, theirs) else panic("expected a conflict")
+  expect conflicts.keys() == [1] and map.has(draft, 2) and map.size(draft) == 2
+}
