@@ -9,5 +9,11 @@
 2. Changing, merging or releasing one branch never changes another.
 3. A diff lists every key whose value differs, once, and nothing else. An entry that only moved to another slot isn't a difference.
 4. A merge reports a conflict exactly when both sides changed the same key to different outcomes, and loses no other change.
-5. A fork copies no entries, and a write copies only the shared pages that it changes. A diff or a merge doesn't read the pages that are shared.
+5. A fork copies no entries, and a write copies only the shared pages that it changes, unless the branch has to grow. A diff or a merge doesn't read the pages that are shared.
 6. A page is freed when the last branch lets go of it, and never before.
+
+## Other rules
+- A change is judged by its outcome. A key that was changed and then put back isn't a difference, and can't conflict.
+- Removing a key on one side and changing it on the other is a conflict. Removing it on both isn't.
+- A merge makes a new branch, and accepts any three branches of the map, related or not.
+- A branch never shrinks its array as entries are removed.

@@ -1,2 +1,79 @@
 # forkmap
-A flat hash map that forks by sharing pages of slots. SPEC.md describes it.
+A flat hash map for trying many small variations on one large set of facts. Its slots are divided into reference-counted pages, so a fork copies only the page directory, a write copies only the pages that it changes, and a diff or a merge skips the pages that branches share.
+
+Add it to a project with `stet add PATH_TO_THIS_FOLDER local/forkmap`. A `ForkMap` owns the pages, and a `Branch` is a small handle to one version of the facts.
+
+```stet
+import local/forkmap { ForkMap }
+
+fn main() {
+  var facts = ForkMap<Text, Text>.new()
+  base = facts.new_branch()
+  facts.put(base, "robot", "hall")
+
+  ours = facts.fork(base)
+  theirs = facts.fork(base)
+  facts.put(ours, "robot", "dock")
+  facts.put(theirs, "door", "open")
+
+  match facts.merge(base, ours, theirs) {
+    :clean(merged) => {
+      for change in facts.diff(base, merged) {  // The robot and the door, in either order.
+        Console.print("{change.key} is now {change.after else "gone"}")
+      }
+
+      facts.release(merged)
+    }
+    :conflicted(draft, conflicts) => {
+      for key, _ in conflicts { Console.print("both changed {key}") }
+      facts.release(draft)
+    }
+  }
+
+  facts.release(ours)
+  facts.release(theirs)
+}
+```
+demo/main.stet is a longer example. Build it with `stet build demo/main.stet -o tmp/demo`.
+
+| Call | What it does |
+|-|-|
+| `ForkMap<K, V>.new(page_size = 256)` | Makes a map with no branches. Larger pages make a fork cheaper, and a first write dearer. |
+| `new_branch()`, `fork(branch)` | Starts a branch that's empty, or has the same entries as another. |
+| `release(branch)` | Ends a branch. Until then, or until the map is dropped, it keeps its pages. |
+| `get(branch, key)`, `has(branch, key)`, `size(branch)`, `each(branch, visit)` | Read a branch. |
+| `put(branch, key, value)`, `remove(branch, key)` | Change a branch, and return the key's old value. |
+| `set(branch, key, optional)` | Puts or removes, to apply a difference or settle a conflict. |
+| `reserve(branch, more)` | Makes room, in a branch and its later forks. |
+| `diff(before, after)` | Lists each key that differs, with its value `before` and `after`. |
+| `merge(base, ours, theirs)` | Returns `:clean(branch)`, or `:conflicted(draft, conflicts)` with each conflicting key's `base`, `ours` and `theirs`. The draft has every other change, and the base's value for those keys. |
+| `diff_by`, `merge_by` | The same, with your own test for equal values. Values that hold a float, a Map or a Set need these. |
+| `has_branch(branch)`, `branch_count()`, `page_count()` | Say what's in use. |
+
+- **Keep the base unchanged** until you've merged against it. To carry on changing it, fork it.
+- **A branch that grows stops sharing.** Past three quarters full, it moves to new pages, and a diff against it reads every entry. `reserve` room in the base before you fork it.
+- **Use a Branch only with the map that it came from.** A mix-up isn't always detected. Using one that has been released panics.
+- **Keys** can be integers, Bools, Chars, Text, and any list, array, tuple, variant or `data` record of those. For another type, see hashing.stet. The hash isn't secret, so if an attacker chooses your keys, give their type a keyed hash.
+
+## Speed
+These are from bench/main.stet, with a million Int keys and values, on one core of a shared x86-64 machine.
+
+| | ForkMap | The built-in Map |
+|-|-:|-:|
+| Fork or copy, make 10 changes, and let it go | 16 µs | 1,600 µs |
+| Diff of those 10 changes | 9 µs | |
+| Merge of two such branches | 21 µs | |
+| `get` | 70 ns | 60 ns |
+| `put`, including growth | 75 ns | 35 ns |
+| `remove` | 120 ns | 50 ns |
+
+A fork, a release, a diff and a merge each pass over the directory, so they also take time in proportion to the number of pages.
+
+## What's proved and what's tested
+Proved:
+- The rule that a merge applies to one key, for Int values: it's a conflict exactly when both sides changed the key to different outcomes, and otherwise it never passes over a change. Finding the keys and applying the decisions is only tested.
+- The bit tricks that match and set a group's eight tags agree with doing so a byte at a time. Stepping through the matches is only tested.
+
+Checked on every call: a page is only written while one branch alone has it, and a branch that's used hasn't been released.
+
+Everything else is only tested, including that branches are independent, and that a diff lists exactly the keys that differ. tests/model.tests runs random histories beside plain Maps, also with keys that collide and wrap around the array, and compares every branch after each step. Other tests count the pages that are copied and the values that are compared, and test/large.stet tries a million entries.
