@@ -8,7 +8,8 @@ import ./diffs
 import ./hashing { Hashed }
 import ./merge_rule
 import ./pages { Pool }
-import ./tables { Table }
+import ./tables { Store, Table }
+import ./trees { Forest }
 
 // The number of slots in a page, which is a power of two from 8 up.
 pub type PageSize = pages.PageSize
@@ -35,27 +36,31 @@ type Place<K: Hashed, V: Owned + Copy> { generation: Size, table: Table<K, V>? }
 
 // Every call that takes a Branch, apart from `has_branch`, panics if it has been released.
 pub type ForkMap<K: Hashed, V: Owned + Copy> {
-  pool: Pool<K, V>,
+  store: Store<K, V>,
   places: List<Place<K, V>>,
   vacant: List<Size>,
 }
 
 // Makes a map with no branches yet.
-pub fn ForkMap.new(page_size: PageSize = 256) -> ForkMap<K, V> {
-  ForkMap { pool: Pool.new(page_size), places: [], vacant: [] }
+pub fn ForkMap.new(page_size: PageSize = 8) -> ForkMap<K, V> {
+  ForkMap {
+    store: Store { pool: Pool.new(page_size), forest: Forest.new() },
+    places: [],
+    vacant: [],
+  }
 }
 
 // Starts a branch that has no entries.
-pub fn ForkMap.new_branch(edit self) -> Branch { @add_branch(Table.new(edit @pool)) }
+pub fn ForkMap.new_branch(edit self) -> Branch { @add_branch(Table.new()) }
 
-// Starts a branch with the same entries as another. It copies the page directory and no entries.
+// Starts a branch with the same entries as another. It shares their pages, and copies none.
 pub fn ForkMap.fork(edit self, branch: Branch) -> Branch {
-  @add_branch(table_of(@places, branch).fork(edit @pool))
+  @add_branch(table_of(@places, branch).fork(edit @store))
 }
 
 // Ends a branch, and frees the pages that no other branch has. Dropping the map ends them all.
 pub fn ForkMap.release(edit self, branch: Branch) {
-  @pool.release(table_of(@places, branch).directory)
+  table_of(@places, branch).release(edit @store)
   @places[branch.index] = Place { generation: branch.generation + 1, table: none }
   @vacant.push(branch.index)
 }
@@ -72,19 +77,19 @@ pub fn ForkMap.size(self, branch: Branch) -> Size { table_of(@places, branch).si
 pub fn ForkMap.get(self, branch: Branch, key: K) -> read V? {
   from self
 
-  table_of(@places, branch).get(@pool, key)
+  table_of(@places, branch).get(@store, key)
 }
 
 pub fn ForkMap.has(self, branch: Branch, key: K) -> Bool { @get(branch, key) is not none }
 
 // Sets a key's value in one branch, and returns the value that it had before.
 pub fn ForkMap.put(edit self, branch: Branch, take key: K, take value: V) -> ignorable V? {
-  table_of(edit @places, branch).put(edit @pool, key, value)
+  table_of(edit @places, branch).put(edit @store, key, value)
 }
 
 // Removes a key from one branch, and returns the value that it had.
 pub fn ForkMap.remove(edit self, branch: Branch, key: K) -> ignorable V? {
-  table_of(edit @places, branch).remove(edit @pool, key)
+  table_of(edit @places, branch).remove(edit @store, key)
 }
 
 // Puts the value, or removes the key if it's none. That applies a Difference, or settles a
@@ -99,13 +104,13 @@ pub fn ForkMap.set(edit self, branch: Branch, take key: K, take value: V?) {
 // Makes room for `more` entries in a branch, and in the forks that are then made of it. A branch
 // that has to grow stops sharing its pages, so call this before forking one that will be added to.
 pub fn ForkMap.reserve(edit self, branch: Branch, more: Size) {
-  table_of(edit @places, branch).reserve(edit @pool, more)
+  table_of(edit @places, branch).reserve(edit @store, more)
 }
 
 // Calls `visit` with each entry of a branch, in no particular order, until a call fails.
 pub fn ForkMap.each<K: Hashed, V: Owned + Copy, E>(self, branch: Branch, visit: fn(K, V) fails E)
     fails E {
-  table_of(@places, branch).each(@pool, visit)
+  table_of(@places, branch).each(@store, visit)
 }
 
 // Lists the keys whose values differ between two branches, once each and in no particular order.
@@ -128,7 +133,7 @@ pub fn ForkMap.diff_by(
   after: Branch,
   is_same: fn(V, V) -> Bool,
 ) -> List<Difference<K, V>> {
-  diffs.between(@pool, table_of(@places, before), table_of(@places, after), is_same)
+  diffs.between(@store, table_of(@places, before), table_of(@places, after), is_same)
 }
 
 // Makes a branch with the changes that `ours` and `theirs` have each made to `base`, and leaves all
@@ -174,7 +179,7 @@ pub fn ForkMap.merge_by(
 }
 
 // The number of pages that the branches have between them. A shared page counts once.
-pub fn ForkMap.page_count(self) -> Int { @pool.page_count() }
+pub fn ForkMap.page_count(self) -> Int { @store.pool.page_count() }
 
 fn ForkMap.add_branch(edit self, take table: Table<K, V>) -> Branch {
   index = @vacant.pop() else {
@@ -186,7 +191,7 @@ fn ForkMap.add_branch(edit self, take table: Table<K, V>) -> Branch {
   Branch { index, generation: @places[index].generation }
 }
 
-// These take the places and not the map, so that a caller can edit the pool beside the result.
+// These take the places and not the map, so that a caller can edit the store beside the result.
 
 fn find_table<K: Hashed, V: Owned + Copy>(
   places: [Place<K, V>],

@@ -13,8 +13,8 @@ pub type PageSize = Int where it >= group_size and it.is_power_of_two()
 
 pub data Entry<K, V> { key: K, value: V }
 
-// A page of vacant slots, which stands in for every page that hasn't been written yet. The pool
-// keeps a reference to it, so it's never freed, and a write always copies it.
+// A page of vacant slots, which stands in for every page that hasn't been written yet. It's never
+// counted or freed, and a write always copies it.
 pub const blank: PageId = 0
 
 pub type Pool<K: Owned + Copy, V: Owned + Copy> {
@@ -31,7 +31,7 @@ pub fn Pool.new(page_size: PageSize) -> Pool<K, V> {
     page_bits: page_size.trailing_zeros(),
     tags: List.filled(page_size / group_size, 0),
     slots: [List.filled(page_size, none)],
-    references: [1],
+    references: [0],
     free: [],
   }
 }
@@ -55,12 +55,15 @@ pub fn Pool.slots_of(self, page: PageId) -> [Entry<K, V>?] { @slots[page] }
 
 // Adds a reference to each of these pages.
 pub fn Pool.share(edit self, pages: [PageId]) {
-  for page in pages { @references[page] += 1 }
+  for page in pages {
+    if page != blank { @references[page] += 1 }
+  }
 }
 
 // Gives up a reference to each of these pages, and frees those that have no other.
 pub fn Pool.release(edit self, pages: [PageId]) {
   for page in pages {
+    if page == blank { continue }
     @references[page] -= 1
     if @references[page] == 0 {
       @slots[page] = []
@@ -69,11 +72,15 @@ pub fn Pool.release(edit self, pages: [PageId]) {
   }
 }
 
-// Gives up a reference to a page, and returns its slots. They're copied only if it's still in use.
-pub fn Pool.take_slots(edit self, page: PageId) -> List<Entry<K, V>?> {
-  slots = if @references[page] == 1 { @slots[page].take() } else { copy @slots[page] }
-  @release([page])
-  slots
+// Gives up a reference to a page, and hands out each of its entries with its offset. They're copied
+// only if the page is still in use.
+pub fn Pool.drain(edit self, page: PageId, receive: fn(Int, take Entry<K, V>)) {
+  own_page = @unshare(page)
+  for offset, edit slot in @slots[own_page] {
+    if take slot.take() is some(entry) { receive(offset, entry) }
+  }
+
+  @release([own_page])
 }
 
 // Trades a reference to a page for the only reference to a page with the same contents.
@@ -86,7 +93,7 @@ fn Pool.copy_page(edit self, page: PageId) -> PageId {
   @tags.copy_items(@tags_index(page, 0), @tags_index(new_page, 0), @page_size() / group_size)
   @slots[new_page] = copy @slots[page]
   @references[new_page] = 1
-  @references[page] -= 1
+  if page != blank { @references[page] -= 1 }
   new_page
 }
 

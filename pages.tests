@@ -1,6 +1,5 @@
 // Returns a page that has one entry, in its second group.
 fn Pool.page_with(edit self, take key: K, take value: V) -> PageId {
-  @share([blank])
   page = @unshare(blank)
   _ = @replace_slot(page, 9, 0x85, Entry { key, value })
   page
@@ -35,6 +34,5 @@ test "the last release frees a page, and its id is reused with nothing left over
   pool.release([page])
   expect pool.page_count() == 0 and pool.slots[page].is_empty()
 
-  pool.share([blank])
   expect pool.unshare(blank) == page and pool.tags_at(page, 9) == 0
 }

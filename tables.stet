@@ -1,4 +1,4 @@
-// One branch's open-addressed array, as a directory of pages in a pool.
+// One branch's open-addressed array, as a directory of pages in a store.pool.
 //
 // A key's hash picks its home group. Its entry is in that group or a later one, wrapping at the end
 // of the array, and every group that it passed on the way is full. So a search stops at the first
@@ -7,83 +7,85 @@
 import ./hashing { Hashed }
 import ./pages { Entry, PageId, Pool }
 import ./tags { group_size }
+import ./trees { Forest, Tree }
+
+// What all the tables of one map share.
+pub data Store<K: Hashed, V: Owned + Copy> { pool: Pool<K, V>, forest: Forest }
 
 pub type Table<K: Hashed, V: Owned + Copy> {
-  // Each id here holds one reference. The number of them is a power of two.
-  pub readonly directory: List<PageId>,
+  pub readonly directory: Tree,
+  // This is a power of two.
+  page_count: Size = 1,
   pub readonly size: Size = 0,
 }
 
 // Where a search ended: at the key's slot, or at the one that it would be given.
 type Search<V> = found(Int, read V) | vacant(Int)
 
-pub fn Table.new(edit pool: Pool<K, V>, page_count: Size = 1) -> Table<K, V> {
-  require page_count.is_power_of_two()
+pub fn Table.new() -> Table<K, V> { Table { directory: Tree.new() } }
 
-  directory = List.filled(page_count, pages.blank)
-  pool.share(directory)
-  Table { directory }
+// Makes a table with the same entries. A plain copy would hold pages that hadn't been counted.
+pub fn Table.fork(self, edit store: Store<K, V>) -> Table<K, V> {
+  Table { ..self, directory: store.forest.share(@directory) }
 }
 
-// Makes a table with the same entries. A plain copy would hold pages that the pool hadn't counted.
-pub fn Table.fork(self, edit pool: Pool<K, V>) -> Table<K, V> {
-  pool.share(@directory)
-  Table { directory: @directory, size: @size }
+pub fn Table.release(self, edit store: Store<K, V>) {
+  store.forest.release(edit store.pool, @directory)
 }
 
-pub fn Table.get(self, pool: Pool<K, V>, key: K) -> read V? {
-  from pool
+pub fn Table.get(self, store: Store<K, V>, key: K) -> read V? {
+  from store
 
-  :found(_, value) = @search(pool, key, key.hash(0)) else return none
+  :found(_, value) = @search(store, key, key.hash(0)) else return none
   value
 }
 
 // Returns the value that the key had before.
-pub fn Table.put(edit self, edit pool: Pool<K, V>, take key: K, take value: V) -> V? {
+pub fn Table.put(edit self, edit store: Store<K, V>, take key: K, take value: V) -> V? {
   hash = key.hash(0)
-  match @search(pool, key, hash) {
+  match @search(store, key, hash) {
     :found(slot, _) => {
-      before = @replace_slot(edit pool, slot, tags.of_hash(hash), Entry { key, value })
+      before = @replace_slot(edit store, slot, tags.of_hash(hash), Entry { key, value })
       entry = before else panic("a slot with a tag has no entry")
       entry.value
     }
     :vacant(slot) => {
-      if @size < max_size(@slot_count(pool)) {
-        _ = @replace_slot(edit pool, slot, tags.of_hash(hash), Entry { key, value })
-        @size += 1
+      if @size < max_size(@slot_count(store)) {
+        _ = @replace_slot(edit store, slot, tags.of_hash(hash), Entry { key, value })
       } else {
-        @grow(edit pool, @directory.size * 2)
-        @add_absent(edit pool, hash, Entry { key, value })
+        @grow(edit store, @page_count * 2)
+        @add_absent(edit store, hash, Entry { key, value })
       }
 
+      @size += 1
       none
     }
   }
 }
 
 // Returns the value that the key had.
-pub fn Table.remove(edit self, edit pool: Pool<K, V>, key: K) -> V? {
-  :found(slot, _) = @search(pool, key, key.hash(0)) else return none
-  was_full = tags.vacant(@tags_at(pool, group_of(slot))).is_empty()
-  entry = @replace_slot(edit pool, slot, 0, none) else panic("a slot with a tag has no entry")
+pub fn Table.remove(edit self, edit store: Store<K, V>, key: K) -> V? {
+  :found(slot, _) = @search(store, key, key.hash(0)) else return none
+  was_full = tags.vacant(@tags_at(store, group_of(slot))).is_empty()
+  entry = @replace_slot(edit store, slot, 0, none) else panic("a slot with a tag has no entry")
   @size -= 1
-  if was_full { @close_gap(edit pool, slot) }
+  if was_full { @close_gap(edit store, slot) }
   entry.value
 }
 
 // A vacancy in a group that was full would hide the entries that had passed it. So this shifts one
 // of those back into the gap, and then does the same for the gap that leaves. There are no
 // tombstones, and the only pages that are written are those where an entry moves.
-fn Table.close_gap(edit self, edit pool: Pool<K, V>, first_gap: Int) {
+fn Table.close_gap(edit self, edit store: Store<K, V>, first_gap: Int) {
   var gap = first_gap, group = group_of(first_gap)
   loop {
-    group = @next_group(pool, group)
-    word = @tags_at(pool, group)
+    group = @next_group(store, group)
+    word = @tags_at(store, group)
     for lane in tags.occupied(word) {
-      home = @home(pool, @entry_at(pool, group + lane).key.hash(0))
-      if @distance(pool, home, group) >= @distance(pool, group_of(gap), group) {
-        entry = @replace_slot(edit pool, group + lane, 0, none)
-        _ = @replace_slot(edit pool, gap, tags.tag_at(word, lane), entry)
+      home = @home(store, @entry_at(store, group + lane).key.hash(0))
+      if @distance(store, home, group) >= @distance(store, group_of(gap), group) {
+        entry = @replace_slot(edit store, group + lane, 0, none)
+        _ = @replace_slot(edit store, gap, tags.tag_at(word, lane), entry)
         gap = group + lane
         break
       }
@@ -94,10 +96,12 @@ fn Table.close_gap(edit self, edit pool: Pool<K, V>, first_gap: Int) {
   }
 }
 
-pub fn Table.each<K: Hashed, V: Owned + Copy, E>(self, pool: Pool<K, V>, visit: fn(K, V) fails E)
+pub fn Table.each<K: Hashed, V: Owned + Copy, E>(self, store: Store<K, V>, visit: fn(K, V) fails E)
     fails E {
-  for turn in 0..@directory.size {
-    for slot in pool.slots_of(@directory[scattered(turn, @directory.size)]) {
+  for turn in 0..@page_count {
+    for slot in store.pool.slots_of(
+      store.forest.page_at(@directory, scattered(turn, @page_count))
+    ) {
       if slot is some(entry) { visit(entry.key, entry.value) }
     }
   }
@@ -115,104 +119,122 @@ pub fn scattered(turn: Int, page_count: Size) -> Int {
 }
 
 // Grows now, if that's needed for `more` entries to be added without growing.
-pub fn Table.reserve(edit self, edit pool: Pool<K, V>, more: Size) {
-  var page_count = @directory.size
-  while max_size(page_count << pool.page_bits) < @size + more { page_count *= 2 }
-  if page_count > @directory.size { @grow(edit pool, page_count) }
+pub fn Table.reserve(edit self, edit store: Store<K, V>, more: Size) {
+  var page_count = @page_count
+  while max_size(page_count << store.pool.page_bits) < @size + more { page_count *= 2 }
+  if page_count > @page_count { @grow(edit store, page_count) }
 }
 
 // The most entries that this many slots may hold. Some stay vacant, so every search ends.
 fn max_size(slot_count: Int) -> Int { slot_count / 4 * 3 }
 
-// Moves every entry to a new directory. Each old page is let go as soon as it's been read, so the
-// two arrays are never both in memory in full.
-fn Table.grow(edit self, edit pool: Pool<K, V>, page_count: Size) {
-  before = replace(edit self, Table.new(edit pool, page_count))
-  for page in before.directory {
-    for slot in take pool.take_slots(page) {
-      if take slot is some(entry) { @add_absent(edit pool, entry.key.hash(0), entry) }
-    }
+// Lengthens the array, and moves the entries to their new homes one page at a time.
+//
+// A group's entries can only go to groups that no other sends any to, so they all fit. Those that
+// had passed their home would spoil that, so they wait until the end.
+fn Table.grow(edit self, edit store: Store<K, V>, page_count: Size) {
+  (old_page_count, old_slot_count) = (@page_count, @slot_count(store))
+  store.forest.widen(edit @directory, page_count)
+  @page_count = page_count
+
+  var at_home = List<(u64, Entry<K, V>)>(), waiting = List<(u64, Entry<K, V>)>()
+  for index in 0..old_page_count {
+    if store.forest.page_at(@directory, index) == pages.blank { continue }
+    start = index << store.pool.page_bits
+    edit page = store.forest.edit_page(edit store.pool, edit @directory, index)
+    store.pool.drain(replace(edit page, pages.blank), (offset, take entry) => {
+      hash = entry.key.hash(0)
+      is_at_home = group_of(Int.wrap(hash) & (old_slot_count - 1)) == group_of(start + offset)
+      if is_at_home { at_home.push((hash, entry)) } else { waiting.push((hash, entry)) }
+    })
+
+    while take at_home.pop() is some((hash, entry)) { @add_absent(edit store, hash, entry) }
   }
+
+  for (hash, entry) in take waiting { @add_absent(edit store, hash, entry) }
 }
 
-// Adds an entry whose key isn't in the table, which must have room for it.
-inline fn Table.add_absent(edit self, edit pool: Pool<K, V>, hash: u64, take entry: Entry<K, V>) {
-  var group = @home(pool, hash)
+// Gives a slot to an entry whose key isn't in the table, which must have room for it.
+inline fn Table.add_absent(edit self, edit store: Store<K, V>, hash: u64, take entry: Entry<K, V>) {
+  var group = @home(store, hash)
   loop {
-    if tags.vacant(@tags_at(pool, group)).first() is some(lane) {
-      _ = @replace_slot(edit pool, group + lane, tags.of_hash(hash), entry)
-      @size += 1
+    if tags.vacant(@tags_at(store, group)).first() is some(lane) {
+      _ = @replace_slot(edit store, group + lane, tags.of_hash(hash), entry)
       return
     }
 
-    group = @next_group(pool, group)
+    group = @next_group(store, group)
   }
 }
 
-inline fn Table.search(self, pool: Pool<K, V>, key: K, hash: u64) -> Search<V> {
-  from pool
+inline fn Table.search(self, store: Store<K, V>, key: K, hash: u64) -> Search<V> {
+  from store
 
-  var group = @home(pool, hash)
+  var group = @home(store, hash)
   loop {
-    page = @directory[group >> pool.page_bits]
-    offset = pool.offset_of(group)
-    slots = pool.slots_of(page)
+    page = @page_of(store, group)
+    offset = store.pool.offset_of(group)
+    slots = store.pool.slots_of(page)
 
     // Groups fill from the front, so the entry is likely to be here. This fetches it beside the
     // tags.
     slots.prefetch(offset)
     slots.prefetch(offset + 3)
-    word = pool.tags_at(page, offset)
+    word = store.pool.tags_at(page, offset)
     for lane in tags.matching(word, tags.of_hash(hash)) {
       entry = slots[offset + lane] else panic("a slot with a tag has no entry")
       if entry.key == key { return :found(group + lane, entry.value) }
     }
 
     if tags.vacant(word).first() is some(lane) { return :vacant(group + lane) }
-    group = @next_group(pool, group)
+    group = @next_group(store, group)
   }
 }
 
 // Slots are numbered across the whole array, and a group goes by the number of its first slot.
 
-fn Table.slot_count(self, pool: Pool<K, V>) -> Int { @directory.size << pool.page_bits }
+fn Table.slot_count(self, store: Store<K, V>) -> Int { @page_count << store.pool.page_bits }
 
-fn Table.home(self, pool: Pool<K, V>, hash: u64) -> Int {
-  Int.wrap(hash) & (@slot_count(pool) - group_size)
+inline fn Table.page_of(self, store: Store<K, V>, slot: Int) -> PageId {
+  store.forest.page_at(@directory, slot >> store.pool.page_bits)
 }
 
-fn Table.next_group(self, pool: Pool<K, V>, group: Int) -> Int {
-  (group + group_size) & (@slot_count(pool) - 1)
+fn Table.home(self, store: Store<K, V>, hash: u64) -> Int {
+  Int.wrap(hash) & (@slot_count(store) - group_size)
+}
+
+fn Table.next_group(self, store: Store<K, V>, group: Int) -> Int {
+  (group + group_size) & (@slot_count(store) - 1)
 }
 
 fn group_of(slot: Int) -> Int { slot & ~(group_size - 1) }
 
 // How many slots a search goes forward to get from one to the other.
-fn Table.distance(self, pool: Pool<K, V>, from: Int, to: Int) -> Int {
-  (to - from) & (@slot_count(pool) - 1)
+fn Table.distance(self, store: Store<K, V>, from: Int, to: Int) -> Int {
+  (to - from) & (@slot_count(store) - 1)
 }
 
-fn Table.tags_at(self, pool: Pool<K, V>, group: Int) -> u64 {
-  pool.tags_at(@directory[group >> pool.page_bits], pool.offset_of(group))
+fn Table.tags_at(self, store: Store<K, V>, group: Int) -> u64 {
+  store.pool.tags_at(@page_of(store, group), store.pool.offset_of(group))
 }
 
 // The entry in a slot whose tag says that it has one.
-fn Table.entry_at(self, pool: Pool<K, V>, slot: Int) -> read Entry<K, V> {
-  from pool
+fn Table.entry_at(self, store: Store<K, V>, slot: Int) -> read Entry<K, V> {
+  from store
 
-  slots = pool.slots_of(@directory[slot >> pool.page_bits])
-  slots[pool.offset_of(slot)] else panic("a slot with a tag has no entry")
+  slots = store.pool.slots_of(@page_of(store, slot))
+  slots[store.pool.offset_of(slot)] else panic("a slot with a tag has no entry")
 }
 
 // Every write goes through here, and copies the slot's page first if that's shared.
 inline fn Table.replace_slot(
   edit self,
-  edit pool: Pool<K, V>,
+  edit store: Store<K, V>,
   slot: Int,
   tag: u8,
   take entry: Entry<K, V>?,
 ) -> Entry<K, V>? {
-  edit page = @directory[slot >> pool.page_bits]
-  page = pool.unshare(page)
-  pool.replace_slot(page, pool.offset_of(slot), tag, entry)
+  edit page = store.forest.edit_page(edit store.pool, edit @directory, slot >> store.pool.page_bits)
+  page = store.pool.unshare(page)
+  store.pool.replace_slot(page, store.pool.offset_of(slot), tag, entry)
 }

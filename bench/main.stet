@@ -1,5 +1,5 @@
 // Times a ForkMap beside the built-in Map. It takes the number of entries and the page size, which
-// are a million and 256 if they're left out.
+// are a million and 8 if they're left out.
 
 import forkmap { Branch, ForkMap, PageSize }
 import splitmix
@@ -102,7 +102,7 @@ fn argument(index: Int, default: Int) -> Int {
 
 fn main() {
   count = argument(0, 1_000_000)
-  page_size = PageSize.of(argument(1, 256)) else fail Usage {}
+  page_size = PageSize.of(argument(1, 8)) else fail Usage {}
   if count < 1 { fail Usage {} }
   time_fork_map(count, page_size)
   time_built_in_map(count)

@@ -1,0 +1,207 @@
+// Page directories, as trees whose nodes are counted and copied on write, just as pages are.
+//
+// A node has 64 children. In a leaf they're pages, and higher up they're nodes. So a write copies
+// one short path, however many pages there are, and a diff skips a shared node with all below it.
+
+import masks
+import ./pages { PageId, Pool }
+
+type NodeId = u32
+
+const node_bits = 6
+const node_size = 1 << node_bits
+
+// A node whose children are all blank. It's never counted, freed or written.
+const blank: NodeId = 0
+
+// Holds one reference to its root. A page's index, shifted right by `shift`, picks the root's
+// child.
+pub type Tree { root: NodeId = blank, shift: Int where 0 <= it < 60 = 0 }
+
+// The pages that two directories have at one index.
+pub data PagePair { before: PageId, after: PageId }
+
+pub type Forest {
+  nodes: List<[u32; node_size]>,
+  // How many trees and nodes hold each node.
+  references: List<u32>,
+  free: List<NodeId>,
+}
+
+pub fn Forest.new() -> Forest {
+  Forest { nodes: [[0; node_size]], references: [0], free: [] }
+}
+
+// A tree with room for 64 pages, which are all blank.
+pub fn Tree.new() -> Tree { Tree {} }
+
+// The number of nodes that are in use, apart from the blank one.
+pub fn Forest.node_count(self) -> Int { @nodes.size - @free.size - 1 }
+
+pub inline fn Forest.page_at(self, tree: Tree, index: Int) -> PageId {
+  var node = tree.root, shift: Int = tree.shift
+  while shift > 0 {
+    node = @nodes[node][child_at(index, shift)]
+    shift -= node_bits
+  }
+
+  @nodes[node][child_at(index, 0)]
+}
+
+fn child_at(index: Int, shift: Int) -> Int { (index >> shift) & (node_size - 1) }
+
+// Returns another tree with the same pages.
+pub fn Forest.share(edit self, tree: Tree) -> Tree {
+  if tree.root != blank { @references[tree.root] += 1 }
+  tree
+}
+
+// Ends a tree, and frees the nodes and pages that nothing else holds.
+pub fn Forest.release<K: Owned + Copy, V: Owned + Copy>(
+  edit self,
+  edit pool: Pool<K, V>,
+  tree: Tree,
+) {
+  if @drop_reference(tree.root) { @free_node(edit pool, tree.root, tree.shift) }
+}
+
+// Returns whether that was the last one.
+fn Forest.drop_reference(edit self, node: NodeId) -> Bool {
+  if node == blank { return false }
+  @references[node] -= 1
+  @references[node] == 0
+}
+
+fn Forest.free_node<K: Owned + Copy, V: Owned + Copy>(
+  edit self,
+  edit pool: Pool<K, V>,
+  node: NodeId,
+  shift: Int,
+) {
+  if shift == 0 {
+    pool.release(@nodes[node])
+  } else {
+    for child in copy @nodes[node] {
+      if @drop_reference(child) { @free_node(edit pool, child, shift - node_bits) }
+    }
+  }
+
+  @free.push(node)
+}
+
+// Adds levels above the root until there's room for this many pages. The new ones are blank.
+pub fn Forest.widen(edit self, edit tree: Tree, page_count: Size) {
+  while (page_count - 1) >> tree.shift >= node_size {
+    if tree.root != blank {
+      root = @add_node(blank)
+      @nodes[root][0] = tree.root
+      tree.root = root
+    }
+
+    tree.shift += node_bits
+  }
+}
+
+// The tree's reference to one page, to be replaced. This first copies the shared nodes above it.
+pub fn Forest.edit_page<K: Owned + Copy, V: Owned + Copy>(
+  edit self,
+  edit pool: Pool<K, V>,
+  edit tree: Tree,
+  index: Int,
+) -> edit PageId {
+  from self
+
+  if @references[tree.root] != 1 { tree.root = @copy_node(edit pool, tree.root, tree.shift) }
+  var node = tree.root, shift: Int = tree.shift
+  while shift > 0 {
+    at = child_at(index, shift)
+    shift -= node_bits
+    var child = @nodes[node][at]
+    if @references[child] != 1 {
+      child = @copy_node(edit pool, child, shift)
+      @nodes[node][at] = child
+    }
+
+    node = child
+  }
+
+  @nodes[node][child_at(index, 0)]
+}
+
+// Trades a reference to a shared node for the only reference to a copy of it.
+fn Forest.copy_node<K: Owned + Copy, V: Owned + Copy>(
+  edit self,
+  edit pool: Pool<K, V>,
+  node: NodeId,
+  shift: Int,
+) -> NodeId {
+  if node == blank { return @add_node(blank) }
+  @references[node] -= 1
+  if shift == 0 {
+    pool.share(@nodes[node])
+  } else {
+    for child in @nodes[node] {
+      if child != blank { @references[child] += 1 }
+    }
+  }
+
+  @add_node(node)
+}
+
+// Adds a node with the same children as another, and leaves counting those to the caller.
+fn Forest.add_node(edit self, original: NodeId) -> NodeId {
+  node = @free.pop() else {
+    @nodes.push([0; node_size])
+    @references.push(0)
+    u32.of(@nodes.size - 1) else panic("a map can't have more than 2^32 directory nodes")
+  }
+
+  @nodes[node] = @nodes[original]
+  @references[node] = 1
+  node
+}
+
+// Lists the pages at each index where two trees differ, in order. Past its end, a tree is blank.
+pub fn Forest.differing_pages(self, before: Tree, after: Tree) -> List<PagePair> {
+  var pairs = List<PagePair>()
+  @compare(before, after, edit pairs)
+  pairs
+}
+
+fn Forest.compare(self, before: Tree, after: Tree, edit pairs: List<PagePair>) {
+  if before.shift != after.shift {
+    shift = max(before.shift, after.shift)
+    for at in 0..node_size {
+      @compare(@subtree(before, shift, at), @subtree(after, shift, at), edit pairs)
+    }
+
+    return
+  }
+
+  if before.root == after.root { return }
+  var differing = differing_children(@nodes[before.root], @nodes[after.root])
+  while differing != 0 {
+    at = masks.first_set_bit(differing)
+    differing = masks.clear_first_set_bit(differing)
+    (was, now) = (@nodes[before.root][at], @nodes[after.root][at])
+    if before.shift == 0 {
+      pairs.push(PagePair { before: was, after: now })
+    } else {
+      shift = before.shift - node_bits
+      @compare(Tree { root: was, shift }, Tree { root: now, shift }, edit pairs)
+    }
+  }
+}
+
+// One child of the root that a tree would have if it were widened to `shift`.
+fn Forest.subtree(self, tree: Tree, shift: Int, at: Int) -> Tree {
+  if tree.shift == shift {
+    return Tree { root: @nodes[tree.root][at], shift: shift - node_bits }
+  }
+
+  if at == 0 { tree } else { Tree { root: blank, shift: shift - node_bits } }
+}
+
+simd fn differing_children(a: [u32; node_size], b: [u32; node_size]) -> u64 {
+  masks.bitmask_x64(at => a[at] != b[at])
+}

@@ -1,0 +1,37 @@
+// Gives the tree a page of its own at this index, and returns it.
+fn Forest.write(edit self, edit pool: Pool<Int, Int>, edit tree: Tree, index: Int) -> PageId {
+  edit page = @edit_page(edit pool, edit tree, index)
+  page = pool.unshare(page)
+  page
+}
+
+test "a write copies one path, and a release frees what no other tree holds" {
+  var forest = Forest.new(), pool = Pool<Int, Int>.new(8), tree = Tree.new()
+  forest.widen(edit tree, 1 << 18)
+  for index in [0, 64, 200_000] { _ = forest.write(edit pool, edit tree, index) }
+  expect forest.node_count() == 6 and pool.page_count() == 3
+
+  var other = forest.share(tree)
+  page = forest.write(edit pool, edit other, 64)
+  expect forest.node_count() == 9 and pool.page_count() == 4
+  expect forest.differing_pages(tree, other)
+    == [PagePair { before: forest.page_at(tree, 64), after: page }]
+
+  forest.release(edit pool, tree)
+  expect forest.node_count() == 6 and pool.page_count() == 3
+  forest.release(edit pool, other)
+  expect forest.node_count() == 0 and pool.page_count() == 0
+}
+
+test "a widened tree keeps its pages, and can be compared with a lower one" {
+  page_count = each(65, 4096, 4097, 1 << 30)
+  var forest = Forest.new(), pool = Pool<Int, Int>.new(8), low = Tree.new()
+  first = forest.write(edit pool, edit low, 63)
+  var high = forest.share(low)
+  forest.widen(edit high, page_count)
+  last = forest.write(edit pool, edit high, page_count - 1)
+  expect forest.page_at(high, 63) == first and forest.page_at(high, page_count - 1) == last
+  expect forest.page_at(high, 0) == pages.blank
+  expect forest.differing_pages(low, high) == [PagePair { before: pages.blank, after: last }]
+  expect forest.differing_pages(high, low) == [PagePair { before: last, after: pages.blank }]
+}
