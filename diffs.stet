@@ -15,7 +15,7 @@ pub fn between<K: Hashed, V: Owned + Copy>(
   is_same: fn(V, V) -> Bool,
 ) -> List<Difference<K, V>> {
   var found = List<Difference<K, V>>()
-  pairs = store.forest.differing_pages(before.directory, after.directory)
+  pairs = store.differing_pages(before.directory, after.directory)
   turn_count = 1 << u64(max(pairs.size - 1, 0)).bit_width()
   for turn in 0..turn_count {
     pair = pairs.get(tables.scattered(turn, turn_count)) else continue

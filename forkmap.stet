@@ -9,7 +9,6 @@ import ./hashing { Hashed }
 import ./merge_rule
 import ./pages { Pool }
 import ./tables { Store, Table }
-import ./trees { Forest }
 
 // The number of slots in a page, which is a power of two from 8 up.
 pub type PageSize = pages.PageSize
@@ -43,15 +42,11 @@ pub type ForkMap<K: Hashed, V: Owned + Copy> {
 
 // Makes a map with no branches yet.
 pub fn ForkMap.new(page_size: PageSize = 8) -> ForkMap<K, V> {
-  ForkMap {
-    store: Store { pool: Pool.new(page_size), forest: Forest.new() },
-    places: [],
-    vacant: [],
-  }
+  ForkMap { store: Store<K, V>.new(Pool.new(page_size)), places: [], vacant: [] }
 }
 
 // Starts a branch that has no entries.
-pub fn ForkMap.new_branch(edit self) -> Branch { @add_branch(Table.new()) }
+pub fn ForkMap.new_branch(edit self) -> Branch { @add_branch(Table.new(edit @store)) }
 
 // Starts a branch with the same entries as another. It shares their pages, and copies none.
 pub fn ForkMap.fork(edit self, branch: Branch) -> Branch {
@@ -60,7 +55,7 @@ pub fn ForkMap.fork(edit self, branch: Branch) -> Branch {
 
 // Ends a branch, and frees the pages that no other branch has. Dropping the map ends them all.
 pub fn ForkMap.release(edit self, branch: Branch) {
-  table_of(@places, branch).release(edit @store)
+  @store.release(table_of(@places, branch).directory)
   @places[branch.index] = Place { generation: branch.generation + 1, table: none }
   @vacant.push(branch.index)
 }
@@ -161,7 +156,7 @@ pub fn ForkMap.merge_by(
   // Their changes are made key by key. Taking one of their pages whole wouldn't be safe, even where
   // we left it alone, since one of our entries may rely on that page being full.
   changes = @diff_by(base, theirs, is_same)
-  merged = @fork(ours)
+  merged = @add_branch(table_of(@places, ours).fork_once(edit @store))
   var conflicts = Map<K, Conflict<V>>()
   for change in take changes {
     Difference { key, before, after } = take change

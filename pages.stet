@@ -85,15 +85,17 @@ pub fn Pool.drain(edit self, page: PageId, receive: fn(Int, take Entry<K, V>)) {
 
 // Trades a reference to a page for the only reference to a page with the same contents.
 pub inline fn Pool.unshare(edit self, page: PageId) -> PageId {
-  if @references[page] == 1 { page } else { @copy_page(page) }
+  if @references[page] == 1 { return page }
+  if page != blank { @references[page] -= 1 }
+  @copy_page(page)
 }
 
-fn Pool.copy_page(edit self, page: PageId) -> PageId {
+// Returns the only reference to a new page with the same contents.
+pub fn Pool.copy_page(edit self, page: PageId) -> PageId {
   new_page = @free.pop() else { @add_page() }
   @tags.copy_items(@tags_index(page, 0), @tags_index(new_page, 0), @page_size() / group_size)
   @slots[new_page] = copy @slots[page]
   @references[new_page] = 1
-  if page != blank { @references[page] -= 1 }
   new_page
 }
 

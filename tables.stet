@@ -4,16 +4,16 @@
 // of the array, and every group that it passed on the way is full. So a search stops at the first
 // group that has a vacancy.
 
+import ./directories { Directories, DirectoryId }
 import ./hashing { Hashed }
-import ./pages { Entry, PageId, Pool }
+import ./pages { Entry, PageId }
 import ./tags { group_size }
-import ./trees { Forest, Tree }
 
 // What all the tables of one map share.
-pub data Store<K: Hashed, V: Owned + Copy> { pool: Pool<K, V>, forest: Forest }
+pub type Store<K: Hashed, V: Owned + Copy> = Directories<K, V>
 
 pub type Table<K: Hashed, V: Owned + Copy> {
-  pub readonly directory: Tree,
+  pub readonly directory: DirectoryId,
   // This is a power of two.
   page_count: Size = 1,
   pub readonly size: Size = 0,
@@ -22,15 +22,16 @@ pub type Table<K: Hashed, V: Owned + Copy> {
 // Where a search ended: at the key's slot, or at the one that it would be given.
 type Search<V> = found(Int, read V) | vacant(Int)
 
-pub fn Table.new() -> Table<K, V> { Table { directory: Tree.new() } }
+pub fn Table.new(edit store: Store<K, V>) -> Table<K, V> { Table { directory: store.add() } }
 
-// Makes a table with the same entries. A plain copy would hold pages that hadn't been counted.
+// Makes a table with the same entries. A plain copy would share its directory.
 pub fn Table.fork(self, edit store: Store<K, V>) -> Table<K, V> {
-  Table { ..self, directory: store.forest.share(@directory) }
+  Table { ..self, directory: store.fork(@directory) }
 }
 
-pub fn Table.release(self, edit store: Store<K, V>) {
-  store.forest.release(edit store.pool, @directory)
+// Like `fork`, for a table that isn't likely to be forked again.
+pub fn Table.fork_once(self, edit store: Store<K, V>) -> Table<K, V> {
+  Table { ..self, directory: store.fork_as_it_is(@directory) }
 }
 
 pub fn Table.get(self, store: Store<K, V>, key: K) -> read V? {
@@ -99,9 +100,7 @@ fn Table.close_gap(edit self, edit store: Store<K, V>, first_gap: Int) {
 pub fn Table.each<K: Hashed, V: Owned + Copy, E>(self, store: Store<K, V>, visit: fn(K, V) fails E)
     fails E {
   for turn in 0..@page_count {
-    for slot in store.pool.slots_of(
-      store.forest.page_at(@directory, scattered(turn, @page_count))
-    ) {
+    for slot in store.pool.slots_of(store.page_at(@directory, scattered(turn, @page_count))) {
       if slot is some(entry) { visit(entry.key, entry.value) }
     }
   }
@@ -134,15 +133,15 @@ fn max_size(slot_count: Int) -> Int { slot_count / 4 * 3 }
 // had passed their home would spoil that, so they wait until the end.
 fn Table.grow(edit self, edit store: Store<K, V>, page_count: Size) {
   (old_page_count, old_slot_count) = (@page_count, @slot_count(store))
-  store.forest.widen(edit @directory, page_count)
+  store.widen(@directory, page_count)
   @page_count = page_count
 
   var at_home = List<(u64, Entry<K, V>)>(), waiting = List<(u64, Entry<K, V>)>()
   for index in 0..old_page_count {
-    if store.forest.page_at(@directory, index) == pages.blank { continue }
+    if store.page_at(@directory, index) == pages.blank { continue }
     start = index << store.pool.page_bits
-    edit page = store.forest.edit_page(edit store.pool, edit @directory, index)
-    store.pool.drain(replace(edit page, pages.blank), (offset, take entry) => {
+    page = store.take_page(@directory, index)
+    store.pool.drain(page, (offset, take entry) => {
       hash = entry.key.hash(0)
       is_at_home = group_of(Int.wrap(hash) & (old_slot_count - 1)) == group_of(start + offset)
       if is_at_home { at_home.push((hash, entry)) } else { waiting.push((hash, entry)) }
@@ -196,7 +195,7 @@ inline fn Table.search(self, store: Store<K, V>, key: K, hash: u64) -> Search<V>
 fn Table.slot_count(self, store: Store<K, V>) -> Int { @page_count << store.pool.page_bits }
 
 inline fn Table.page_of(self, store: Store<K, V>, slot: Int) -> PageId {
-  store.forest.page_at(@directory, slot >> store.pool.page_bits)
+  store.page_at(@directory, slot >> store.pool.page_bits)
 }
 
 fn Table.home(self, store: Store<K, V>, hash: u64) -> Int {
@@ -234,7 +233,6 @@ inline fn Table.replace_slot(
   tag: u8,
   take entry: Entry<K, V>?,
 ) -> Entry<K, V>? {
-  edit page = store.forest.edit_page(edit store.pool, edit @directory, slot >> store.pool.page_bits)
-  page = store.pool.unshare(page)
+  page = store.own_page(@directory, slot >> store.pool.page_bits)
   store.pool.replace_slot(page, store.pool.offset_of(slot), tag, entry)
 }

@@ -161,18 +161,22 @@ fn Forest.add_node(edit self, original: NodeId) -> NodeId {
   node
 }
 
-// Lists the pages at each index where two trees differ, in order. Past its end, a tree is blank.
-pub fn Forest.differing_pages(self, before: Tree, after: Tree) -> List<PagePair> {
-  var pairs = List<PagePair>()
-  @compare(before, after, edit pairs)
-  pairs
+// Calls `visit` with each index where two trees differ, in order. Past its end, a tree is blank.
+pub fn Forest.each_difference(self, before: Tree, after: Tree, visit: fn(Int, PagePair)) {
+  @compare(before, after, 0, visit)
 }
 
-fn Forest.compare(self, before: Tree, after: Tree, edit pairs: List<PagePair>) {
+// These are the parts of two trees that begin at index `start`.
+fn Forest.compare(self, before: Tree, after: Tree, start: Int, visit: fn(Int, PagePair)) {
   if before.shift != after.shift {
     shift = max(before.shift, after.shift)
     for at in 0..node_size {
-      @compare(@subtree(before, shift, at), @subtree(after, shift, at), edit pairs)
+      @compare(
+        @subtree(before, shift, at),
+        @subtree(after, shift, at),
+        start + (at << shift),
+        visit,
+      )
     }
 
     return
@@ -184,11 +188,12 @@ fn Forest.compare(self, before: Tree, after: Tree, edit pairs: List<PagePair>) {
     at = masks.first_set_bit(differing)
     differing = masks.clear_first_set_bit(differing)
     (was, now) = (@nodes[before.root][at], @nodes[after.root][at])
+    index = start + (at << before.shift)
     if before.shift == 0 {
-      pairs.push(PagePair { before: was, after: now })
+      visit(index, PagePair { before: was, after: now })
     } else {
       shift = before.shift - node_bits
-      @compare(Tree { root: was, shift }, Tree { root: now, shift }, edit pairs)
+      @compare(Tree { root: was, shift }, Tree { root: now, shift }, index, visit)
     }
   }
 }

@@ -5,6 +5,17 @@ fn Forest.write(edit self, edit pool: Pool<Int, Int>, edit tree: Tree, index: In
   page
 }
 
+fn Forest.differing_pages(self, before: Tree, after: Tree) -> List<PagePair> {
+  var pairs = List<PagePair>()
+  @each_difference(before, after, (index, pair) => {
+    expect pair.before == pages.blank or pair.before == @page_at(before, index)
+    expect pair.after == pages.blank or pair.after == @page_at(after, index)
+    pairs.push(pair)
+  })
+
+  pairs
+}
+
 test "a write copies one path, and a release frees what no other tree holds" {
   var forest = Forest.new(), pool = Pool<Int, Int>.new(8), tree = Tree.new()
   forest.widen(edit tree, 1 << 18)

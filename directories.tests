@@ -1,0 +1,65 @@
+// Compares directories with the plain version, which is a list of page ids for each.
+
+import random
+
+const page_count = 128
+
+type Twin { id: DirectoryId, pages: List<PageId> }
+
+fn expect_exact_pages(directories: Directories<Int, Int>, twins: [Twin]) {
+  var seen = Set.of([pages.blank])
+  for twin in twins {
+    expect List.filled_by(page_count, index => directories.page_at(twin.id, index)) == twin.pages
+    seen.extend(twin.pages)
+  }
+
+  expect directories.pool.page_count() == seen.size - 1
+}
+
+test "the pages in use are exactly those that some directory can see" (seed: u64) {
+  var rng = random.new(seed), directories = Directories.new(Pool<Int, Int>.new(8))
+  root = directories.add()
+  directories.widen(root, page_count)
+  var twins: List<Twin> = [Twin { id: root, pages: List.filled(page_count, pages.blank) }]
+  for _ in 0..120 {
+    at = rng.below(twins.size)
+    id = twins[at].id
+    match rng.below(10) {
+      0..=1 => twins.push(Twin { id: directories.fork(id), pages: twins[at].pages })
+      2 => twins.push(Twin { id: directories.fork_as_it_is(id), pages: twins[at].pages })
+      3..=5 if twins.size > 1 => directories.release(twins.swap_remove(at).id)
+      else => {
+        // Most writes go to the same few pages, and now and then a run overfills the patches.
+        start = 21 * rng.below(3)
+        for index in start..start + if rng.below(30) == 0 { max_patches + 2 } else { 1 } {
+          (was, now) = (twins[at].pages[index], directories.own_page(id, index))
+          is_shared = twins.count(twin => twin.pages[index] == was) > 1
+          expect (now != was) == (is_shared or was == pages.blank)
+          twins[at].pages[index] = now
+        }
+      }
+    }
+
+    expect_exact_pages(directories, twins)
+    (before, after) = (rng.below(twins.size), rng.below(twins.size))
+    pairs = List.filled_by(page_count, index => {
+      PagePair { before: twins[before].pages[index], after: twins[after].pages[index] }
+    })
+
+    expected = pairs.filter(pair => pair.before != pair.after)
+    found = directories.differing_pages(twins[before].id, twins[after].id)
+    expect found.size == expected.size and Set.of(found) == Set.of(expected)
+  }
+
+  for twin in twins { directories.release(twin.id) }
+  expect directories.pool.page_count() == 0 and directories.forest.node_count() == 0
+}
+
+test "a fork that's written and released copies no node" {
+  var directories = Directories.new(Pool<Int, Int>.new(8))
+  parent = directories.add()
+  _ = directories.own_page(parent, 5)
+  trials = List.filled_by(3, _ => directories.fork(parent))
+  for trial in trials { _ = directories.own_page(trial, 5) }
+  expect directories.forest.node_count() == 1 and directories.pool.page_count() == 4
+}
