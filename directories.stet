@@ -104,19 +104,19 @@ pub inline fn Directories.page_at(self, id: DirectoryId, index: Int) -> PageId {
 pub fn Directories.own_page(edit self, id: DirectoryId, index: Int) -> PageId {
   if @all[id].find_patch(index) is some(at) {
     edit patch = @all[id].patches[at]
-    patch.page = @pool.unshare(patch.page)
+    patch.page = @pool.unshare(patch.page, index)
     return patch.page
   }
 
   if @may_patch(id, index) {
-    page = @pool.copy_page(@forest.page_at(@all[id].tree, index))
+    page = @pool.copy_page(@forest.page_at(@all[id].tree, index), index)
     @all[id].add_patch(Patch { index, page })
     return page
   }
 
   @settle(id)
   edit page = @forest.edit_page(edit @pool, edit @all[id].tree, index)
-  page = @pool.unshare(page)
+  page = @pool.unshare(page, index)
   page
 }
 

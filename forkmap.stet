@@ -50,7 +50,7 @@ pub fn ForkMap.new_branch(edit self) -> Branch { @add_branch(Table.new(edit @sto
 
 // Starts a branch with the same entries as another. It shares their pages, and copies none.
 pub fn ForkMap.fork(edit self, branch: Branch) -> Branch {
-  @add_branch(table_of(@places, branch).fork(edit @store))
+  @add_branch(table_of(edit @places, branch).fork(edit @store))
 }
 
 // Ends a branch, and frees the pages that no other branch has. Dropping the map ends them all.
@@ -156,7 +156,7 @@ pub fn ForkMap.merge_by(
   // Their changes are made key by key. Taking one of their pages whole wouldn't be safe, even where
   // we left it alone, since one of our entries may rely on that page being full.
   changes = @diff_by(base, theirs, is_same)
-  merged = @add_branch(table_of(@places, ours).fork_once(edit @store))
+  merged = @add_branch(table_of(edit @places, ours).fork_once(edit @store))
   var conflicts = Map<K, Conflict<V>>()
   for change in take changes {
     Difference { key, before, after } = take change

@@ -3,7 +3,12 @@
 //
 // The pool does its own counting, because a diff has to see at a glance that two branches hold the
 // same page. Two ids can be compared like that, where two Frozen values compare by their contents.
+//
+// A read of a large map mostly waits for memory. So the first page to be written at index n of a
+// directory is given the id n + 1 if that's free, and a search fetches that page while it's still
+// asking the directory. This is only a guess, and no answer depends on it.
 
+import ./free_pages { FreePages }
 import ./tags { group_size }
 
 pub type PageId = u32
@@ -19,105 +24,146 @@ pub const blank: PageId = 0
 
 pub type Pool<K: Owned + Copy, V: Owned + Copy> {
   pub readonly page_bits: Int where 3 <= it < 63,
-  // The tags of all the pages, end to end. They're apart from the slots so that they stay in cache.
+  // The tags and the slots of all the pages, end to end. A slot's *position* is its index here. The
+  // tags are apart from the slots so that they stay in cache.
   tags: List<u64>,
-  slots: List<List<Entry<K, V>?>>,
-  references: List<Size>,
-  free: List<PageId>,
+  pub readonly slots: List<Entry<K, V>?>,
+  references: List<u32>,
+  free: FreePages,
 }
 
 pub fn Pool.new(page_size: PageSize) -> Pool<K, V> {
   Pool {
     page_bits: page_size.trailing_zeros(),
     tags: List.filled(page_size / group_size, 0),
-    slots: [List.filled(page_size, none)],
+    slots: List.filled(page_size, none),
     references: [0],
-    free: [],
+    free: FreePages.new(),
   }
 }
 
 pub fn Pool.page_size(self) -> Int { 1 << @page_bits }
 
-// Where a slot of a whole array is within its page.
-pub fn Pool.offset_of(self, slot: Int) -> Int { slot & (@page_size() - 1) }
-
 // The number of pages that are in use, apart from the blank one.
-pub fn Pool.page_count(self) -> Int { @slots.size - @free.size - 1 }
+pub fn Pool.page_count(self) -> Int { @references.size - @free.size - 1 }
 
-// The tags of the group that the slot at `offset` belongs to.
-pub fn Pool.tags_at(self, page: PageId, offset: Int) -> u64 { @tags[@tags_index(page, offset)] }
+// The position of a page's first slot.
+pub fn Pool.start_of(self, page: PageId) -> Int { Int(page) << @page_bits }
 
-fn Pool.tags_index(self, page: PageId, offset: Int) -> Int {
-  ((Int(page) << @page_bits) + offset) >> 3
+// The position of a slot of a whole array, given the page that it's in.
+pub fn Pool.position_of(self, page: PageId, slot: Int) -> Int {
+  @start_of(page) | (slot & (@page_size() - 1))
 }
 
-pub fn Pool.slots_of(self, page: PageId) -> [Entry<K, V>?] { @slots[page] }
+// Where a slot of a whole array is if its page has the id that goes with its index.
+pub fn Pool.likely_position(self, slot: Int) -> Int { slot + @page_size() }
+
+// The tags of the group that the slot at this position belongs to.
+pub fn Pool.tags_at(self, position: Int) -> u64 { @tags[position >> 3] }
+
+pub fn Pool.slots_of(self, page: PageId) -> [Entry<K, V>?] { @slots.chunk(page, @page_size()) }
+
+// Starts fetching a slot and its tags.
+pub inline fn Pool.prefetch_slot(self, position: Int) {
+  @tags.prefetch(position >> 3)
+  @slots.prefetch(position)
+}
+
+// Starts fetching all of a slot's group.
+pub inline fn Pool.prefetch_group(self, position: Int) {
+  @tags.prefetch(position >> 3)
+  for lane in 0..group_size { @slots.prefetch((position & ~(group_size - 1)) + lane) }
+}
 
 // Adds a reference to each of these pages.
-pub fn Pool.share(edit self, pages: [PageId]) {
+pub inline fn Pool.share(edit self, pages: [PageId]) {
   for page in pages {
     if page != blank { @references[page] += 1 }
   }
 }
 
 // Gives up a reference to each of these pages, and frees those that have no other.
-pub fn Pool.release(edit self, pages: [PageId]) {
+pub inline fn Pool.release(edit self, pages: [PageId]) {
   for page in pages {
     if page == blank { continue }
     @references[page] -= 1
-    if @references[page] == 0 {
-      @slots[page] = []
-      @free.push(page)
-    }
+    if @references[page] == 0 { @free_page(page) }
   }
+}
+
+fn Pool.free_page(edit self, page: PageId) {
+  for edit slot in @slots.chunk(page, @page_size()) { slot = none }
+  @free.add(page)
 }
 
 // Gives up a reference to a page, and hands out each of its entries with its offset. They're copied
 // only if the page is still in use.
 pub fn Pool.drain(edit self, page: PageId, receive: fn(Int, take Entry<K, V>)) {
-  own_page = @unshare(page)
-  for offset, edit slot in @slots[own_page] {
-    if take slot.take() is some(entry) { receive(offset, entry) }
+  is_shared = @references[page] != 1
+  for offset, edit slot in @slots.chunk(page, @page_size()) {
+    entry = if is_shared { copy slot } else { slot.take() }
+    if take entry is some(found) { receive(offset, found) }
   }
 
-  @release([own_page])
+  @release([page])
 }
 
-// Trades a reference to a page for the only reference to a page with the same contents.
-pub inline fn Pool.unshare(edit self, page: PageId) -> PageId {
+// Trades a reference to a page for the only reference to a page with the same contents. `index` is
+// its place in the directory.
+pub inline fn Pool.unshare(edit self, page: PageId, index: Int) -> PageId {
   if @references[page] == 1 { return page }
   if page != blank { @references[page] -= 1 }
-  @copy_page(page)
+  @copy_page(page, index)
 }
 
 // Returns the only reference to a new page with the same contents.
-pub fn Pool.copy_page(edit self, page: PageId) -> PageId {
-  new_page = @free.pop() else { @add_page() }
-  @tags.copy_items(@tags_index(page, 0), @tags_index(new_page, 0), @page_size() / group_size)
-  @slots[new_page] = copy @slots[page]
+pub fn Pool.copy_page(edit self, page: PageId, index: Int) -> PageId {
+  id = if page == blank and @may_take(index + 1) { index + 1 } else { @next_id() }
+  new_page = u32.of(id) else panic("a map can't have more than 2^32 pages")
+  if id < @references.size { @free.remove(id) } else { @extend_to(new_page) }
   @references[new_page] = 1
+  (from, to) = (@start_of(page), @start_of(new_page))
+  for group in 0..@page_size() by group_size {
+    @tags[(to + group) >> 3] = @tags_at(from + group)
+    if page == blank { continue }  // A free page's slots are vacant already.
+    for at in group..group + group_size { @slots[to + at] = @slots[from + at] }
+  }
+
   new_page
 }
 
-fn Pool.add_page(edit self) -> PageId {
-  page = u32.of(@slots.size) else panic("a map can't have more than 2^32 pages")
-  @tags.grow_by(@page_size() / group_size, 0)
-  @slots.push([])
-  @references.push(0)
-  page
+fn Pool.next_id(edit self) -> Int { @free.lowest() else @references.size }
+
+// The lists are only stretched as far as this many slots for each page in use, so that a sparse
+// directory doesn't take the memory of a full one.
+const max_stretch = 256
+
+fn Pool.may_take(self, id: Int) -> Bool {
+  if id < @references.size {
+    @free.has(id)
+  } else {
+    id << @page_bits <= max_stretch * @page_count()
+  }
+}
+
+// Adds pages up to this one. The others are left free.
+fn Pool.extend_to(edit self, page: PageId) {
+  for id in @references.size..page { @free.add(id) }
+  end = @start_of(page) + @page_size()
+  @tags.grow_to(end >> 3, 0)
+  @slots.grow_to(end, none)
+  @references.grow_to(Int(page) + 1, 0)
 }
 
 // Fills a slot, and returns what it held. An empty `entry` goes with a tag of 0.
 pub inline fn Pool.replace_slot(
   edit self,
-  page: PageId,
-  offset: Int,
+  position: Int,
   tag: u8,
   take entry: Entry<K, V>?,
 ) -> Entry<K, V>? {
-  require @references[page] == 1
+  require @references[position >> @page_bits] == 1
 
-  at = @tags_index(page, offset)
-  @tags[at] = tags.with_tag(@tags[at], offset & (group_size - 1), tag)
-  replace(edit @slots[page][offset], entry)
+  @tags[position >> 3] = tags.with_tag(@tags_at(position), position & (group_size - 1), tag)
+  replace(edit @slots[position], entry)
 }

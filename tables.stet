@@ -2,12 +2,13 @@
 //
 // A key's hash picks its home group. Its entry is in that group or a later one, wrapping at the end
 // of the array, and every group that it passed on the way is full. So a search stops at the first
-// group that has a vacancy.
+// group that has a vacancy. Within a group, a key takes the first vacant lane from one that its
+// hash picks, so a search can fetch the likeliest slot before it has seen the tags.
 
 import ./directories { Directories, DirectoryId }
 import ./hashing { Hashed }
-import ./pages { Entry, PageId }
-import ./tags { group_size }
+import ./pages { Entry }
+import ./tags { Lane, group_size }
 
 // What all the tables of one map share.
 pub type Store<K: Hashed, V: Owned + Copy> = Directories<K, V>
@@ -17,42 +18,52 @@ pub type Table<K: Hashed, V: Owned + Copy> {
   // This is a power of two.
   page_count: Size = 1,
   pub readonly size: Size = 0,
+  // Until it's forked, a table has all of its pages to itself, apart from blank ones.
+  is_forked: Bool = false,
 }
 
-// Where a search ended: at the key's slot, or at the one that it would be given.
-type Search<V> = found(Int, read V) | vacant(Int)
+// A slot's number in the table's array, and its position in the pool.
+type Spot { slot: Int, position: Int }
+
+// Where a search ended: at the key's slot, or in the group where it would be given one.
+type Search = found(Spot) | vacant(Spot)
 
 pub fn Table.new(edit store: Store<K, V>) -> Table<K, V> { Table { directory: store.add() } }
 
 // Makes a table with the same entries. A plain copy would share its directory.
-pub fn Table.fork(self, edit store: Store<K, V>) -> Table<K, V> {
+pub fn Table.fork(edit self, edit store: Store<K, V>) -> Table<K, V> {
+  @is_forked = true
   Table { ..self, directory: store.fork(@directory) }
 }
 
 // Like `fork`, for a table that isn't likely to be forked again.
-pub fn Table.fork_once(self, edit store: Store<K, V>) -> Table<K, V> {
+pub fn Table.fork_once(edit self, edit store: Store<K, V>) -> Table<K, V> {
+  @is_forked = true
   Table { ..self, directory: store.fork_as_it_is(@directory) }
 }
 
-pub fn Table.get(self, store: Store<K, V>, key: K) -> read V? {
+pub inline fn Table.get(self, store: Store<K, V>, key: K) -> read V? {
   from store
 
-  :found(_, value) = @search(store, key, key.hash(0)) else return none
-  value
+  hash = key.hash(0)
+  @prefetch_for_read(store, hash)
+  :found(spot) = @search(store, key, hash) else return none
+  entry_at(store, spot.position).value
 }
 
 // Returns the value that the key had before.
 pub fn Table.put(edit self, edit store: Store<K, V>, take key: K, take value: V) -> V? {
   hash = key.hash(0)
+  @prefetch_for_write(store, hash)
   match @search(store, key, hash) {
-    :found(slot, _) => {
-      before = @replace_slot(edit store, slot, tags.of_hash(hash), Entry { key, value })
+    :found(spot) => {
+      before = @replace_slot(edit store, spot, tags.of_hash(hash), Entry { key, value })
       entry = before else panic("a slot with a tag has no entry")
       entry.value
     }
-    :vacant(slot) => {
+    :vacant(group) => {
       if @size < max_size(@slot_count(store)) {
-        _ = @replace_slot(edit store, slot, tags.of_hash(hash), Entry { key, value })
+        @add_to_group(edit store, group, hash, Entry { key, value })
       } else {
         @grow(edit store, @page_count * 2)
         @add_absent(edit store, hash, Entry { key, value })
@@ -66,11 +77,13 @@ pub fn Table.put(edit self, edit store: Store<K, V>, take key: K, take value: V)
 
 // Returns the value that the key had.
 pub fn Table.remove(edit self, edit store: Store<K, V>, key: K) -> V? {
-  :found(slot, _) = @search(store, key, key.hash(0)) else return none
-  was_full = tags.vacant(@tags_at(store, group_of(slot))).is_empty()
-  entry = @replace_slot(edit store, slot, 0, none) else panic("a slot with a tag has no entry")
+  hash = key.hash(0)
+  @prefetch_for_write(store, hash)
+  :found(spot) = @search(store, key, hash) else return none
+  was_full = tags.vacant(store.pool.tags_at(spot.position)).is_empty()
+  entry = @replace_slot(edit store, spot, 0, none) else panic("a slot with a tag has no entry")
   @size -= 1
-  if was_full { @close_gap(edit store, slot) }
+  if was_full { @close_gap(edit store, spot.slot) }
   entry.value
 }
 
@@ -81,12 +94,13 @@ fn Table.close_gap(edit self, edit store: Store<K, V>, first_gap: Int) {
   var gap = first_gap, group = group_of(first_gap)
   loop {
     group = @next_group(store, group)
-    word = @tags_at(store, group)
+    start = @spot_of(store, group)
+    word = store.pool.tags_at(start.position)
     for lane in tags.occupied(word) {
-      home = @home(store, @entry_at(store, group + lane).key.hash(0))
+      home = @home(store, entry_at(store, start.position + lane).key.hash(0))
       if @distance(store, home, group) >= @distance(store, group_of(gap), group) {
-        entry = @replace_slot(edit store, group + lane, 0, none)
-        _ = @replace_slot(edit store, gap, tags.tag_at(word, lane), entry)
+        entry = @replace_slot(edit store, start.plus(lane), 0, none)
+        _ = @replace_slot(edit store, @spot_of(store, gap), tags.tag_at(word, lane), entry)
         gap = group + lane
         break
       }
@@ -155,38 +169,53 @@ fn Table.grow(edit self, edit store: Store<K, V>, page_count: Size) {
 
 // Gives a slot to an entry whose key isn't in the table, which must have room for it.
 inline fn Table.add_absent(edit self, edit store: Store<K, V>, hash: u64, take entry: Entry<K, V>) {
-  var group = @home(store, hash)
+  var group = @spot_of(store, @home(store, hash))
+  while tags.vacant(store.pool.tags_at(group.position)).is_empty() {
+    group = @spot_of(store, @next_group(store, group.slot))
+  }
+
+  @add_to_group(edit store, group, hash, entry)
+}
+
+inline fn Table.add_to_group(
+  edit self,
+  edit store: Store<K, V>,
+  group: Spot,
+  hash: u64,
+  take entry: Entry<K, V>,
+) {
+  vacant = tags.vacant(store.pool.tags_at(group.position))
+  lane = vacant.first_from(Int(hash & (group_size - 1))) else panic("the group is full")
+  _ = @replace_slot(edit store, group.plus(lane), tags.of_hash(hash), entry)
+}
+
+inline fn Table.search(self, store: Store<K, V>, key: K, hash: u64) -> Search {
+  var slot = @home(store, hash)
   loop {
-    if tags.vacant(@tags_at(store, group)).first() is some(lane) {
-      _ = @replace_slot(edit store, group + lane, tags.of_hash(hash), entry)
-      return
+    group = @spot_of(store, slot)
+    word = store.pool.tags_at(group.position)
+    for lane in tags.matching(word, tags.of_hash(hash)) {
+      if entry_at(store, group.position + lane).key == key { return :found(group.plus(lane)) }
     }
 
-    group = @next_group(store, group)
+    if not tags.vacant(word).is_empty() { return :vacant(group) }
+    slot = @next_group(store, slot)
   }
 }
 
-inline fn Table.search(self, store: Store<K, V>, key: K, hash: u64) -> Search<V> {
-  from store
+// Most entries are in the lane that their hash picks, and most of the rest are in the next.
+inline fn Table.prefetch_for_read(self, store: Store<K, V>, hash: u64) {
+  position = store.pool.likely_position(Int.wrap(hash) & (@slot_count(store) - 1))
+  store.pool.prefetch_slot(position)
+  store.pool.slots.prefetch(group_of(position) | ((position + 1) & (group_size - 1)))
+}
 
-  var group = @home(store, hash)
-  loop {
-    page = @page_of(store, group)
-    offset = store.pool.offset_of(group)
-    slots = store.pool.slots_of(page)
-
-    // Groups fill from the front, so the entry is likely to be here. This fetches it beside the
-    // tags.
-    slots.prefetch(offset)
-    slots.prefetch(offset + 3)
-    word = store.pool.tags_at(page, offset)
-    for lane in tags.matching(word, tags.of_hash(hash)) {
-      entry = slots[offset + lane] else panic("a slot with a tag has no entry")
-      if entry.key == key { return :found(group + lane, entry.value) }
-    }
-
-    if tags.vacant(word).first() is some(lane) { return :vacant(group + lane) }
-    group = @next_group(store, group)
+// A forked table will probably have to copy the page.
+inline fn Table.prefetch_for_write(self, store: Store<K, V>, hash: u64) {
+  if @is_forked {
+    store.pool.prefetch_group(store.pool.likely_position(@home(store, hash)))
+  } else {
+    @prefetch_for_read(store, hash)
   }
 }
 
@@ -194,9 +223,12 @@ inline fn Table.search(self, store: Store<K, V>, key: K, hash: u64) -> Search<V>
 
 fn Table.slot_count(self, store: Store<K, V>) -> Int { @page_count << store.pool.page_bits }
 
-inline fn Table.page_of(self, store: Store<K, V>, slot: Int) -> PageId {
-  store.page_at(@directory, slot >> store.pool.page_bits)
+inline fn Table.spot_of(self, store: Store<K, V>, slot: Int) -> Spot {
+  page = store.page_at(@directory, slot >> store.pool.page_bits)
+  Spot { slot, position: store.pool.position_of(page, slot) }
 }
+
+fn Spot.plus(self, lane: Lane) -> Spot { Spot { slot: @slot + lane, position: @position + lane } }
 
 fn Table.home(self, store: Store<K, V>, hash: u64) -> Int {
   Int.wrap(hash) & (@slot_count(store) - group_size)
@@ -213,26 +245,24 @@ fn Table.distance(self, store: Store<K, V>, from: Int, to: Int) -> Int {
   (to - from) & (@slot_count(store) - 1)
 }
 
-fn Table.tags_at(self, store: Store<K, V>, group: Int) -> u64 {
-  store.pool.tags_at(@page_of(store, group), store.pool.offset_of(group))
-}
-
 // The entry in a slot whose tag says that it has one.
-fn Table.entry_at(self, store: Store<K, V>, slot: Int) -> read Entry<K, V> {
-  from store
-
-  slots = store.pool.slots_of(@page_of(store, slot))
-  slots[store.pool.offset_of(slot)] else panic("a slot with a tag has no entry")
+fn entry_at<K: Hashed, V: Owned + Copy>(store: Store<K, V>, position: Int) -> read Entry<K, V> {
+  store.pool.slots[position] else panic("a slot with a tag has no entry")
 }
 
 // Every write goes through here, and copies the slot's page first if that's shared.
 inline fn Table.replace_slot(
   edit self,
   edit store: Store<K, V>,
-  slot: Int,
+  spot: Spot,
   tag: u8,
   take entry: Entry<K, V>?,
 ) -> Entry<K, V>? {
-  page = store.own_page(@directory, slot >> store.pool.page_bits)
-  store.pool.replace_slot(page, store.pool.offset_of(slot), tag, entry)
+  var position = spot.position
+  if @is_forked or position >> store.pool.page_bits == pages.blank {
+    page = store.own_page(@directory, spot.slot >> store.pool.page_bits)
+    position = store.pool.position_of(page, spot.slot)
+  }
+
+  store.pool.replace_slot(position, tag, entry)
 }

@@ -24,6 +24,12 @@ pub Lanes is Iterator {
 
 pub fn Lanes.is_empty(self) -> Bool { @bits == 0 }
 
+// The first of these lanes from `start` on, wrapping around.
+pub fn Lanes.first_from(self, start: Lane) -> Lane? {
+  if @bits == 0 { return none }
+  (start + (@bits.rotate_right(8 * start).trailing_zeros() >> 3)) & (group_size - 1)
+}
+
 pub fn Lanes.has(self, lane: Lane) -> Bool { ((@bits >> (8 * lane)) & 0x80) != 0 }
 
 // The tag of a slot whose key has this hash.

@@ -10,3 +10,9 @@ test "a tag isn't confused with a neighbor that differs in one bit" {
   expect matching(word, 0x80).map(lane => "{lane}").join(" ") == "2 7"
   expect matching(word, 0x82).is_empty()
 }
+
+test "the first lane from a start wraps around" (word: u64, start: Lane) {
+  lanes = vacant(word).list()
+  expect vacant(word).first_from(start)
+    == (lanes.first_where(lane => lane >= start) else lanes.first())
+}
