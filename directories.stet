@@ -48,10 +48,17 @@ pub type Directories<K: Owned + Copy, V: Owned + Copy> {
   forest: Forest,
   all: List<Directory>,
   vacant: List<DirectoryId>,
+  lineage_count: Size = 0,
 }
 
 pub fn Directories.new(take pool: Pool<K, V>) -> Directories<K, V> {
   Directories { pool, forest: Forest.new(), all: [], vacant: [] }
+}
+
+// Returns a number that it hasn't returned before.
+pub fn Directories.new_lineage(edit self) -> Size {
+  @lineage_count += 1
+  @lineage_count
 }
 
 // Starts a directory whose pages are all blank.

@@ -63,17 +63,7 @@ pub fn Pool.tags_at(self, position: Int) -> u64 { @tags[position >> 3] }
 
 pub fn Pool.slots_of(self, page: PageId) -> [Entry<K, V>?] { @slots.chunk(page, @page_size()) }
 
-// Starts fetching a slot and its tags.
-pub inline fn Pool.prefetch_slot(self, position: Int) {
-  @tags.prefetch(position >> 3)
-  @slots.prefetch(position)
-}
-
-// Starts fetching all of a slot's group.
-pub inline fn Pool.prefetch_group(self, position: Int) {
-  @tags.prefetch(position >> 3)
-  for lane in 0..group_size { @slots.prefetch((position & ~(group_size - 1)) + lane) }
-}
+pub inline fn Pool.prefetch_tags(self, position: Int) { @tags.prefetch(position >> 3) }
 
 // Adds a reference to each of these pages.
 pub inline fn Pool.share(edit self, pages: [PageId]) {
@@ -155,7 +145,7 @@ fn Pool.extend_to(edit self, page: PageId) {
   @references.grow_to(Int(page) + 1, 0)
 }
 
-// Fills a slot, and returns what it held. An empty `entry` goes with a tag of 0.
+// Fills a slot, and returns what it held. An empty `entry` goes with a vacant tag.
 pub inline fn Pool.replace_slot(
   edit self,
   position: Int,

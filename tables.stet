@@ -18,8 +18,12 @@ pub type Table<K: Hashed, V: Owned + Copy> {
   // This is a power of two.
   page_count: Size = 1,
   pub readonly size: Size = 0,
-  // Until it's forked, a table has all of its pages to itself, apart from blank ones.
-  is_forked: Bool = false,
+  // None until the table is forked, and again once it has grown. It then has all of its pages to
+  // itself, apart from blank ones, and no slot is marked.
+  //
+  // Otherwise it marks each slot that it writes. So two tables of one lineage have the same entry,
+  // or none, in any slot that neither has marked.
+  pub readonly lineage: Size? = none,
 }
 
 // A slot's number in the table's array, and its position in the pool.
@@ -32,13 +36,13 @@ pub fn Table.new(edit store: Store<K, V>) -> Table<K, V> { Table { directory: st
 
 // Makes a table with the same entries. A plain copy would share its directory.
 pub fn Table.fork(edit self, edit store: Store<K, V>) -> Table<K, V> {
-  @is_forked = true
+  if @lineage is none { @lineage = store.new_lineage() }
   Table { ..self, directory: store.fork(@directory) }
 }
 
 // Like `fork`, for a table that isn't likely to be forked again.
 pub fn Table.fork_once(edit self, edit store: Store<K, V>) -> Table<K, V> {
-  @is_forked = true
+  if @lineage is none { @lineage = store.new_lineage() }
   Table { ..self, directory: store.fork_as_it_is(@directory) }
 }
 
@@ -149,6 +153,7 @@ fn Table.grow(edit self, edit store: Store<K, V>, page_count: Size) {
   (old_page_count, old_slot_count) = (@page_count, @slot_count(store))
   store.widen(@directory, page_count)
   @page_count = page_count
+  @lineage = none  // Every page is about to be replaced, before anything is written to it.
 
   var at_home = List<(u64, Entry<K, V>)>(), waiting = List<(u64, Entry<K, V>)>()
   for index in 0..old_page_count {
@@ -206,14 +211,17 @@ inline fn Table.search(self, store: Store<K, V>, key: K, hash: u64) -> Search {
 // Most entries are in the lane that their hash picks, and most of the rest are in the next.
 inline fn Table.prefetch_for_read(self, store: Store<K, V>, hash: u64) {
   position = store.pool.likely_position(Int.wrap(hash) & (@slot_count(store) - 1))
-  store.pool.prefetch_slot(position)
+  store.pool.prefetch_tags(position)
+  store.pool.slots.prefetch(position)
   store.pool.slots.prefetch(group_of(position) | ((position + 1) & (group_size - 1)))
 }
 
 // A forked table will probably have to copy the page.
 inline fn Table.prefetch_for_write(self, store: Store<K, V>, hash: u64) {
-  if @is_forked {
-    store.pool.prefetch_group(store.pool.likely_position(@home(store, hash)))
+  if @lineage is not none {
+    position = store.pool.likely_position(@home(store, hash))
+    store.pool.prefetch_tags(position)
+    for lane in 0..group_size { store.pool.slots.prefetch(position + lane) }
   } else {
     @prefetch_for_read(store, hash)
   }
@@ -258,11 +266,12 @@ inline fn Table.replace_slot(
   tag: u8,
   take entry: Entry<K, V>?,
 ) -> Entry<K, V>? {
+  is_forked = @lineage is not none
   var position = spot.position
-  if @is_forked or position >> store.pool.page_bits == pages.blank {
+  if is_forked or position >> store.pool.page_bits == pages.blank {
     page = store.own_page(@directory, spot.slot >> store.pool.page_bits)
     position = store.pool.position_of(page, spot.slot)
   }
 
-  store.pool.replace_slot(position, tag, entry)
+  store.pool.replace_slot(position, if is_forked { tag | tags.mark } else { tag }, entry)
 }

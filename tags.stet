@@ -1,8 +1,13 @@
-// Slots come in groups of eight, and one word holds a group's tags, a byte for each slot. A vacant
-// slot's tag is 0, and any other has its top bit set above seven bits of its key's hash. So a
-// search tests eight slots at once, and seldom reads a key other than the one that it wants.
+// Slots come in groups of eight, and one word holds a group's tags, a byte for each slot. A tag's
+// low seven bits are 0 for a vacant slot, and otherwise come from its key's hash. So a search tests
+// eight slots at once, and seldom reads a key other than the one that it wants.
+//
+// The top bit is the *mark*, which says that the slot has been written since its table was first
+// forked. A diff of two forks only has to read the slots that have it.
 
 pub const group_size = 8
+
+pub const mark: u8 = 0x80
 
 const low_bits: u64 = 0x0101_0101_0101_0101
 const high_bits: u64 = 0x8080_8080_8080_8080
@@ -34,9 +39,9 @@ pub fn Lanes.has(self, lane: Lane) -> Bool { ((@bits >> (8 * lane)) & 0x80) != 0
 
 // The tag of a slot whose key has this hash.
 pub fn of_hash(hash: u64) -> u8 {
-  claim result >= 0x80
+  claim 0 < result < mark
 
-  u8(hash >> 57) | 0x80
+  max(u8(hash >> 57), 1)
 }
 
 pub fn tag_at(word: u64, lane: Lane) -> u8 { u8.wrap(word >> (8 * lane)) }
@@ -49,22 +54,33 @@ pub fn with_tag(word: u64, lane: Lane, tag: u8) -> u64 {
   (word & ~(u64(0xff) << (8 * lane))) | (u64(tag) << (8 * lane))
 }
 
+// The lanes that have this tag, whether or not they're marked.
 pub fn matching(word: u64, tag: u8) -> Lanes {
-  claim every lane in 0..8 { result.has(lane) == (tag_at(word, lane) == tag) } by bits
+  claim every lane in 0..8 {
+    result.has(lane) == ((tag_at(word, lane) & 0x7f) == (tag & 0x7f))
+  } by bits
 
-  // The sum carries into a byte's top bit unless the seven bits below it are all 0.
-  different = word ^ (low_bits * tag)
-  Lanes { bits: ~(((different & ~high_bits) + ~high_bits) | different) & high_bits }
+  vacant(word ^ (low_bits * tag))
 }
 
 pub fn occupied(word: u64) -> Lanes {
-  claim every lane in 0..8 { result.has(lane) == (tag_at(word, lane) >= 0x80) } by bits
+  claim every lane in 0..8 { result.has(lane) == ((tag_at(word, lane) & 0x7f) != 0) } by bits
 
-  Lanes { bits: word & high_bits }
+  // The sum carries into a byte's top bit unless the seven bits below it are all 0.
+  Lanes { bits: ((word & ~high_bits) + ~high_bits) & high_bits }
 }
 
 pub fn vacant(word: u64) -> Lanes {
-  claim every lane in 0..8 { result.has(lane) == (tag_at(word, lane) < 0x80) } by bits
+  claim every lane in 0..8 { result.has(lane) == ((tag_at(word, lane) & 0x7f) == 0) } by bits
 
-  Lanes { bits: ~word & high_bits }
+  Lanes { bits: ~((word & ~high_bits) + ~high_bits) & high_bits }
+}
+
+// The lanes that are marked in either word.
+pub fn marked(a: u64, b: u64) -> Lanes {
+  claim every lane in 0..8 {
+    result.has(lane) == (tag_at(a, lane) >= mark or tag_at(b, lane) >= mark)
+  } by bits
+
+  Lanes { bits: (a | b) & high_bits }
 }

@@ -56,6 +56,34 @@ test "a diff compares no value in a shared page" {
   expect found.size == 1 and compared <= 16
 }
 
+test "a diff of two forks compares only the values that were written" {
+  var map = ForkMap<Int, Int>.new(each(8, 256))
+  base = map.new_branch()
+  for n in 0..5000 { map.put(base, n, n) }
+  (ours, theirs) = (map.fork(base), map.fork(base))
+  map.put(ours, 7, -7)
+  map.put(theirs, 8, -8)
+  map.put(base, 9, -9)
+  var compared = 0
+  found = map.diff_by(ours, theirs, (a, b) => {
+    compared += 1
+    a == b
+  })
+
+  expect found.size == 2 and compared == 2 and map.diff(base, ours).size == 2
+}
+
+test "two forks that each grew, and were forked again, are still compared in full" {
+  var map = ForkMap<Int, Int>.new()
+  base = map.new_branch()
+  for n in 0..20 { map.put(base, n, n) }
+  (ours, theirs) = (map.fork(base), map.fork(base))
+  map.put(ours, 7, -7)
+  for branch in [ours, theirs] { map.reserve(branch, 100) }
+  (our_fork, their_fork) = (map.fork(ours), map.fork(theirs))
+  expect map.diff(their_fork, our_fork) == [Difference { key: 7, before: 7, after: -7 }]
+}
+
 test "floats can be compared by their bits, and then a NaN in a copied page isn't a difference" {
   var map = ForkMap<Int, F64>.new()
   base = map.new_branch()
