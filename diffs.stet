@@ -76,27 +76,27 @@ inline fn compare_slot<K: Hashed, V: Owned + Copy>(
   is_same: fn(V, V) -> Bool,
   edit found: List<Difference<K, V>>,
 ) {
-  old_slot = store.pool.slots[slot.before]
-  new_slot = store.pool.slots[slot.after]
+  was = store.pool.slots[slot.before]
+  now = store.pool.slots[slot.after]
 
   // Most entries are still in the same slot, and need no search.
-  if old_slot is some(was) and new_slot is some(now) and was.key == now.key {
-    if not is_same(was.value, now.value) {
-      found.push(Difference { key: was.key, before: was.value, after: now.value })
+  if was is not :vacant and now.has_key(was.key()) {
+    if not is_same(was.value(), now.value()) {
+      found.push(Difference { key: was.key().to_key(), before: was.value(), after: now.value() })
     }
 
     return
   }
 
-  if old_slot is some(was) {
-    value = after.get(store, was.key)
-    if not (value is some(moved) and is_same(was.value, moved)) {
-      found.push(Difference { key: was.key, before: was.value, after: value })
+  if was is not :vacant {
+    value = after.get(store, was.key())
+    if not (value is some(moved) and is_same(was.value(), moved)) {
+      found.push(Difference { key: was.key().to_key(), before: was.value(), after: value })
     }
   }
 
   // If the key is in both tables, it's compared when its old slot comes up.
-  if new_slot is some(now) and before.get(store, now.key) is none {
-    found.push(Difference { key: now.key, before: none, after: now.value })
+  if now is not :vacant and before.get(store, now.key()) is none {
+    found.push(Difference { key: now.key().to_key(), before: none, after: now.value() })
   }
 }

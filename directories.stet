@@ -8,6 +8,7 @@
 // see it. So the directories that share a tree form a chain, whose first two never patch the same
 // index, and a directory that's alone has no patches. Then somebody sees each page of every tree.
 
+import ./hashing { Hashed }
 import ./pages { PageId, Pool }
 import ./trees { Forest, PagePair, Tree }
 
@@ -43,7 +44,7 @@ fn Directory.clear_patches(edit self) {
   @patches.clear()
 }
 
-pub type Directories<K: Owned + Copy, V: Owned + Copy> {
+pub type Directories<K: Hashed, V: Owned + Copy> {
   pub pool: Pool<K, V>,
   forest: Forest,
   all: List<Directory>,

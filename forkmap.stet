@@ -8,6 +8,7 @@ import ./diffs
 import ./hashing { Hashed }
 import ./merge_rule
 import ./pages { Pool }
+import ./slots { Slot, SlotKey }
 import ./tables { Store, Table }
 
 // The number of slots in a page, which is a power of two from 8 up.
@@ -72,19 +73,19 @@ pub fn ForkMap.size(self, branch: Branch) -> Size { table_of(@places, branch).si
 pub fn ForkMap.get(self, branch: Branch, key: K) -> read V? {
   from self
 
-  table_of(@places, branch).get(@store, key)
+  table_of(@places, branch).get(@store, SlotKey.of(key))
 }
 
 pub fn ForkMap.has(self, branch: Branch, key: K) -> Bool { @get(branch, key) is not none }
 
 // Sets a key's value in one branch, and returns the value that it had before.
 pub fn ForkMap.put(edit self, branch: Branch, take key: K, take value: V) -> ignorable V? {
-  table_of(edit @places, branch).put(edit @store, key, value)
+  table_of(edit @places, branch).put(edit @store, Slot.of(key, value))
 }
 
 // Removes a key from one branch, and returns the value that it had.
 pub fn ForkMap.remove(edit self, branch: Branch, key: K) -> ignorable V? {
-  table_of(edit @places, branch).remove(edit @store, key)
+  table_of(edit @places, branch).remove(edit @store, SlotKey.of(key))
 }
 
 // Puts the value, or removes the key if it's none. That applies a Difference, or settles a

@@ -4,14 +4,23 @@
 pub module
 
 import splitmix
-import type_parts { Array }
+import type_parts { Array, Nothing }
 import xxh
+import ./short_text
 
 // A record with private fields opts in with `Account is Hashed { may read }`, or gives its own
 // `hash`. Equal values must have equal hashes, and a map relies on all 64 bits being well mixed.
 pub trait Hashed: Key + Owned + Copy reads {
   // Folds this value into `state`, which is the hash of the parts of the key that came before it.
   hash(self, state: u64) -> u64 uses nothing
+
+  // A key that owns memory may have a packed form, which a slot holds in its place. Only Text does.
+  type PackedKey: Key + Plain = Nothing
+  internal pack_key(_key: Self) -> Self.PackedKey? uses nothing { none }
+  internal unpack_key(_packed: Self.PackedKey) -> Self uses nothing { panic("it can't be packed") }
+  internal hash_packed_key(_packed: Self.PackedKey) -> u64 uses nothing {
+    panic("it can't be packed")
+  }
 }
 
 // Folds one word into a hash.
@@ -57,8 +66,16 @@ Char is Hashed {
   fn hash(self, state: u64) -> u64 { add_word(state, u64(Int(self))) }
 }
 
+// The packed form of a Text, which callers have no use for.
+pub type ShortText = short_text.ShortText
+
 Text is Hashed {
   fn hash(self, state: u64) -> u64 { xxh.xxh64(self, state) }
+
+  PackedKey = ShortText
+  inline fn pack_key(key: Text) -> ShortText? { ShortText.of(key) }
+  fn unpack_key(packed: ShortText) -> Text { packed.to_text() }
+  inline fn hash_packed_key(packed: ShortText) -> u64 { packed.hash() }
 }
 
 i128 is Hashed {

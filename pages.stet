@@ -9,6 +9,8 @@
 // asking the directory. This is only a guess, and no answer depends on it.
 
 import ./free_pages { FreePages }
+import ./hashing { Hashed }
+import ./slots { Slot }
 import ./tags { group_size }
 
 pub type PageId = u32
@@ -16,18 +18,16 @@ pub type PageId = u32
 // The number of slots in a page. A group never spans two pages.
 pub type PageSize = Int where it >= group_size and it.is_power_of_two()
 
-pub data Entry<K, V> { key: K, value: V }
-
 // A page of vacant slots, which stands in for every page that hasn't been written yet. It's never
 // counted or freed, and a write always copies it.
 pub const blank: PageId = 0
 
-pub type Pool<K: Owned + Copy, V: Owned + Copy> {
+pub type Pool<K: Hashed, V: Owned + Copy> {
   pub readonly page_bits: Int where 3 <= it < 63,
   // The tags and the slots of all the pages, end to end. A slot's *position* is its index here. The
   // tags are apart from the slots so that they stay in cache.
   tags: List<u64>,
-  pub readonly slots: List<Entry<K, V>?>,
+  pub readonly slots: List<Slot<K, V>>,
   references: List<u32>,
   free: FreePages,
 }
@@ -36,7 +36,7 @@ pub fn Pool.new(page_size: PageSize) -> Pool<K, V> {
   Pool {
     page_bits: page_size.trailing_zeros(),
     tags: List.filled(page_size / group_size, 0),
-    slots: List.filled(page_size, none),
+    slots: List.filled(page_size, :vacant),
     references: [0],
     free: FreePages.new(),
   }
@@ -61,7 +61,7 @@ pub fn Pool.likely_position(self, slot: Int) -> Int { slot + @page_size() }
 // The tags of the group that the slot at this position belongs to.
 pub fn Pool.tags_at(self, position: Int) -> u64 { @tags[position >> 3] }
 
-pub fn Pool.slots_of(self, page: PageId) -> [Entry<K, V>?] { @slots.chunk(page, @page_size()) }
+pub fn Pool.slots_of(self, page: PageId) -> [Slot<K, V>] { @slots.chunk(page, @page_size()) }
 
 pub inline fn Pool.prefetch_tags(self, position: Int) { @tags.prefetch(position >> 3) }
 
@@ -82,17 +82,17 @@ pub inline fn Pool.release(edit self, pages: [PageId]) {
 }
 
 fn Pool.free_page(edit self, page: PageId) {
-  for edit slot in @slots.chunk(page, @page_size()) { slot = none }
+  for edit slot in @slots.chunk(page, @page_size()) { slot = :vacant }
   @free.add(page)
 }
 
 // Gives up a reference to a page, and hands out each of its entries with its offset. They're copied
 // only if the page is still in use.
-pub fn Pool.drain(edit self, page: PageId, receive: fn(Int, take Entry<K, V>)) {
+pub fn Pool.drain(edit self, page: PageId, receive: fn(Int, take Slot<K, V>)) {
   is_shared = @references[page] != 1
   for offset, edit slot in @slots.chunk(page, @page_size()) {
-    entry = if is_shared { copy slot } else { slot.take() }
-    if take entry is some(found) { receive(offset, found) }
+    if slot is :vacant { continue }
+    receive(offset, if is_shared { copy slot } else { replace(edit slot, :vacant) })
   }
 
   @release([page])
@@ -141,17 +141,17 @@ fn Pool.extend_to(edit self, page: PageId) {
   for id in @references.size..page { @free.add(id) }
   end = @start_of(page) + @page_size()
   @tags.grow_to(end >> 3, 0)
-  @slots.grow_to(end, none)
+  @slots.grow_to(end, :vacant)
   @references.grow_to(Int(page) + 1, 0)
 }
 
-// Fills a slot, and returns what it held. An empty `entry` goes with a vacant tag.
+// Fills a slot, and returns what it held. A vacant `entry` goes with a vacant tag.
 pub inline fn Pool.replace_slot(
   edit self,
   position: Int,
   tag: u8,
-  take entry: Entry<K, V>?,
-) -> Entry<K, V>? {
+  take entry: Slot<K, V>,
+) -> Slot<K, V> {
   require @references[position >> @page_bits] == 1
 
   @tags[position >> 3] = tags.with_tag(@tags_at(position), position & (group_size - 1), tag)

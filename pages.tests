@@ -1,16 +1,16 @@
 // Returns a page that has one entry, in its second group.
 fn Pool.page_with(edit self, take key: K, take value: V) -> PageId {
   page = @unshare(blank, 0)
-  _ = @replace_slot(@position_of(page, 9), 0x85, Entry { key, value })
+  _ = @replace_slot(@position_of(page, 9), 0x85, Slot.of(key, value))
   page
 }
 
 test "writing to the blank page writes to a copy" {
   var pool = Pool<Int, Text>.new(16)
   page = pool.page_with(1, "one")
-  expect pool.slots_of(page)[9]?.value == "one"
+  expect pool.slots_of(page)[9].value() == "one"
     and pool.tags_at(pool.position_of(page, 9)) == 0x8500
-  expect pool.slots_of(blank).all(slot => slot is none)
+  expect pool.slots_of(blank).all(slot => slot is :vacant)
     and pool.tags_at(pool.position_of(blank, 9)) == 0
 }
 
@@ -22,8 +22,8 @@ test "a page is copied only while it's shared" {
   pool.share([first])
   second = pool.unshare(first, 0)
   expect pool.page_count() == 2 and pool.tags_at(pool.position_of(second, 9)) == 0x8500
-  expect pool.replace_slot(pool.position_of(second, 9), 0, none)?.value == "one"
-  expect pool.slots_of(first)[9]?.value == "one"
+  expect pool.replace_slot(pool.position_of(second, 9), 0, :vacant).value() == "one"
+  expect pool.slots_of(first)[9].value() == "one"
     and pool.tags_at(pool.position_of(first, 9)) == 0x8500
   expect pool.unshare(first, 0) == first
 }
@@ -35,7 +35,7 @@ test "the last release frees a page, and its id is reused with nothing left over
   pool.release([page])
   expect pool.page_count() == 1
   pool.release([page])
-  expect pool.page_count() == 0 and pool.slots_of(page).all(slot => slot is none)
+  expect pool.page_count() == 0 and pool.slots_of(page).all(slot => slot is :vacant)
 
   expect pool.unshare(blank, 0) == page and pool.tags_at(pool.position_of(page, 9)) == 0
 }

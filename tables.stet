@@ -7,7 +7,8 @@
 
 import ./directories { Directories, DirectoryId }
 import ./hashing { Hashed }
-import ./pages { Entry }
+import ./pages
+import ./slots { Slot, SlotKey }
 import ./tags { Lane, group_size }
 
 // What all the tables of one map share.
@@ -46,31 +47,27 @@ pub fn Table.fork_once(edit self, edit store: Store<K, V>) -> Table<K, V> {
   Table { ..self, directory: store.fork_as_it_is(@directory) }
 }
 
-pub inline fn Table.get(self, store: Store<K, V>, key: K) -> read V? {
+pub inline fn Table.get(self, store: Store<K, V>, key: SlotKey<K>) -> read V? {
   from store
 
-  hash = key.hash(0)
+  hash = key.hash()
   @prefetch_for_read(store, hash)
   :found(spot) = @search(store, key, hash) else return none
-  entry_at(store, spot.position).value
+  store.pool.slots[spot.position].value()
 }
 
 // Returns the value that the key had before.
-pub fn Table.put(edit self, edit store: Store<K, V>, take key: K, take value: V) -> V? {
-  hash = key.hash(0)
+pub fn Table.put(edit self, edit store: Store<K, V>, take entry: Slot<K, V>) -> V? {
+  hash = entry.key().hash()
   @prefetch_for_write(store, hash)
-  match @search(store, key, hash) {
-    :found(spot) => {
-      before = @replace_slot(edit store, spot, tags.of_hash(hash), Entry { key, value })
-      entry = before else panic("a slot with a tag has no entry")
-      entry.value
-    }
+  match @search(store, entry.key(), hash) {
+    :found(spot) => @replace_slot(edit store, spot, tags.of_hash(hash), entry).into_value()
     :vacant(group) => {
       if @size < max_size(@slot_count(store)) {
-        @add_to_group(edit store, group, hash, Entry { key, value })
+        @add_to_group(edit store, group, hash, entry)
       } else {
         @grow(edit store, @page_count * 2)
-        @add_absent(edit store, hash, Entry { key, value })
+        @add_absent(edit store, hash, entry)
       }
 
       @size += 1
@@ -80,15 +77,15 @@ pub fn Table.put(edit self, edit store: Store<K, V>, take key: K, take value: V)
 }
 
 // Returns the value that the key had.
-pub fn Table.remove(edit self, edit store: Store<K, V>, key: K) -> V? {
-  hash = key.hash(0)
+pub fn Table.remove(edit self, edit store: Store<K, V>, key: SlotKey<K>) -> V? {
+  hash = key.hash()
   @prefetch_for_write(store, hash)
   :found(spot) = @search(store, key, hash) else return none
   was_full = tags.vacant(store.pool.tags_at(spot.position)).is_empty()
-  entry = @replace_slot(edit store, spot, 0, none) else panic("a slot with a tag has no entry")
+  entry = @replace_slot(edit store, spot, 0, :vacant)
   @size -= 1
   if was_full { @close_gap(edit store, spot.slot) }
-  entry.value
+  entry.into_value()
 }
 
 // A vacancy in a group that was full would hide the entries that had passed it. So this shifts one
@@ -101,9 +98,9 @@ fn Table.close_gap(edit self, edit store: Store<K, V>, first_gap: Int) {
     start = @spot_of(store, group)
     word = store.pool.tags_at(start.position)
     for lane in tags.occupied(word) {
-      home = @home(store, entry_at(store, start.position + lane).key.hash(0))
+      home = @home(store, store.pool.slots[start.position + lane].key().hash())
       if @distance(store, home, group) >= @distance(store, group_of(gap), group) {
-        entry = @replace_slot(edit store, start.plus(lane), 0, none)
+        entry = @replace_slot(edit store, start.plus(lane), 0, :vacant)
         _ = @replace_slot(edit store, @spot_of(store, gap), tags.tag_at(word, lane), entry)
         gap = group + lane
         break
@@ -119,7 +116,7 @@ pub fn Table.each<K: Hashed, V: Owned + Copy, E>(self, store: Store<K, V>, visit
     fails E {
   for turn in 0..@page_count {
     for slot in store.pool.slots_of(store.page_at(@directory, scattered(turn, @page_count))) {
-      if slot is some(entry) { visit(entry.key, entry.value) }
+      slot.visit(visit)
     }
   }
 }
@@ -155,13 +152,13 @@ fn Table.grow(edit self, edit store: Store<K, V>, page_count: Size) {
   @page_count = page_count
   @lineage = none  // Every page is about to be replaced, before anything is written to it.
 
-  var at_home = List<(u64, Entry<K, V>)>(), waiting = List<(u64, Entry<K, V>)>()
+  var at_home = List<(u64, Slot<K, V>)>(), waiting = List<(u64, Slot<K, V>)>()
   for index in 0..old_page_count {
     if store.page_at(@directory, index) == pages.blank { continue }
     start = index << store.pool.page_bits
     page = store.take_page(@directory, index)
     store.pool.drain(page, (offset, take entry) => {
-      hash = entry.key.hash(0)
+      hash = entry.key().hash()
       is_at_home = group_of(Int.wrap(hash) & (old_slot_count - 1)) == group_of(start + offset)
       if is_at_home { at_home.push((hash, entry)) } else { waiting.push((hash, entry)) }
     })
@@ -173,7 +170,7 @@ fn Table.grow(edit self, edit store: Store<K, V>, page_count: Size) {
 }
 
 // Gives a slot to an entry whose key isn't in the table, which must have room for it.
-inline fn Table.add_absent(edit self, edit store: Store<K, V>, hash: u64, take entry: Entry<K, V>) {
+inline fn Table.add_absent(edit self, edit store: Store<K, V>, hash: u64, take entry: Slot<K, V>) {
   var group = @spot_of(store, @home(store, hash))
   while tags.vacant(store.pool.tags_at(group.position)).is_empty() {
     group = @spot_of(store, @next_group(store, group.slot))
@@ -187,20 +184,20 @@ inline fn Table.add_to_group(
   edit store: Store<K, V>,
   group: Spot,
   hash: u64,
-  take entry: Entry<K, V>,
+  take entry: Slot<K, V>,
 ) {
   vacant = tags.vacant(store.pool.tags_at(group.position))
   lane = vacant.first_from(Int(hash & (group_size - 1))) else panic("the group is full")
   _ = @replace_slot(edit store, group.plus(lane), tags.of_hash(hash), entry)
 }
 
-inline fn Table.search(self, store: Store<K, V>, key: K, hash: u64) -> Search {
+inline fn Table.search(self, store: Store<K, V>, key: SlotKey<K>, hash: u64) -> Search {
   var slot = @home(store, hash)
   loop {
     group = @spot_of(store, slot)
     word = store.pool.tags_at(group.position)
     for lane in tags.matching(word, tags.of_hash(hash)) {
-      if entry_at(store, group.position + lane).key == key { return :found(group.plus(lane)) }
+      if store.pool.slots[group.position + lane].has_key(key) { return :found(group.plus(lane)) }
     }
 
     if not tags.vacant(word).is_empty() { return :vacant(group) }
@@ -253,19 +250,14 @@ fn Table.distance(self, store: Store<K, V>, from: Int, to: Int) -> Int {
   (to - from) & (@slot_count(store) - 1)
 }
 
-// The entry in a slot whose tag says that it has one.
-fn entry_at<K: Hashed, V: Owned + Copy>(store: Store<K, V>, position: Int) -> read Entry<K, V> {
-  store.pool.slots[position] else panic("a slot with a tag has no entry")
-}
-
 // Every write goes through here, and copies the slot's page first if that's shared.
 inline fn Table.replace_slot(
   edit self,
   edit store: Store<K, V>,
   spot: Spot,
   tag: u8,
-  take entry: Entry<K, V>?,
-) -> Entry<K, V>? {
+  take entry: Slot<K, V>,
+) -> Slot<K, V> {
   is_forked = @lineage is not none
   var position = spot.position
   if is_forked or position >> store.pool.page_bits == pages.blank {

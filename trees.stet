@@ -4,6 +4,7 @@
 // one short path, however many pages there are, and a diff skips a shared node with all below it.
 
 import masks
+import ./hashing { Hashed }
 import ./pages { PageId, Pool }
 
 type NodeId = u32
@@ -57,11 +58,7 @@ pub fn Forest.share(edit self, tree: Tree) -> Tree {
 }
 
 // Ends a tree, and frees the nodes and pages that nothing else holds.
-pub fn Forest.release<K: Owned + Copy, V: Owned + Copy>(
-  edit self,
-  edit pool: Pool<K, V>,
-  tree: Tree,
-) {
+pub fn Forest.release<K: Hashed, V: Owned + Copy>(edit self, edit pool: Pool<K, V>, tree: Tree) {
   if @drop_reference(tree.root) { @free_node(edit pool, tree.root, tree.shift) }
 }
 
@@ -72,7 +69,7 @@ fn Forest.drop_reference(edit self, node: NodeId) -> Bool {
   @references[node] == 0
 }
 
-fn Forest.free_node<K: Owned + Copy, V: Owned + Copy>(
+fn Forest.free_node<K: Hashed, V: Owned + Copy>(
   edit self,
   edit pool: Pool<K, V>,
   node: NodeId,
@@ -103,7 +100,7 @@ pub fn Forest.widen(edit self, edit tree: Tree, page_count: Size) {
 }
 
 // The tree's reference to one page, to be replaced. This first copies the shared nodes above it.
-pub fn Forest.edit_page<K: Owned + Copy, V: Owned + Copy>(
+pub fn Forest.edit_page<K: Hashed, V: Owned + Copy>(
   edit self,
   edit pool: Pool<K, V>,
   edit tree: Tree,
@@ -129,7 +126,7 @@ pub fn Forest.edit_page<K: Owned + Copy, V: Owned + Copy>(
 }
 
 // Trades a reference to a shared node for the only reference to a copy of it.
-fn Forest.copy_node<K: Owned + Copy, V: Owned + Copy>(
+fn Forest.copy_node<K: Hashed, V: Owned + Copy>(
   edit self,
   edit pool: Pool<K, V>,
   node: NodeId,

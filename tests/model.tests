@@ -142,6 +142,10 @@ test "a long history agrees with the plain version" (seed: u64) {
   run<Text>(16, long_history(seed), id => "key {id}")
 }
 
+test "a long history with texts of 0 to 63 bytes agrees with the plain version" (seed: u64) {
+  run<Text>(8, long_history(seed), id => "é".repeat(id / 2) + "\u{0}".repeat(id % 2))
+}
+
 test "a long history with colliding keys agrees with the plain version" (seed: u64) {
   run(8, long_history(seed), crowded_key)
 }

@@ -1,0 +1,70 @@
+// What a slot holds. A key that can be packed always is, so each key has just one form.
+
+import ./hashing { Hashed }
+
+pub type Slot<K: Hashed, V> = vacant | whole(K, V) | packed(K.PackedKey, V)
+
+// A key in the form that a slot would hold it in.
+pub type SlotKey<K: Hashed> = whole(read K) | packed(K.PackedKey)
+
+pub inline fn SlotKey.of(key: K) -> SlotKey<K> {
+  if K.pack_key(key) is some(packed) { :packed(packed) } else { :whole(key) }
+}
+
+pub inline fn SlotKey.hash(self) -> u64 {
+  match self {
+    :whole(key) => key.hash(0)
+    :packed(packed) => K.hash_packed_key(packed)
+  }
+}
+
+pub inline fn SlotKey.to_key(self) -> K {
+  match self {
+    :whole(key) => key
+    :packed(packed) => K.unpack_key(packed)
+  }
+}
+
+pub inline fn Slot.of(take key: K, take value: V) -> Slot<K, V> {
+  if K.pack_key(key) is some(packed) { :packed(packed, value) } else { :whole(key, value) }
+}
+
+pub inline fn Slot.has_key(self, key: SlotKey<K>) -> Bool {
+  match key {
+    :whole(wanted) => self is :whole(held, _) and held == wanted
+    :packed(wanted) => self is :packed(held, _) and held == wanted
+  }
+}
+
+// The rest are only for a slot that isn't vacant.
+
+pub inline fn Slot.key(self) -> SlotKey<K> {
+  match self {
+    :whole(key, _) => :whole(key)
+    :packed(packed, _) => :packed(packed)
+    :vacant => panic("a vacant slot has no key")
+  }
+}
+
+pub inline fn Slot.value(self) -> read V {
+  match self {
+    :whole(_, value) | :packed(_, value) => value
+    :vacant => panic("a vacant slot has no value")
+  }
+}
+
+pub inline fn Slot.into_value(take self) -> V {
+  match take self {
+    :whole(_, value) | :packed(_, value) => value
+    :vacant => panic("a vacant slot has no value")
+  }
+}
+
+// Calls `visit` with the entry, if there is one.
+pub inline fn Slot.visit<K: Hashed, V, E>(self, visit: fn(K, V) fails E) fails E {
+  match self {
+    :whole(key, value) => visit(key, value)
+    :packed(packed, value) => visit(K.unpack_key(packed), value)
+    :vacant => {}
+  }
+}
