@@ -29,8 +29,12 @@ type Directory {
   next: DirectoryId? = none,
 }
 
+inline fn Directory.may_have_patch(self, index: Int) -> Bool {
+  (@filter[(index >> 6) & 3] >> (index & 63)) & 1 != 0
+}
+
 inline fn Directory.find_patch(self, index: Int) -> Int? {
-  if (@filter[(index >> 6) & 3] >> (index & 63)) & 1 == 0 { return none }
+  if not @may_have_patch(index) { return none }
   @patches.find_where(patch => patch.index == index)
 }
 
@@ -108,6 +112,12 @@ pub inline fn Directories.page_at(self, id: DirectoryId, index: Int) -> PageId {
   @forest.page_at(directory.tree, index)
 }
 
+// True only if the page at this index has its home id, and nearly always if it does.
+pub inline fn Directories.is_surely_at_home(self, id: DirectoryId, index: Int) -> Bool {
+  directory = @all[id]
+  not directory.may_have_patch(index) and @forest.is_at_home(directory.tree, index)
+}
+
 // Returns the page at this index, after copying it if anything else holds it.
 pub fn Directories.own_page(edit self, id: DirectoryId, index: Int) -> PageId {
   if @all[id].find_patch(index) is some(at) {
@@ -123,16 +133,24 @@ pub fn Directories.own_page(edit self, id: DirectoryId, index: Int) -> PageId {
   }
 
   @settle(id)
-  edit page = @forest.edit_page(edit @pool, edit @all[id].tree, index)
-  page = @pool.unshare(page, index)
-  page
+  @forest.change_page(
+    edit @pool,
+    edit @all[id].tree,
+    index,
+    (edit pool, page) => pool.unshare(page, index),
+  )
 }
 
 // Leaves a blank page at this index, and hands the caller the reference to the one that was there.
 pub fn Directories.take_page(edit self, id: DirectoryId, index: Int) -> PageId {
   @settle(id)
-  edit page = @forest.edit_page(edit @pool, edit @all[id].tree, index)
-  replace(edit page, pages.blank)
+  var taken = pages.blank
+  @forest.change_page(edit @pool, edit @all[id].tree, index, (edit _, page) => {
+    taken = page
+    pages.blank
+  })
+
+  taken
 }
 
 // Makes room for this many pages. The new ones are blank.
@@ -190,9 +208,10 @@ inline fn Directories.settle(edit self, id: DirectoryId) {
 fn Directories.apply_patches(edit self, id: DirectoryId) {
   edit directory = @all[id]
   for patch in directory.patches {
-    edit page = @forest.edit_page(edit @pool, edit directory.tree, patch.index)
-    hidden = replace(edit page, patch.page)
-    @pool.release([hidden])
+    @forest.change_page(edit @pool, edit directory.tree, patch.index, (edit pool, hidden) => {
+      pool.release([hidden])
+      patch.page
+    })
   }
 
   directory.clear_patches()

@@ -70,7 +70,7 @@ pub fn ForkMap.branch_count(self) -> Int { @places.size - @vacant.size }
 // The number of entries in a branch.
 pub fn ForkMap.size(self, branch: Branch) -> Size { table_of(@places, branch).size }
 
-pub fn ForkMap.get(self, branch: Branch, key: K) -> read V? {
+pub inline fn ForkMap.get(self, branch: Branch, key: K) -> read V? {
   from self
 
   table_of(@places, branch).get(@store, SlotKey.of(key))

@@ -4,9 +4,9 @@
 // The pool does its own counting, because a diff has to see at a glance that two branches hold the
 // same page. Two ids can be compared like that, where two Frozen values compare by their contents.
 //
-// A read of a large map mostly waits for memory. So the first page to be written at index n of a
-// directory is given the id n + 1 if that's free, and a search fetches that page while it's still
-// asking the directory. This is only a guess, and no answer depends on it.
+// A read of a large map mostly waits for memory. So the first page to be written at an index of a
+// directory is given that index's *home id* if that's free, and a search can fetch such a page
+// without waiting for the directory.
 
 import ./free_pages { FreePages }
 import ./hashing { Hashed }
@@ -21,6 +21,8 @@ pub type PageSize = Int where it >= group_size and it.is_power_of_two()
 // A page of vacant slots, which stands in for every page that hasn't been written yet. It's never
 // counted or freed, and a write always copies it.
 pub const blank: PageId = 0
+
+pub fn home_id(index: Int) -> Int { index + 1 }
 
 pub type Pool<K: Hashed, V: Owned + Copy> {
   pub readonly page_bits: Int where 3 <= it < 63,
@@ -55,8 +57,8 @@ pub fn Pool.position_of(self, page: PageId, slot: Int) -> Int {
   @start_of(page) | (slot & (@page_size() - 1))
 }
 
-// Where a slot of a whole array is if its page has the id that goes with its index.
-pub fn Pool.likely_position(self, slot: Int) -> Int { slot + @page_size() }
+// Where a slot of a whole array is if its page has its home id.
+pub fn Pool.home_position(self, slot: Int) -> Int { slot + @page_size() }
 
 // The tags of the group that the slot at this position belongs to.
 pub fn Pool.tags_at(self, position: Int) -> u64 { @tags[position >> 3] }
@@ -108,7 +110,7 @@ pub inline fn Pool.unshare(edit self, page: PageId, index: Int) -> PageId {
 
 // Returns the only reference to a new page with the same contents.
 pub fn Pool.copy_page(edit self, page: PageId, index: Int) -> PageId {
-  id = if page == blank and @may_take(index + 1) { index + 1 } else { @next_id() }
+  id = if page == blank and @may_take(home_id(index)) { home_id(index) } else { @next_id() }
   new_page = u32.of(id) else panic("a map can't have more than 2^32 pages")
   if id < @references.size { @free.remove(id) } else { @extend_to(new_page) }
   @references[new_page] = 1

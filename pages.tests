@@ -43,7 +43,7 @@ test "the last release frees a page, and its id is reused with nothing left over
 test "a new page gets the id that goes with its index, unless that's taken or far away" {
   var pool = Pool<Int, Int>.new(8)
   expect pool.unshare(blank, 0) == 1 and pool.unshare(blank, 20) == 21
-  expect pool.unshare(blank, 7) == 8 and pool.start_of(8) == pool.likely_position(7 * 8)
+  expect pool.unshare(blank, 7) == 8 and pool.start_of(8) == pool.home_position(7 * 8)
   expect pool.unshare(blank, 7) == 2 and pool.unshare(blank, 1_000_000) == 3
   expect pool.page_count() == 5 and pool.slots.size == 22 * 8
 }

@@ -17,7 +17,7 @@ pub type Store<K: Hashed, V: Owned + Copy> = Directories<K, V>
 pub type Table<K: Hashed, V: Owned + Copy> {
   pub readonly directory: DirectoryId,
   // This is a power of two.
-  page_count: Size = 1,
+  slot_count: Size,
   pub readonly size: Size = 0,
   // None until the table is forked, and again once it has grown. It then has all of its pages to
   // itself, apart from blank ones, and no slot is marked.
@@ -33,7 +33,9 @@ type Spot { slot: Int, position: Int }
 // Where a search ended: at the key's slot, or in the group where it would be given one.
 type Search = found(Spot) | vacant(Spot)
 
-pub fn Table.new(edit store: Store<K, V>) -> Table<K, V> { Table { directory: store.add() } }
+pub fn Table.new(edit store: Store<K, V>) -> Table<K, V> {
+  Table { directory: store.add(), slot_count: store.pool.page_size() }
+}
 
 // Makes a table with the same entries. A plain copy would share its directory.
 pub fn Table.fork(edit self, edit store: Store<K, V>) -> Table<K, V> {
@@ -52,8 +54,28 @@ pub inline fn Table.get(self, store: Store<K, V>, key: SlotKey<K>) -> read V? {
 
   hash = key.hash()
   @prefetch_for_read(store, hash)
+
+  // Nearly every search ends in its first group, at the first tag that matches, or with none that
+  // do.
+  home = @home(hash)
+  if store.is_surely_at_home(@directory, home >> store.pool.page_bits) {
+    position = store.pool.home_position(home)
+    word = store.pool.tags_at(position)
+    if tags.matching(word, tags.of_hash(hash)).first() is some(lane) {
+      slot = store.pool.slots[position + lane]
+      if slot.has_key(key) { return slot.value() }
+    } else if not tags.vacant(word).is_empty() {
+      return none
+    }
+  }
+
+  store.pool.slots[try @find(store, key, hash)].value()
+}
+
+// Returns the position of the key's slot.
+fn Table.find(self, store: Store<K, V>, key: SlotKey<K>, hash: u64) -> Int? {
   :found(spot) = @search(store, key, hash) else return none
-  store.pool.slots[spot.position].value()
+  spot.position
 }
 
 // Returns the value that the key had before.
@@ -63,10 +85,10 @@ pub fn Table.put(edit self, edit store: Store<K, V>, take entry: Slot<K, V>) -> 
   match @search(store, entry.key(), hash) {
     :found(spot) => @replace_slot(edit store, spot, tags.of_hash(hash), entry).into_value()
     :vacant(group) => {
-      if @size < max_size(@slot_count(store)) {
+      if @size < max_size(@slot_count) {
         @add_to_group(edit store, group, hash, entry)
       } else {
-        @grow(edit store, @page_count * 2)
+        @grow(edit store, @page_count(store) * 2)
         @add_absent(edit store, hash, entry)
       }
 
@@ -94,12 +116,12 @@ pub fn Table.remove(edit self, edit store: Store<K, V>, key: SlotKey<K>) -> V? {
 fn Table.close_gap(edit self, edit store: Store<K, V>, first_gap: Int) {
   var gap = first_gap, group = group_of(first_gap)
   loop {
-    group = @next_group(store, group)
+    group = @next_group(group)
     start = @spot_of(store, group)
     word = store.pool.tags_at(start.position)
     for lane in tags.occupied(word) {
-      home = @home(store, store.pool.slots[start.position + lane].key().hash())
-      if @distance(store, home, group) >= @distance(store, group_of(gap), group) {
+      home = @home(store.pool.slots[start.position + lane].key().hash())
+      if @distance(home, group) >= @distance(group_of(gap), group) {
         entry = @replace_slot(edit store, start.plus(lane), 0, :vacant)
         _ = @replace_slot(edit store, @spot_of(store, gap), tags.tag_at(word, lane), entry)
         gap = group + lane
@@ -114,8 +136,10 @@ fn Table.close_gap(edit self, edit store: Store<K, V>, first_gap: Int) {
 
 pub fn Table.each<K: Hashed, V: Owned + Copy, E>(self, store: Store<K, V>, visit: fn(K, V) fails E)
     fails E {
-  for turn in 0..@page_count {
-    for slot in store.pool.slots_of(store.page_at(@directory, scattered(turn, @page_count))) {
+  for turn in 0..@page_count(store) {
+    for slot in store.pool.slots_of(
+      store.page_at(@directory, scattered(turn, @page_count(store)))
+    ) {
       slot.visit(visit)
     }
   }
@@ -134,9 +158,9 @@ pub fn scattered(turn: Int, page_count: Size) -> Int {
 
 // Grows now, if that's needed for `more` entries to be added without growing.
 pub fn Table.reserve(edit self, edit store: Store<K, V>, more: Size) {
-  var page_count = @page_count
+  var page_count = @page_count(store)
   while max_size(page_count << store.pool.page_bits) < @size + more { page_count *= 2 }
-  if page_count > @page_count { @grow(edit store, page_count) }
+  if page_count > @page_count(store) { @grow(edit store, page_count) }
 }
 
 // The most entries that this many slots may hold. Some stay vacant, so every search ends.
@@ -147,9 +171,9 @@ fn max_size(slot_count: Int) -> Int { slot_count / 4 * 3 }
 // A group's entries can only go to groups that no other sends any to, so they all fit. Those that
 // had passed their home would spoil that, so they wait until the end.
 fn Table.grow(edit self, edit store: Store<K, V>, page_count: Size) {
-  (old_page_count, old_slot_count) = (@page_count, @slot_count(store))
+  (old_page_count, old_slot_count) = (@page_count(store), @slot_count)
   store.widen(@directory, page_count)
-  @page_count = page_count
+  @slot_count = page_count << store.pool.page_bits
   @lineage = none  // Every page is about to be replaced, before anything is written to it.
 
   var at_home = List<(u64, Slot<K, V>)>(), waiting = List<(u64, Slot<K, V>)>()
@@ -171,9 +195,9 @@ fn Table.grow(edit self, edit store: Store<K, V>, page_count: Size) {
 
 // Gives a slot to an entry whose key isn't in the table, which must have room for it.
 inline fn Table.add_absent(edit self, edit store: Store<K, V>, hash: u64, take entry: Slot<K, V>) {
-  var group = @spot_of(store, @home(store, hash))
+  var group = @spot_of(store, @home(hash))
   while tags.vacant(store.pool.tags_at(group.position)).is_empty() {
-    group = @spot_of(store, @next_group(store, group.slot))
+    group = @spot_of(store, @next_group(group.slot))
   }
 
   @add_to_group(edit store, group, hash, entry)
@@ -192,7 +216,7 @@ inline fn Table.add_to_group(
 }
 
 inline fn Table.search(self, store: Store<K, V>, key: SlotKey<K>, hash: u64) -> Search {
-  var slot = @home(store, hash)
+  var slot = @home(hash)
   loop {
     group = @spot_of(store, slot)
     word = store.pool.tags_at(group.position)
@@ -201,22 +225,22 @@ inline fn Table.search(self, store: Store<K, V>, key: SlotKey<K>, hash: u64) -> 
     }
 
     if not tags.vacant(word).is_empty() { return :vacant(group) }
-    slot = @next_group(store, slot)
+    slot = @next_group(slot)
   }
 }
 
 // Most entries are in the lane that their hash picks, and most of the rest are in the next.
 inline fn Table.prefetch_for_read(self, store: Store<K, V>, hash: u64) {
-  position = store.pool.likely_position(Int.wrap(hash) & (@slot_count(store) - 1))
+  position = store.pool.home_position(Int.wrap(hash) & (@slot_count - 1))
   store.pool.prefetch_tags(position)
   store.pool.slots.prefetch(position)
-  store.pool.slots.prefetch(group_of(position) | ((position + 1) & (group_size - 1)))
+  store.pool.slots.prefetch(position + 1)
 }
 
 // A forked table will probably have to copy the page.
 inline fn Table.prefetch_for_write(self, store: Store<K, V>, hash: u64) {
   if @lineage is not none {
-    position = store.pool.likely_position(@home(store, hash))
+    position = store.pool.home_position(@home(hash))
     store.pool.prefetch_tags(position)
     for lane in 0..group_size { store.pool.slots.prefetch(position + lane) }
   } else {
@@ -226,7 +250,7 @@ inline fn Table.prefetch_for_write(self, store: Store<K, V>, hash: u64) {
 
 // Slots are numbered across the whole array, and a group goes by the number of its first slot.
 
-fn Table.slot_count(self, store: Store<K, V>) -> Int { @page_count << store.pool.page_bits }
+fn Table.page_count(self, store: Store<K, V>) -> Size { @slot_count >> store.pool.page_bits }
 
 inline fn Table.spot_of(self, store: Store<K, V>, slot: Int) -> Spot {
   page = store.page_at(@directory, slot >> store.pool.page_bits)
@@ -235,20 +259,14 @@ inline fn Table.spot_of(self, store: Store<K, V>, slot: Int) -> Spot {
 
 fn Spot.plus(self, lane: Lane) -> Spot { Spot { slot: @slot + lane, position: @position + lane } }
 
-fn Table.home(self, store: Store<K, V>, hash: u64) -> Int {
-  Int.wrap(hash) & (@slot_count(store) - group_size)
-}
+fn Table.home(self, hash: u64) -> Int { Int.wrap(hash) & (@slot_count - group_size) }
 
-fn Table.next_group(self, store: Store<K, V>, group: Int) -> Int {
-  (group + group_size) & (@slot_count(store) - 1)
-}
+fn Table.next_group(self, group: Int) -> Int { (group + group_size) & (@slot_count - 1) }
 
 fn group_of(slot: Int) -> Int { slot & ~(group_size - 1) }
 
 // How many slots a search goes forward to get from one to the other.
-fn Table.distance(self, store: Store<K, V>, from: Int, to: Int) -> Int {
-  (to - from) & (@slot_count(store) - 1)
-}
+fn Table.distance(self, from: Int, to: Int) -> Int { (to - from) & (@slot_count - 1) }
 
 // Every write goes through here, and copies the slot's page first if that's shared.
 inline fn Table.replace_slot(

@@ -26,11 +26,14 @@ pub type Forest {
   nodes: List<[u32; node_size]>,
   // How many trees and nodes hold each node.
   references: List<u32>,
+  // For each leaf, a bit for each page that has its home id. Most do, and these bits stay in cache
+  // where the leaves wouldn't.
+  at_home: List<u64>,
   free: List<NodeId>,
 }
 
 pub fn Forest.new() -> Forest {
-  Forest { nodes: [[0; node_size]], references: [0], free: [] }
+  Forest { nodes: [[0; node_size]], references: [0], at_home: [0], free: [] }
 }
 
 // A tree with room for 64 pages, which are all blank.
@@ -40,13 +43,38 @@ pub fn Tree.new() -> Tree { Tree {} }
 pub fn Forest.node_count(self) -> Int { @nodes.size - @free.size - 1 }
 
 pub inline fn Forest.page_at(self, tree: Tree, index: Int) -> PageId {
+  leaf = @leaf_of(tree, index)
+  at = child_at(index, 0)
+  if (@at_home[leaf] >> at) & 1 != 0 { u32(pages.home_id(index)) } else { @nodes[leaf][at] }
+}
+
+// Whether the page at this index has its home id.
+pub inline fn Forest.is_at_home(self, tree: Tree, index: Int) -> Bool {
+  (@at_home[@leaf_of(tree, index)] >> child_at(index, 0)) & 1 != 0
+}
+
+// Every search does this, so the last two steps are written out with constant shifts.
+inline fn Forest.leaf_of(self, tree: Tree, index: Int) -> NodeId {
+  var node = if tree.shift > 2 * node_bits {
+    @descend(tree, index, 2 * node_bits)
+  } else {
+    tree.root
+  }
+
+  if tree.shift > node_bits { node = @nodes[node][child_at(index, 2 * node_bits)] }
+  if tree.shift > 0 { node = @nodes[node][child_at(index, node_bits)] }
+  node
+}
+
+// The node above this index whose shift is `lowest`.
+fn Forest.descend(self, tree: Tree, index: Int, lowest: Int) -> NodeId {
   var node = tree.root, shift: Int = tree.shift
-  while shift > 0 {
+  while shift > lowest {
     node = @nodes[node][child_at(index, shift)]
     shift -= node_bits
   }
 
-  @nodes[node][child_at(index, 0)]
+  node
 }
 
 fn child_at(index: Int, shift: Int) -> Int { (index >> shift) & (node_size - 1) }
@@ -99,15 +127,30 @@ pub fn Forest.widen(edit self, edit tree: Tree, page_count: Size) {
   }
 }
 
-// The tree's reference to one page, to be replaced. This first copies the shared nodes above it.
-pub fn Forest.edit_page<K: Hashed, V: Owned + Copy>(
+// Trades the tree's reference to the page at this index for the one that `change` returns. This
+// first copies the shared nodes above it.
+pub inline fn Forest.change_page<K: Hashed, V: Owned + Copy>(
   edit self,
   edit pool: Pool<K, V>,
   edit tree: Tree,
   index: Int,
-) -> edit PageId {
-  from self
+  change: fn(edit Pool<K, V>, PageId) -> PageId,
+) -> ignorable PageId {
+  leaf = @own_leaf(edit pool, edit tree, index)
+  at = child_at(index, 0)
+  page = change(edit pool, @nodes[leaf][at])
+  @nodes[leaf][at] = page
+  @at_home[leaf] &= ~(u64(1) << at)
+  @at_home[leaf] |= u64(Int(page == pages.home_id(index))) << at
+  page
+}
 
+fn Forest.own_leaf<K: Hashed, V: Owned + Copy>(
+  edit self,
+  edit pool: Pool<K, V>,
+  edit tree: Tree,
+  index: Int,
+) -> NodeId {
   if @references[tree.root] != 1 { tree.root = @copy_node(edit pool, tree.root, tree.shift) }
   var node = tree.root, shift: Int = tree.shift
   while shift > 0 {
@@ -122,7 +165,7 @@ pub fn Forest.edit_page<K: Hashed, V: Owned + Copy>(
     node = child
   }
 
-  @nodes[node][child_at(index, 0)]
+  node
 }
 
 // Trades a reference to a shared node for the only reference to a copy of it.
@@ -150,10 +193,12 @@ fn Forest.add_node(edit self, original: NodeId) -> NodeId {
   node = @free.pop() else {
     @nodes.push([0; node_size])
     @references.push(0)
+    @at_home.push(0)
     u32.of(@nodes.size - 1) else panic("a map can't have more than 2^32 directory nodes")
   }
 
   @nodes[node] = @nodes[original]
+  @at_home[node] = @at_home[original]
   @references[node] = 1
   node
 }

@@ -1,8 +1,6 @@
 // Gives the tree a page of its own at this index, and returns it.
 fn Forest.write(edit self, edit pool: Pool<Int, Int>, edit tree: Tree, index: Int) -> PageId {
-  edit page = @edit_page(edit pool, edit tree, index)
-  page = pool.unshare(page, index)
-  page
+  @change_page(edit pool, edit tree, index, (edit owner, page) => owner.unshare(page, index))
 }
 
 fn Forest.differing_pages(self, before: Tree, after: Tree) -> List<PagePair> {
