@@ -17,8 +17,8 @@ pub type DirectoryId = Size
 // Enough for a merge of two small variations, and few enough to search one by one.
 const max_patches = 64
 
-// Holds one reference to its page.
-type Patch { index: Int, page: PageId }
+// Holds one reference to `page`. The tree has `hidden` at the same index.
+type Patch { index: Int, page: PageId, hidden: PageId }
 
 type Directory {
   tree: Tree,
@@ -99,6 +99,7 @@ pub fn Directories.fork_as_it_is(edit self, parent: DirectoryId) -> DirectoryId 
 pub fn Directories.release(edit self, id: DirectoryId) {
   neighbor = @unlink(id)
   edit directory = @all[id]
+  for patch in directory.patches { @pool.prefetch_group(@pool.start_of(patch.page)) }
   for patch in directory.patches { @pool.release([patch.page]) }
   directory.clear_patches()
   @forest.release(edit @pool, replace(edit directory.tree, Tree.new()))
@@ -127,8 +128,9 @@ pub fn Directories.own_page(edit self, id: DirectoryId, index: Int) -> PageId {
   }
 
   if @may_patch(id, index) {
-    page = @pool.copy_page(@forest.page_at(@all[id].tree, index), index)
-    @all[id].add_patch(Patch { index, page })
+    hidden = @forest.page_at(@all[id].tree, index)
+    page = @pool.copy_page(hidden, index)
+    @all[id].add_patch(Patch { index, page, hidden })
     return page
   }
 
@@ -180,7 +182,12 @@ pub fn Directories.differing_pages(
 
   for patch in now.patches {
     if was.find_patch(patch.index) is none {
-      page = @forest.page_at(was.tree, patch.index)
+      page = if was.tree == now.tree {
+        patch.hidden
+      } else {
+        @forest.page_at(was.tree, patch.index)
+      }
+
       if page != patch.page { pairs.push(PagePair { before: page, after: patch.page }) }
     }
   }
@@ -207,6 +214,7 @@ inline fn Directories.settle(edit self, id: DirectoryId) {
 
 fn Directories.apply_patches(edit self, id: DirectoryId) {
   edit directory = @all[id]
+  for patch in directory.patches { @forest.prefetch_leaf(@pool, directory.tree, patch.index) }
   for patch in directory.patches {
     @forest.change_page(edit @pool, edit directory.tree, patch.index, (edit pool, hidden) => {
       pool.release([hidden])

@@ -67,6 +67,17 @@ pub fn Pool.slots_of(self, page: PageId) -> [Slot<K, V>] { @slots.chunk(page, @p
 
 pub inline fn Pool.prefetch_tags(self, position: Int) { @tags.prefetch(position >> 3) }
 
+// Starts fetching the tags and all the slots of the group that begins at this position.
+pub inline fn Pool.prefetch_group(self, position: Int) {
+  @prefetch_tags(position)
+  for lane in 0..group_size { @slots.prefetch(position + lane) }
+}
+
+// Starts fetching the counts of a run of pages.
+pub inline fn Pool.prefetch_references(self, first: Int, count: Int) {
+  for offset in 0..=count by 16 { @references.prefetch(first + offset) }
+}
+
 // Adds a reference to each of these pages.
 pub inline fn Pool.share(edit self, pages: [PageId]) {
   for page in pages {

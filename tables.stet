@@ -240,9 +240,7 @@ inline fn Table.prefetch_for_read(self, store: Store<K, V>, hash: u64) {
 // A forked table will probably have to copy the page.
 inline fn Table.prefetch_for_write(self, store: Store<K, V>, hash: u64) {
   if @lineage is not none {
-    position = store.pool.home_position(@home(hash))
-    store.pool.prefetch_tags(position)
-    for lane in 0..group_size { store.pool.slots.prefetch(position + lane) }
+    store.pool.prefetch_group(store.pool.home_position(@home(hash)))
   } else {
     @prefetch_for_read(store, hash)
   }

@@ -19,6 +19,8 @@ const blank: NodeId = 0
 // child.
 pub type Tree { root: NodeId = blank, shift: Int where 0 <= it < 60 = 0 }
 
+Tree is Equal
+
 // The pages that two directories have at one index.
 pub data PagePair { before: PageId, after: PageId }
 
@@ -78,6 +80,17 @@ fn Forest.descend(self, tree: Tree, index: Int, lowest: Int) -> NodeId {
 }
 
 fn child_at(index: Int, shift: Int) -> Int { (index >> shift) & (node_size - 1) }
+
+// Starts fetching what a change at this index will have to copy and count.
+pub fn Forest.prefetch_leaf<K: Hashed, V: Owned + Copy>(
+  self,
+  pool: Pool<K, V>,
+  tree: Tree,
+  index: Int,
+) {
+  @nodes.prefetch(@leaf_of(tree, index))
+  pool.prefetch_references(pages.home_id(index & ~(node_size - 1)), node_size)
+}
 
 // Returns another tree with the same pages.
 pub fn Forest.share(edit self, tree: Tree) -> Tree {
@@ -225,10 +238,15 @@ fn Forest.compare(self, before: Tree, after: Tree, start: Int, visit: fn(Int, Pa
   }
 
   if before.root == after.root { return }
-  var differing = differing_children(@nodes[before.root], @nodes[after.root])
-  while differing != 0 {
-    at = masks.first_set_bit(differing)
-    differing = masks.clear_first_set_bit(differing)
+  differing = differing_children(@nodes[before.root], @nodes[after.root])
+  if before.shift > 0 {
+    each_bit(differing, at => {
+      @nodes.prefetch(@nodes[before.root][at])
+      @nodes.prefetch(@nodes[after.root][at])
+    })
+  }
+
+  each_bit(differing, at => {
     (was, now) = (@nodes[before.root][at], @nodes[after.root][at])
     index = start + (at << before.shift)
     if before.shift == 0 {
@@ -237,6 +255,14 @@ fn Forest.compare(self, before: Tree, after: Tree, start: Int, visit: fn(Int, Pa
       shift = before.shift - node_bits
       @compare(Tree { root: was, shift }, Tree { root: now, shift }, index, visit)
     }
+  })
+}
+
+inline fn each_bit(mask: u64, visit: fn(Int)) {
+  var rest = mask
+  while rest != 0 {
+    visit(masks.first_set_bit(rest))
+    rest = masks.clear_first_set_bit(rest)
   }
 }
 
