@@ -86,3 +86,12 @@ test "reserved room takes no pages until it's written" {
   map.reserve(branch, 100_000)
   expect map.page_count() <= 2 and map.get(branch, 1) == 1
 }
+
+test "each visits every entry of a large branch once" {
+  var map = ForkMap<Int, Int>.new(each(8, 64, 512))
+  branch = numbers(edit map, 3000)
+  map.reserve(branch, each(0, 200_000))
+  var keys = List<Int>()
+  map.each(branch, (key, _) => keys.push(key))
+  expect keys.sorted() == List.filled_by(3000, n => n)
+}

@@ -73,10 +73,8 @@ pub inline fn Pool.prefetch_group(self, position: Int) {
   for lane in 0..group_size { @slots.prefetch(position + lane) }
 }
 
-// Starts fetching the counts of a run of pages.
-pub inline fn Pool.prefetch_references(self, first: Int, count: Int) {
-  for offset in 0..=count by 16 { @references.prefetch(first + offset) }
-}
+// Starts fetching a page's count, and those of the 15 pages that share its cache line.
+pub inline fn Pool.prefetch_references(self, id: Int) { @references.prefetch(id) }
 
 // Adds a reference to each of these pages.
 pub inline fn Pool.share(edit self, pages: [PageId]) {

@@ -79,7 +79,7 @@ fn Table.find(self, store: Store<K, V>, key: SlotKey<K>, hash: u64) -> Int? {
 }
 
 // Returns the value that the key had before.
-pub fn Table.put(edit self, edit store: Store<K, V>, take entry: Slot<K, V>) -> V? {
+pub inline fn Table.put(edit self, edit store: Store<K, V>, take entry: Slot<K, V>) -> V? {
   hash = entry.key().hash()
   @prefetch_for_write(store, hash)
   match @search(store, entry.key(), hash) {
@@ -99,7 +99,7 @@ pub fn Table.put(edit self, edit store: Store<K, V>, take entry: Slot<K, V>) -> 
 }
 
 // Returns the value that the key had.
-pub fn Table.remove(edit self, edit store: Store<K, V>, key: SlotKey<K>) -> V? {
+pub inline fn Table.remove(edit self, edit store: Store<K, V>, key: SlotKey<K>) -> V? {
   hash = key.hash()
   @prefetch_for_write(store, hash)
   :found(spot) = @search(store, key, hash) else return none
@@ -136,17 +136,21 @@ fn Table.close_gap(edit self, edit store: Store<K, V>, first_gap: Int) {
 
 pub fn Table.each<K: Hashed, V: Owned + Copy, E>(self, store: Store<K, V>, visit: fn(K, V) fails E)
     fails E {
-  for turn in 0..@page_count(store) {
-    for slot in store.pool.slots_of(
-      store.page_at(@directory, scattered(turn, @page_count(store)))
-    ) {
-      slot.visit(visit)
+  // A large table is read in runs of up to 256 slots, since jumping for each small page is slow.
+  run_size = max(min(256 >> store.pool.page_bits, @page_count(store) >> 8), 1)
+  run_count = @page_count(store) / run_size
+  for turn in 0..run_count {
+    first = scattered(turn, run_count) * run_size
+    for index in first..first + run_size {
+      page = store.page_at(@directory, index)
+      if page == pages.blank { continue }
+      for slot in store.pool.slots_of(page) { slot.visit(visit) }
     }
   }
 }
 
-// The index of the page to visit on this turn, when entries are handed out. In the array's own
-// order, putting them in a smaller table would overfill one end of it, and take quadratic time.
+// The index of the page or run to visit on this turn, when entries are handed out. In the array's
+// own order, putting them in a smaller table would overfill one end of it, and take quadratic time.
 pub fn scattered(turn: Int, page_count: Size) -> Int {
   require page_count.is_power_of_two()
 
@@ -211,7 +215,7 @@ inline fn Table.add_to_group(
   take entry: Slot<K, V>,
 ) {
   vacant = tags.vacant(store.pool.tags_at(group.position))
-  lane = vacant.first_from(Int(hash & (group_size - 1))) else panic("the group is full")
+  lane = vacant.first_from(first_lane(hash)) else panic("the group is full")
   _ = @replace_slot(edit store, group.plus(lane), tags.of_hash(hash), entry)
 }
 
@@ -219,6 +223,7 @@ inline fn Table.search(self, store: Store<K, V>, key: SlotKey<K>, hash: u64) -> 
   var slot = @home(hash)
   loop {
     group = @spot_of(store, slot)
+    store.pool.slots.prefetch(group.position + first_lane(hash))  // The page may not be at home.
     word = store.pool.tags_at(group.position)
     for lane in tags.matching(word, tags.of_hash(hash)) {
       if store.pool.slots[group.position + lane].has_key(key) { return :found(group.plus(lane)) }
@@ -243,6 +248,7 @@ inline fn Table.prefetch_for_write(self, store: Store<K, V>, hash: u64) {
     store.pool.prefetch_group(store.pool.home_position(@home(hash)))
   } else {
     @prefetch_for_read(store, hash)
+    store.pool.prefetch_references(pages.home_id(@home(hash) >> store.pool.page_bits))
   }
 }
 
@@ -258,6 +264,8 @@ inline fn Table.spot_of(self, store: Store<K, V>, slot: Int) -> Spot {
 fn Spot.plus(self, lane: Lane) -> Spot { Spot { slot: @slot + lane, position: @position + lane } }
 
 fn Table.home(self, hash: u64) -> Int { Int.wrap(hash) & (@slot_count - group_size) }
+
+fn first_lane(hash: u64) -> Lane { Int(hash & (group_size - 1)) }
 
 fn Table.next_group(self, group: Int) -> Int { (group + group_size) & (@slot_count - 1) }
 

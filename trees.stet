@@ -89,7 +89,8 @@ pub fn Forest.prefetch_leaf<K: Hashed, V: Owned + Copy>(
   index: Int,
 ) {
   @nodes.prefetch(@leaf_of(tree, index))
-  pool.prefetch_references(pages.home_id(index & ~(node_size - 1)), node_size)
+  first = pages.home_id(index & ~(node_size - 1))
+  for id in first..=first + node_size by 16 { pool.prefetch_references(id) }
 }
 
 // Returns another tree with the same pages.
