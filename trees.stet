@@ -111,6 +111,7 @@ fn Forest.drop_reference(edit self, node: NodeId) -> Bool {
   @references[node] == 0
 }
 
+// allow(may-not-terminate): each call goes down a level, and a tree has at most ten.
 fn Forest.free_node<K: Hashed, V: Owned + Copy>(
   edit self,
   edit pool: Pool<K, V>,
@@ -223,6 +224,7 @@ pub fn Forest.each_difference(self, before: Tree, after: Tree, visit: fn(Int, Pa
 }
 
 // These are the parts of two trees that begin at index `start`.
+// allow(may-not-terminate): each call goes down a level in the taller tree, which has at most ten.
 fn Forest.compare(self, before: Tree, after: Tree, start: Int, visit: fn(Int, PagePair)) {
   if before.shift != after.shift {
     shift = max(before.shift, after.shift)

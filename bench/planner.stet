@@ -138,7 +138,8 @@ fn Search.run_round(edit self, parents: [Branch]) -> List<Branch> {
   trials
 }
 
-fn run<T: Sample>(round_count: Int, fact_count: Int) {
+// Logs the times, and returns the checksum.
+pub fn run<T: Sample>(round_count: Int, fact_count: Int) -> Text {
   start = Clock.monotonic()
   var search = Search<T> { map: ForkMap.new(), rng: random.new(1), fact_count, phase_start: start }
   base = search.map.new_branch()
@@ -154,9 +155,9 @@ fn run<T: Sample>(round_count: Int, fact_count: Int) {
     }
   }
 
-  Console.print("checksum {search.checksum}, {search.conflict_count} conflicts")
   times = Phase.all.map(phase => "{phase.label} {search.times[Int(phase)].ms()}").join(", ")
   Log.line("{(Clock.monotonic() - start).ms()} ms: {times}")
+  "checksum {search.checksum}, {search.conflict_count} conflicts"
 }
 
 fn argument(index: Int, default: Int) -> Int {
@@ -171,9 +172,9 @@ fn main() {
   args = Env.args()
   kind = args.first() else fail Usage {}
   if kind == "int" {
-    run<Int>(round_count, fact_count)
+    Console.print(run<Int>(round_count, fact_count))
   } else if kind == "text" {
-    run<Text>(round_count, fact_count)
+    Console.print(run<Text>(round_count, fact_count))
   } else {
     fail Usage {}
   }

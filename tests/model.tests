@@ -133,6 +133,30 @@ fn long_history(seed: u64) -> List<Step> {
   })
 }
 
+// A planner's search in small: siblings are forked, written, compared and merged, and then most of
+// the branches are released. The base has 128 pages, so its directory has two levels.
+fn search_history(seed: u64) -> List<Step> {
+  var rng = random.new(seed), steps = List.filled_by(130, key => Step.put(0, u8(key), 0))
+  steps.push(:reserve(0, 255))
+  for _ in 0..3 {
+    // Each round starts with one branch, so the trials are numbered from 1.
+    for trial in u8(1)..=4 {
+      steps.push(:fork(0))
+      for _ in 0..1 + rng.below(6) {
+        key = u8(rng.below(160))
+        steps.push(if rng.below(4) == 0 { :remove(trial, key) } else { :put(trial, key, key) })
+      }
+
+      steps.push(:diff(0, trial))
+    }
+
+    steps.extend([:merge(0, 1, 2), :merge(0, 5, 3), :diff(6, 4)])
+    for _ in 0..6 { steps.extend([:release(u8(rng.below(256))), :diff(0, 1)]) }
+  }
+
+  steps
+}
+
 // Keys crowd into the groups at both ends of the array, so runs are long and wrap around.
 fn crowded_key(id: u8) -> Placed { Placed { group: (id % 3) -% 2, id } }
 
@@ -144,6 +168,10 @@ test "a long history agrees with the plain version" (seed: u64) {
 
 test "a long history with texts of 0 to 63 bytes agrees with the plain version" (seed: u64) {
   run<Text>(8, long_history(seed), id => "é".repeat(id / 2) + "\u{0}".repeat(id % 2))
+}
+
+test "a planner's search agrees with the plain version" (seed: u64) {
+  run(8, search_history(seed), id => id)
 }
 
 test "a long history with colliding keys agrees with the plain version" (seed: u64) {

@@ -1,0 +1,14 @@
+// Runs 20 rounds of the planner's search on a million facts. The checksums cover every lookup and
+// diff, and come from this package's first version, which had a flat directory and no marks.
+
+import /bench/planner
+
+fn main() {
+  if planner.run<Int>(20, 1_000_000) != "checksum 89471000717, 207 conflicts" {
+    panic("the search on integers has another checksum")
+  }
+
+  if planner.run<Text>(20, 1_000_000) != "checksum 230441313, 207 conflicts" {
+    panic("the search on text has another checksum")
+  }
+}
