@@ -119,17 +119,24 @@ pub inline fn Directories.is_surely_at_home(self, id: DirectoryId, index: Int) -
   not directory.may_have_patch(index) and @forest.is_at_home(directory.tree, index)
 }
 
-// Returns the page at this index, after copying it if anything else holds it.
-pub fn Directories.own_page(edit self, id: DirectoryId, index: Int) -> PageId {
+// Returns the page at this index, after copying it if anything else holds it. Only a dense
+// directory asks for home ids, or a sparse one would take the memory of a full one.
+pub fn Directories.own_page(
+  edit self,
+  id: DirectoryId,
+  index: Int,
+  is_dense: Bool = true,
+) -> PageId {
+  wanted: Int? = if is_dense { pages.home_id(index) } else { none }
   if @all[id].find_patch(index) is some(at) {
     edit patch = @all[id].patches[at]
-    patch.page = @pool.unshare(patch.page, index)
+    patch.page = @pool.unshare(patch.page)
     return patch.page
   }
 
   if @may_patch(id, index) {
     hidden = @forest.page_at(@all[id].tree, index)
-    page = @pool.copy_page(hidden, index)
+    page = @pool.copy_page(hidden, wanted)
     @all[id].add_patch(Patch { index, page, hidden })
     return page
   }
@@ -139,7 +146,7 @@ pub fn Directories.own_page(edit self, id: DirectoryId, index: Int) -> PageId {
     edit @pool,
     edit @all[id].tree,
     index,
-    (edit pool, page) => pool.unshare(page, index),
+    (edit pool, page) => pool.unshare(page, wanted),
   )
 }
 

@@ -95,3 +95,13 @@ test "each visits every entry of a large branch once" {
   map.each(branch, (key, _) => keys.push(key))
   expect keys.sorted() == List.filled_by(3000, n => n)
 }
+
+test "a sparse branch beside a full one takes memory only for the pages that it writes" {
+  var map = ForkMap<Int, Int>.new()
+  _ = numbers(edit map, 3000)
+  slots_before = map.store.pool.slots.size
+  sparse = map.new_branch()
+  map.reserve(sparse, 90_000)
+  for n in 0..10 { map.put(sparse, n, n) }
+  expect map.store.pool.slots.size <= slots_before + 10 * 8
+}

@@ -1,5 +1,6 @@
 // The pool of reference-counted pages that the branches of one map share. A page can only be
-// written while it has one reference, which is what keeps one branch from changing another.
+// written while it has one reference, from a directory that shares no node above it. That's what
+// keeps one branch from changing another.
 //
 // The pool does its own counting, because a diff has to see at a glance that two branches hold the
 // same page. Two ids can be compared like that, where two Frozen values compare by their contents.
@@ -109,17 +110,23 @@ pub fn Pool.drain(edit self, page: PageId, receive: fn(Int, take Slot<K, V>)) {
   @release([page])
 }
 
-// Trades a reference to a page for the only reference to a page with the same contents. `index` is
-// its place in the directory.
-pub inline fn Pool.unshare(edit self, page: PageId, index: Int) -> PageId {
+// Trades a reference to a page for the only reference to a page with the same contents. A copy of
+// the blank page gets the `wanted` id if that's free, even if the lists have to stretch to reach
+// it.
+pub inline fn Pool.unshare(edit self, page: PageId, wanted: Int? = none) -> PageId {
   if @references[page] == 1 { return page }
   if page != blank { @references[page] -= 1 }
-  @copy_page(page, index)
+  @copy_page(page, wanted)
 }
 
 // Returns the only reference to a new page with the same contents.
-pub fn Pool.copy_page(edit self, page: PageId, index: Int) -> PageId {
-  id = if page == blank and @may_take(home_id(index)) { home_id(index) } else { @next_id() }
+pub fn Pool.copy_page(edit self, page: PageId, wanted: Int? = none) -> PageId {
+  id = if page == blank and wanted is some(choice) and @is_free(choice) {
+    choice
+  } else {
+    @next_id()
+  }
+
   new_page = u32.of(id) else panic("a map can't have more than 2^32 pages")
   if id < @references.size { @free.remove(id) } else { @extend_to(new_page) }
   @references[new_page] = 1
@@ -135,17 +142,7 @@ pub fn Pool.copy_page(edit self, page: PageId, index: Int) -> PageId {
 
 fn Pool.next_id(edit self) -> Int { @free.lowest() else @references.size }
 
-// The lists are only stretched as far as this many slots for each page in use, so that a sparse
-// directory doesn't take the memory of a full one.
-const max_stretch = 256
-
-fn Pool.may_take(self, id: Int) -> Bool {
-  if id < @references.size {
-    @free.has(id)
-  } else {
-    id << @page_bits <= max_stretch * @page_count()
-  }
-}
+fn Pool.is_free(self, id: Int) -> Bool { id >= @references.size or @free.has(id) }
 
 // Adds pages up to this one. The others are left free.
 fn Pool.extend_to(edit self, page: PageId) {

@@ -1,6 +1,6 @@
 // Returns a page that has one entry, in its second group.
 fn Pool.page_with(edit self, take key: K, take value: V) -> PageId {
-  page = @unshare(blank, 0)
+  page = @unshare(blank)
   _ = @replace_slot(@position_of(page, 9), 0x85, Slot.of(key, value))
   page
 }
@@ -17,15 +17,15 @@ test "writing to the blank page writes to a copy" {
 test "a page is copied only while it's shared" {
   var pool = Pool<Int, Text>.new(16)
   first = pool.page_with(1, "one")
-  expect pool.unshare(first, 0) == first
+  expect pool.unshare(first) == first
 
   pool.share([first])
-  second = pool.unshare(first, 0)
+  second = pool.unshare(first)
   expect pool.page_count() == 2 and pool.tags_at(pool.position_of(second, 9)) == 0x8500
   expect pool.replace_slot(pool.position_of(second, 9), 0, :vacant).value() == "one"
   expect pool.slots_of(first)[9].value() == "one"
     and pool.tags_at(pool.position_of(first, 9)) == 0x8500
-  expect pool.unshare(first, 0) == first
+  expect pool.unshare(first) == first
 }
 
 test "the last release frees a page, and its id is reused with nothing left over" {
@@ -37,13 +37,13 @@ test "the last release frees a page, and its id is reused with nothing left over
   pool.release([page])
   expect pool.page_count() == 0 and pool.slots_of(page).all(slot => slot is :vacant)
 
-  expect pool.unshare(blank, 0) == page and pool.tags_at(pool.position_of(page, 9)) == 0
+  expect pool.unshare(blank) == page and pool.tags_at(pool.position_of(page, 9)) == 0
 }
 
-test "a new page gets the id that goes with its index, unless that's taken or far away" {
+test "a new page gets the id that it wants if that's free, and otherwise the lowest" {
   var pool = Pool<Int, Int>.new(8)
-  expect pool.unshare(blank, 0) == 1 and pool.unshare(blank, 20) == 21
-  expect pool.unshare(blank, 7) == 8 and pool.start_of(8) == pool.home_position(7 * 8)
-  expect pool.unshare(blank, 7) == 2 and pool.unshare(blank, 1_000_000) == 3
+  expect pool.unshare(blank, home_id(0)) == 1 and pool.unshare(blank, home_id(20)) == 21
+  expect pool.unshare(blank, home_id(7)) == 8 and pool.start_of(8) == pool.home_position(7 * 8)
+  expect pool.unshare(blank, home_id(7)) == 2 and pool.unshare(blank) == 3
   expect pool.page_count() == 5 and pool.slots.size == 22 * 8
 }

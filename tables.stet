@@ -1,4 +1,4 @@
-// One branch's open-addressed array, as a directory of pages in a store.pool.
+// One branch's open-addressed array, as a directory of pages in a pool.
 //
 // A key's hash picks its home group. Its entry is in that group or a later one, wrapping at the end
 // of the array, and every group that it passed on the way is full. So a search stops at the first
@@ -167,6 +167,9 @@ pub fn Table.reserve(edit self, edit store: Store<K, V>, more: Size) {
   if page_count > @page_count(store) { @grow(edit store, page_count) }
 }
 
+// Whether there's at least one entry for every 256 slots.
+fn Table.is_dense(self) -> Bool { @slot_count / 256 <= @size }
+
 // The most entries that this many slots may hold. Some stay vacant, so every search ends.
 fn max_size(slot_count: Int) -> Int { slot_count / 4 * 3 }
 
@@ -285,7 +288,7 @@ inline fn Table.replace_slot(
   is_forked = @lineage is not none
   var position = spot.position
   if is_forked or position >> store.pool.page_bits == pages.blank {
-    page = store.own_page(@directory, spot.slot >> store.pool.page_bits)
+    page = store.own_page(@directory, spot.slot >> store.pool.page_bits, @is_dense())
     position = store.pool.position_of(page, spot.slot)
   }
 

@@ -1,6 +1,6 @@
 // Gives the tree a page of its own at this index, and returns it.
 fn Forest.write(edit self, edit pool: Pool<Int, Int>, edit tree: Tree, index: Int) -> PageId {
-  @change_page(edit pool, edit tree, index, (edit owner, page) => owner.unshare(page, index))
+  @change_page(edit pool, edit tree, index, (edit owner, page) => owner.unshare(page))
 }
 
 fn Forest.differing_pages(self, before: Tree, after: Tree) -> List<PagePair> {
