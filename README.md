@@ -1,5 +1,5 @@
 # forkmap
-A flat hash map for trying many small variations on one large set of facts. Its slots are divided into reference-counted pages, so a fork copies only the page directory, a write copies only the pages that it changes, and a diff or a merge skips the pages that branches share.
+A flat hash map for trying many small variations on one large set of facts. Its slots are divided into reference-counted pages, so a fork only shares the page directory, a write copies only the pages that it changes, and a diff or a merge skips the pages that branches share.
 
 Add it to a project with `stet add PATH_TO_THIS_FOLDER local/forkmap`. A `ForkMap` owns the pages, and a `Branch` is a small handle to one version of the facts.
 
@@ -38,7 +38,7 @@ demo/main.stet is a longer example. Build it with `stet build demo/main.stet -o 
 
 | Call | What it does |
 |-|-|
-| `ForkMap<K, V>.new(page_size = 256)` | Makes a map with no branches. Larger pages make a fork cheaper, and a first write dearer. |
+| `ForkMap<K, V>.new(page_size = 8)` | Makes a map with no branches. Larger pages make the directory smaller, and a first write dearer. |
 | `new_branch()`, `fork(branch)` | Starts a branch that's empty, or has the same entries as another. |
 | `release(branch)` | Ends a branch. Until then, or until the map is dropped, it keeps its pages. |
 | `get(branch, key)`, `has(branch, key)`, `size(branch)`, `each(branch, visit)` | Read a branch. |
@@ -52,28 +52,41 @@ demo/main.stet is a longer example. Build it with `stet build demo/main.stet -o 
 
 - **Keep the base unchanged** until you've merged against it. To carry on changing it, fork it.
 - **A branch that grows stops sharing.** Past three quarters full, it moves to new pages, and a diff against it reads every entry. `reserve` room in the base before you fork it.
+- **A map keeps the room of its freed pages** for later ones, until it's dropped. What their keys and values owned is freed at once.
 - **Use a Branch only with the map that it came from.** A mix-up isn't always detected. Using one that has been released panics.
 - **Keys** can be integers, Bools, Chars, Text, and any list, array, tuple, variant or `data` record of those. For another type, see hashing.stet. The hash isn't secret, so if an attacker chooses your keys, give their type a keyed hash.
 
 ## Speed
-These are from bench/main.stet, with a million Int keys and values, on one core of a shared x86-64 machine.
+These times are from one core of a shared x86-64 machine, where they vary by half from run to run.
+
+bench/planner.stet is a planner's search on a million facts. Each of its 300 rounds forks 1,000 trials, gives each 100 lookups and 5 to 20 writes, diffs them all and merges 100 pairs. Most of its time is spent waiting for memory in the lookups.
+
+| | Time | Memory |
+|-|-:|-:|
+| Int keys and values | 4 s | 53 MB |
+| Text keys of 20 to 40 bytes, and short Text values | 17 s | 175 MB |
+
+bench/main.stet times single calls, with a million Int keys and values.
 
 | | ForkMap | The built-in Map |
 |-|-:|-:|
-| Fork or copy, make 10 changes, and let it go | 16 µs | 1,600 µs |
-| Diff of those 10 changes | 9 µs | |
-| Merge of two such branches | 21 µs | |
+| Fork or copy, make 10 changes, and let it go | 2 µs | 3,700 µs |
+| Diff of those 10 changes | 0.25 µs | |
+| Merge of two such branches | 1.4 µs | |
 | `get` | 70 ns | 60 ns |
-| `put`, including growth | 75 ns | 35 ns |
-| `remove` | 120 ns | 50 ns |
+| `put`, including growth | 160 ns | 45 ns |
+| `remove` of every key, from pages that are shared | 330 ns | 55 ns |
 
-A fork, a release, a diff and a merge each pass over the directory, so they also take time in proportion to the number of pages.
+- The design favors small variations. Work that rewrites most of a branch, or reads all of it, pays for the small pages.
+- A directory is a tree, and a fork shares all of it. A diff, a merge and a release take time in proportion to what differs, and not to the size of the branch.
+- A slot holds a Text key of up to 40 bytes itself, so a search needn't follow a pointer. That takes 40 bytes of every slot, however short the keys are, and `each` has to build each such key again.
+- Reads are fastest for the first large branch of a map and for its forks, since their pages lie in order. Give an unrelated set of facts a map of its own.
 
 ## What's proved and what's tested
 Proved:
 - The rule that a merge applies to one key, for Int values: it's a conflict exactly when both sides changed the key to different outcomes, and otherwise it never passes over a change. Finding the keys and applying the decisions is only tested.
-- The bit tricks that match and set a group's eight tags agree with doing so a byte at a time. Stepping through the matches is only tested.
+- The bit tricks that match and set a group's eight tags, and find those that are vacant or marked as written, agree with doing so a byte at a time. Stepping through the matches is only tested.
 
-Checked on every call: a page is only written while one branch alone has it, and a branch that's used hasn't been released.
+Checked on every call: a page is only written while its count of references is one, and a branch that's used hasn't been released.
 
-Everything else is only tested, including that branches are independent, and that a diff lists exactly the keys that differ. tests/model.tests runs random histories beside plain Maps, also with keys that collide and wrap around the array, and compares every branch after each step. Other tests count the pages that are copied and the values that are compared, and test/large.stet tries a million entries.
+Everything else is only tested, including that branches are independent, and that a diff lists exactly the keys that differ. tests/model.tests runs random histories beside plain Maps, also with keys that collide and wrap around the array, and compares every branch after each step. directories.tests checks after each step that the pages in use are exactly those that some branch can see. Other tests count the pages that are copied and the values that are compared, and test/large.stet and test/planner.stet try a million entries.
