@@ -55,6 +55,47 @@ test "the pages in use are exactly those that some directory can see" (seed: u64
   expect directories.pool.page_count() == 0 and directories.forest.node_count() == 0
 }
 
+// A directory's size, and the pages that it has written.
+type SparseTwin { id: DirectoryId, page_count: Size, pages: Map<Int, PageId> }
+
+fn SparseTwin.page_at(self, index: Int) -> PageId { @pages.get(index) else pages.blank }
+
+// These are the first and last pages of trees with one to five levels, so many of them differ only
+// in bits that a lower tree has no use for.
+const far_indexes = [0, 63, 64, 4095, 4096, (1 << 18) - 1, 1 << 18, (1 << 24) - 1, 1 << 24]
+
+test "directories of any sizes differ exactly where their pages do" (seed: u64) {
+  var rng = random.new(seed), directories = Directories.new(Pool<Int, Int>.new(8))
+  var twins: List<SparseTwin> = [SparseTwin { id: directories.add(), page_count: 1, pages: Map() }]
+  for _ in 0..60 {
+    at = rng.below(twins.size)
+    id = twins[at].id
+    index = far_indexes[rng.below(far_indexes.size)]
+    match rng.below(10) {
+      0..=1 => twins.push(SparseTwin { ..twins[at], id: directories.fork(id) })
+      2 => twins.push(SparseTwin { ..twins[at], id: directories.fork_as_it_is(id) })
+      3..=4 if twins.size > 1 => directories.release(twins.swap_remove(at).id)
+      _ if index < twins[at].page_count => {
+        twins[at].pages[index] = directories.own_page(id, index, is_dense: index <= 4096)
+      }
+      else => {
+        twins[at].page_count = twins[at].page_count << (1 + rng.below(12))
+        directories.widen(id, twins[at].page_count)
+      }
+    }
+
+    before = twins[rng.below(twins.size)]
+    for after in twins {
+      pairs =
+        far_indexes.map(far => PagePair { before: before.page_at(far), after: after.page_at(far) })
+      expected = pairs.filter(pair => pair.before != pair.after)
+      found = directories.differing_pages(before.id, after.id)
+      expect found.size == expected.size and Set.of(found) == Set.of(expected)
+      expect far_indexes.all(far => directories.page_at(after.id, far) == after.page_at(far))
+    }
+  }
+}
+
 test "a fork that's written and released copies no node" {
   var directories = Directories.new(Pool<Int, Int>.new(8))
   parent = directories.add()

@@ -5,6 +5,10 @@ import random
 import /hashing { Hashed }
 import ./placed_keys { Placed }
 
+// With pages of 8 slots, a directory gets its second level at 385 entries, and its third at 24,577.
+type Count = Int where 0 <= it <= 400
+type Room = Int where 0 <= it <= 25_000
+
 // A step's first number picks a branch, as do all of a diff's or a merge's, from those that there
 // are by then.
 type Step =
@@ -12,7 +16,8 @@ type Step =
   | remove(u8, u8)
   | fork(u8)
   | release(u8)
-  | reserve(u8, u8)
+  | reserve(u8, Room)
+  | fill(u8, Count)
   | new_branch
   | diff(u8, u8)
   | merge(u8, u8, u8)
@@ -22,7 +27,7 @@ type World<K: Hashed> { map: ForkMap<K, Text>, twins: List<Twin<K>> = [] }
 
 fn World.pick(self, number: u8) -> Int { Int(number) % @twins.size }
 
-fn World.take_step(edit self, step: Step, key_of: fn(u8) -> K) {
+fn World.take_step(edit self, step: Step, key_of: fn(Int) -> K) {
   if @twins.is_empty() {
     @twins.push(Twin { branch: @map.new_branch(), entries: Map() })
   }
@@ -44,6 +49,13 @@ fn World.take_step(edit self, step: Step, key_of: fn(u8) -> K) {
     }
     :release(number) => @map.release(@twins.swap_remove(@pick(number)).branch)
     :reserve(number, more) => @map.reserve(@twins[@pick(number)].branch, more)
+    :fill(number, count) => {
+      edit twin = @twins[@pick(number)]
+      for key in 0..count {
+        expect @map.put(twin.branch, key_of(key), "0") == twin.entries.get(key_of(key))
+        twin.entries[key_of(key)] = "0"
+      }
+    }
     :new_branch => @twins.push(Twin { branch: @map.new_branch(), entries: Map() })
     :diff(before, after) => @expect_diff(@twins[@pick(before)], @twins[@pick(after)])
     :merge(base, ours, theirs) => @merge(@pick(base), @pick(ours), @pick(theirs))
@@ -106,7 +118,7 @@ fn World.expect_agreement(self) {
   }
 }
 
-fn run<K: Hashed>(page_size: forkmap.PageSize, steps: [Step], key_of: fn(u8) -> K) {
+fn run<K: Hashed>(page_size: forkmap.PageSize, steps: [Step], key_of: fn(Int) -> K) {
   var world = World<K> { map: ForkMap.new(page_size) }
   for step in steps {
     world.take_step(step, key_of)
@@ -157,10 +169,31 @@ fn search_history(seed: u64) -> List<Step> {
   steps
 }
 
-// Keys crowd into the groups at both ends of the array, so runs are long and wrap around.
-fn crowded_key(id: u8) -> Placed { Placed { group: (id % 3) -% 2, id } }
+// Branches grow to unlike sizes, by reserving room or by being filled, before and after they're
+// forked. Their forks are written, and then compared and merged with any others, in any role.
+fn growth_history(seed: u64) -> List<Step> {
+  var rng = random.new(seed), steps: List<Step> = [:fill(0, 384 >> (2 * rng.below(4)))]
+  for _ in 0..80 {
+    (a, b, c) = (u8(rng.below(256)), u8(rng.below(256)), u8(rng.below(256)))
+    match rng.below(20) {
+      0..=6 => steps.push(:put(a, b, c))
+      7..=8 => steps.push(:remove(a, b))
+      9 => steps.extend([:reserve(a, 25_000 >> (2 * rng.below(5))), :fork(a)])
+      10 => steps.push(if rng.below(4) == 0 { :new_branch } else { :fill(a, 400 >> rng.below(2)) })
+      11..=12 => steps.push(:fork(a))
+      13..=15 => steps.extend([:diff(a, b), :diff(b, a)])
+      16..=17 => steps.push(:merge(a, b, c))
+      else => steps.extend([:release(a), :release(b)])
+    }
+  }
 
-test "any steps agree with the plain version" (steps: List<Step>) { run(8, steps, id => id) }
+  steps
+}
+
+// Keys crowd into the groups at both ends of the array, so runs are long and wrap around.
+fn crowded_key(id: Int) -> Placed { Placed { group: u8.wrap(id % 3 - 2), id: u8(id) } }
+
+test "any steps agree with the plain version" (steps: List<Step>) { run(8, steps, id => u16(id)) }
 
 test "a long history agrees with the plain version" (seed: u64) {
   run<Text>(16, long_history(seed), id => "key {id}")
@@ -171,9 +204,13 @@ test "a long history with texts of 0 to 63 bytes agrees with the plain version" 
 }
 
 test "a planner's search agrees with the plain version" (seed: u64) {
-  run(8, search_history(seed), id => id)
+  run(8, search_history(seed), id => u8(id))
 }
 
 test "a long history with colliding keys agrees with the plain version" (seed: u64) {
   run(8, long_history(seed), crowded_key)
+}
+
+test "branches that grow to unlike sizes agree with the plain version" (seed: u64) {
+  run(8, growth_history(seed), id => id)
 }
