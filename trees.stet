@@ -16,7 +16,7 @@ const node_size = 1 << node_bits
 const blank: NodeId = 0
 
 // Holds one reference to its root. A page's index, shifted right by `shift`, picks the root's
-// child.
+// child. Past its end, a tree reads as blank, so it can be asked about any index of a larger one.
 pub type Tree { root: NodeId = blank, shift: Int where 0 <= it < 60 = 0 }
 
 Tree is Equal
@@ -41,6 +41,8 @@ pub fn Forest.new() -> Forest {
 // A tree with room for 64 pages, which are all blank.
 pub fn Tree.new() -> Tree { Tree {} }
 
+fn Tree.has_room_for(self, index: Int) -> Bool { index >> @shift < node_size }
+
 // The number of nodes that are in use, apart from the blank one.
 pub fn Forest.node_count(self) -> Int { @nodes.size - @free.size - 1 }
 
@@ -57,6 +59,7 @@ pub inline fn Forest.is_at_home(self, tree: Tree, index: Int) -> Bool {
 
 // Every search does this, so the last two steps are written out with constant shifts.
 inline fn Forest.leaf_of(self, tree: Tree, index: Int) -> NodeId {
+  if not tree.has_room_for(index) { return blank }
   var node = if tree.shift > 2 * node_bits {
     @descend(tree, index, 2 * node_bits)
   } else {
@@ -131,7 +134,7 @@ fn Forest.free_node<K: Hashed, V: Owned + Copy>(
 
 // Adds levels above the root until there's room for this many pages. The new ones are blank.
 pub fn Forest.widen(edit self, edit tree: Tree, page_count: Size) {
-  while (page_count - 1) >> tree.shift >= node_size {
+  while not tree.has_room_for(page_count - 1) {
     if tree.root != blank {
       root = @add_node(blank)
       @nodes[root][0] = tree.root
