@@ -10,6 +10,7 @@
 
 import ./hashing { Hashed }
 import ./pages { PageId, Pool }
+import ./slots { Slot }
 import ./trees { Forest, PagePair, Tree }
 
 pub type DirectoryId = Size
@@ -35,7 +36,7 @@ inline fn Directory.may_have_patch(self, index: Int) -> Bool {
 
 inline fn Directory.find_patch(self, index: Int) -> Int? {
   if not @may_have_patch(index) { return none }
-  @patches.find_where(patch => patch.index == index)
+  @patches.find_last_where(patch => patch.index == index)  // A write mostly wants the newest.
 }
 
 fn Directory.add_patch(edit self, patch: Patch) {
@@ -49,7 +50,8 @@ fn Directory.clear_patches(edit self) {
 }
 
 pub type Directories<K: Hashed, V: Owned + Copy> {
-  pub pool: Pool<K, V>,
+  // Other modules can't edit this, so their writes have to pass the check in `replace_slot`.
+  pub readonly pool: Pool<K, V>,
   forest: Forest,
   all: List<Directory>,
   vacant: List<DirectoryId>,
@@ -126,7 +128,7 @@ pub fn Directories.own_page(
   id: DirectoryId,
   index: Int,
   is_dense: Bool = true,
-) -> PageId {
+) -> ignorable PageId {
   wanted: Int? = if is_dense { pages.home_id(index) } else { none }
   if @all[id].find_patch(index) is some(at) {
     edit patch = @all[id].patches[at]
@@ -150,8 +152,37 @@ pub fn Directories.own_page(
   )
 }
 
-// Leaves a blank page at this index, and hands the caller the reference to the one that was there.
-pub fn Directories.take_page(edit self, id: DirectoryId, index: Int) -> PageId {
+// Fills a slot of a directory's array, and returns what it held. Call `own_page` first, since this
+// panics if another directory could see the page. It checks that no node above the page is shared,
+// and the pool then checks that only one leaf or patch holds it.
+pub inline fn Directories.replace_slot(
+  edit self,
+  id: DirectoryId,
+  slot: Int,
+  tag: u8,
+  take entry: Slot<K, V>,
+) -> Slot<K, V> {
+  index = slot >> @pool.page_bits
+  page = @private_page_at(id, index) else panic("another branch could see this write")
+  @pool.replace_slot(@pool.position_of(page, slot), tag, entry)
+}
+
+// The page at this index, unless it's reached through a node that's shared. A directory that has
+// patches shares its tree, so a patch only counts if it has a page other than the tree's.
+inline fn Directories.private_page_at(self, id: DirectoryId, index: Int) -> PageId? {
+  directory = @all[id]
+  at = directory.find_patch(index) else return @forest.private_page_at(directory.tree, index)
+  patch = directory.patches[at]
+  if patch.page != patch.hidden { patch.page } else { none }
+}
+
+// Leaves a blank page at this index, and hands out each entry that was there with its offset.
+pub fn Directories.drain_page(
+  edit self,
+  id: DirectoryId,
+  index: Int,
+  receive: fn(Int, take Slot<K, V>),
+) {
   @settle(id)
   var taken = pages.blank
   @forest.change_page(edit @pool, edit @all[id].tree, index, (edit _, page) => {
@@ -159,7 +190,7 @@ pub fn Directories.take_page(edit self, id: DirectoryId, index: Int) -> PageId {
     pages.blank
   })
 
-  taken
+  @pool.drain(taken, receive)
 }
 
 // Makes room for this many pages. The new ones are blank.

@@ -104,3 +104,12 @@ test "a fork that's written and released copies no node" {
   for trial in trials { _ = directories.own_page(trial, 5) }
   expect directories.forest.node_count() == 1 and directories.pool.page_count() == 4
 }
+
+test "a patch that wasn't given a copy of its page doesn't count as private" {
+  var directories = Directories.new(Pool<Int, Int>.new(8))
+  parent = directories.add()
+  page = directories.own_page(parent, 5)
+  trial = directories.fork(parent)
+  directories.all[trial].add_patch(Patch { index: 5, page, hidden: page })
+  expect directories.private_page_at(trial, 5) is none
+}

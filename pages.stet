@@ -153,7 +153,8 @@ fn Pool.extend_to(edit self, page: PageId) {
   @references.grow_to(Int(page) + 1, 0)
 }
 
-// Fills a slot, and returns what it held. A vacant `entry` goes with a vacant tag.
+// Fills a slot, and returns what it held. A vacant `entry` goes with a vacant tag. Branches may
+// share the one leaf that holds a page, so write through `Directories.replace_slot`, which checks.
 pub inline fn Pool.replace_slot(
   edit self,
   position: Int,

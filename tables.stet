@@ -187,8 +187,7 @@ fn Table.grow(edit self, edit store: Store<K, V>, page_count: Size) {
   for index in 0..old_page_count {
     if store.page_at(@directory, index) == pages.blank { continue }
     start = index << store.pool.page_bits
-    page = store.take_page(@directory, index)
-    store.pool.drain(page, (offset, take entry) => {
+    store.drain_page(@directory, index, (offset, take entry) => {
       hash = entry.key().hash()
       is_at_home = group_of(Int.wrap(hash) & (old_slot_count - 1)) == group_of(start + offset)
       if is_at_home { at_home.push((hash, entry)) } else { waiting.push((hash, entry)) }
@@ -286,11 +285,9 @@ inline fn Table.replace_slot(
   take entry: Slot<K, V>,
 ) -> Slot<K, V> {
   is_forked = @lineage is not none
-  var position = spot.position
-  if is_forked or position >> store.pool.page_bits == pages.blank {
-    page = store.own_page(@directory, spot.slot >> store.pool.page_bits, @is_dense())
-    position = store.pool.position_of(page, spot.slot)
+  if is_forked or spot.position >> store.pool.page_bits == pages.blank {
+    store.own_page(@directory, spot.slot >> store.pool.page_bits, @is_dense())
   }
 
-  store.pool.replace_slot(position, if is_forked { tag | tags.mark } else { tag }, entry)
+  store.replace_slot(@directory, spot.slot, if is_forked { tag | tags.mark } else { tag }, entry)
 }

@@ -47,7 +47,15 @@ fn Tree.has_room_for(self, index: Int) -> Bool { index >> @shift < node_size }
 pub fn Forest.node_count(self) -> Int { @nodes.size - @free.size - 1 }
 
 pub inline fn Forest.page_at(self, tree: Tree, index: Int) -> PageId {
-  leaf = @leaf_of(tree, index)
+  @page_in(@leaf_of(tree, index), index)
+}
+
+// Like `page_at`, but none if another tree has any of the nodes that lead to the page.
+pub inline fn Forest.private_page_at(self, tree: Tree, index: Int) -> PageId? {
+  @page_in(try @private_leaf(tree, index), index)
+}
+
+inline fn Forest.page_in(self, leaf: NodeId, index: Int) -> PageId {
   at = child_at(index, 0)
   if (@at_home[leaf] >> at) & 1 != 0 { u32(pages.home_id(index)) } else { @nodes[leaf][at] }
 }
@@ -80,6 +88,31 @@ fn Forest.descend(self, tree: Tree, index: Int, lowest: Int) -> NodeId {
   }
 
   node
+}
+
+// The leaf at this index, unless another tree can reach it. A count of one says nothing if a node
+// higher up is shared, so this looks at the whole path. Every write does this, so it's written out
+// as `leaf_of` is.
+inline fn Forest.private_leaf(self, tree: Tree, index: Int) -> NodeId? {
+  var node = try @if_unshared(tree.root), shift: Int = tree.shift
+  while shift > 2 * node_bits {
+    node = try @if_unshared(@nodes[node][child_at(index, shift)])
+    shift -= node_bits
+  }
+
+  if shift > node_bits {
+    node = try @if_unshared(@nodes[node][child_at(index, 2 * node_bits)])
+  }
+
+  if shift > 0 {
+    node = try @if_unshared(@nodes[node][child_at(index, node_bits)])
+  }
+
+  node
+}
+
+inline fn Forest.if_unshared(self, node: NodeId) -> NodeId? {
+  if @references[node] == 1 { node } else { none }
 }
 
 fn child_at(index: Int, shift: Int) -> Int { (index >> shift) & (node_size - 1) }
@@ -146,7 +179,7 @@ pub fn Forest.widen(edit self, edit tree: Tree, page_count: Size) {
 }
 
 // Trades the tree's reference to the page at this index for the one that `change` returns. This
-// first copies the shared nodes above it.
+// first copies the shared nodes above it, and checks that none is left.
 pub inline fn Forest.change_page<K: Hashed, V: Owned + Copy>(
   edit self,
   edit pool: Pool<K, V>,
@@ -154,7 +187,13 @@ pub inline fn Forest.change_page<K: Hashed, V: Owned + Copy>(
   index: Int,
   change: fn(edit Pool<K, V>, PageId) -> PageId,
 ) -> ignorable PageId {
-  leaf = @own_leaf(edit pool, edit tree, index)
+  require tree.has_room_for(index)
+
+  leaf = @private_leaf(tree, index) else {
+    @own_path(edit pool, edit tree, index)
+    @private_leaf(tree, index) else panic("another branch could see this write")
+  }
+
   at = child_at(index, 0)
   page = change(edit pool, @nodes[leaf][at])
   @nodes[leaf][at] = page
@@ -163,12 +202,12 @@ pub inline fn Forest.change_page<K: Hashed, V: Owned + Copy>(
   page
 }
 
-fn Forest.own_leaf<K: Hashed, V: Owned + Copy>(
+fn Forest.own_path<K: Hashed, V: Owned + Copy>(
   edit self,
   edit pool: Pool<K, V>,
   edit tree: Tree,
   index: Int,
-) -> NodeId {
+) {
   if @references[tree.root] != 1 { tree.root = @copy_node(edit pool, tree.root, tree.shift) }
   var node = tree.root, shift: Int = tree.shift
   while shift > 0 {
@@ -182,8 +221,6 @@ fn Forest.own_leaf<K: Hashed, V: Owned + Copy>(
 
     node = child
   }
-
-  node
 }
 
 // Trades a reference to a shared node for the only reference to a copy of it.

@@ -44,3 +44,23 @@ test "a widened tree keeps its pages, and can be compared with a lower one" {
   expect forest.differing_pages(low, high) == [PagePair { before: pages.blank, after: last }]
   expect forest.differing_pages(high, low) == [PagePair { before: last, after: pages.blank }]
 }
+
+test "a page is private only while no node above it is shared, at any level" {
+  level = each(0..5)
+  (page_count, far) = (1 << 30, 1 << (node_bits * level))
+  var forest = Forest.new(), pool = Pool<Int, Int>.new(8), tree = Tree.new()
+  forest.widen(edit tree, page_count)
+  page = forest.write(edit pool, edit tree, 0)
+  expect forest.private_page_at(tree, 0) == page
+
+  var other = forest.share(tree)
+  expect forest.private_page_at(tree, 0) is none
+
+  // The two paths part at this level, so the nodes below it are still shared.
+  written = forest.write(edit pool, edit other, far)
+  expect forest.private_page_at(other, far) == written
+  expect forest.private_page_at(tree, 0) == if level == 0 { page } else { none }
+
+  forest.release(edit pool, other)
+  expect forest.private_page_at(tree, 0) == page
+}
