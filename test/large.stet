@@ -1,4 +1,5 @@
 // Merges a thousand variations of a million entries, one after another, and checks every key.
+// Then it merges one more, whose parent has outgrown the base.
 
 import forkmap { ForkMap }
 
@@ -40,7 +41,17 @@ fn main() {
     check(map.get(combined, n) == combined_value(n), "every change was merged")
   }
 
-  map.release(combined)
+  roomy = map.fork(base)
+  map.reserve(roomy, 2 * entries)
+  trial = map.fork(roomy)
+  for n in 0..50 { map.put(trial, entries - 25 + n, -3) }
+  check(map.diff(base, trial).size == 50, "a roomier variation has just its own differences")
+  check(map.diff(trial, base).size == 50, "it has the same ones the other way round")
+  :conflicted(draft, conflicts) = map.merge(base, combined, trial) else panic("no key conflicted")
+  check(conflicts.size == 25, "the keys that both sides added conflict")
+  check(map.diff(combined, draft).size == 50, "the draft has the other changes")
+
+  for branch in [combined, roomy, trial, draft] { map.release(branch) }
   check(map.page_count() == base_pages, "only the base's pages are left")
 }
 
