@@ -87,6 +87,8 @@ Proved:
 - The rule that a merge applies to one key, for Int values: it's a conflict exactly when both sides changed the key to different outcomes, and otherwise it never passes over a change. Finding the keys and applying the decisions is only tested.
 - The bit tricks that match and set a group's eight tags, and find those that are vacant or marked as written, agree with doing so a byte at a time. Stepping through the matches is only tested.
 
-Checked on every call: a page is only written while its count of references is one, and a branch that's used hasn't been released.
+Checked on every call, and not proved:
+- A write to a page that another branch can see stops the program. Each write checks that only one part of a directory holds the page, and that no other branch shares that part, or any above it. A change to the directory itself is checked in the same way. The checks rely on the counts of references, which are only tested.
+- A branch that's used hasn't been released.
 
-Everything else is only tested, including that branches are independent, and that a diff lists exactly the keys that differ. tests/model.tests runs random histories beside plain Maps, also with keys that collide and wrap around the array, and compares every branch after each step. directories.tests checks after each step that the pages in use are exactly those that some branch can see. Other tests count the pages that are copied and the values that are compared, and test/large.stet and test/planner.stet try a million entries.
+Everything else is only tested, including that branches are independent, and that a diff lists exactly the keys that differ. tests/model.tests runs random histories beside plain Maps, also with keys that collide and wrap around the array and with branches that grow to unlike sizes, and compares every branch after each step. directories.tests checks after each step that the pages in use are exactly those that some branch can see, and compares directories of one to five levels. tables.tests takes out the copy before a write, and expects the write to be stopped. Other tests count the pages that are copied and the values that are compared, and test/large.stet and test/planner.stet try a million entries.
