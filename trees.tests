@@ -1,3 +1,6 @@
+import sim
+import tasks
+
 // Gives the tree a page of its own at this index, and returns it.
 fn Forest.write(edit self, edit pool: Pool<Int, Int>, edit tree: Tree, index: Int) -> PageId {
   @change_page(edit pool, edit tree, index, (edit owner, page) => owner.unshare(page))
@@ -63,4 +66,29 @@ test "a page is private only while no node above it is shared, at any level" {
 
   forest.release(edit pool, other)
   expect forest.private_page_at(tree, 0) == page
+}
+
+// Whether a change to a copy of the forest is stopped.
+fn is_change_stopped(forest: Forest, pool: Pool<Int, Int>, tree: Tree, index: Int) -> Bool {
+  tasks.isolated(() => {
+    var scratch = copy forest, scratch_pool = copy pool, changed = tree
+    _ = scratch.write(edit scratch_pool, edit changed, index)
+    false
+  }) catch _ {
+    true
+  }
+}
+
+// Copying a path only leaves it shared if the forest is damaged. Here a leaf that's still in use is
+// handed out as the root's copy, and then gains a reference as its own parent is copied.
+test "a change to a directory is stopped if its path is still shared after it was copied" {
+  var forest = Forest.new(), pool = Pool<Int, Int>.new(8), tree = Tree.new()
+  forest.widen(edit tree, 1 << 18)
+  for index in [0, 64] { _ = forest.write(edit pool, edit tree, index) }
+  other = forest.share(tree)
+  expect not is_change_stopped(forest, pool, other, 0)
+
+  forest.free.push(forest.leaf_of(tree, 64))
+  sim.allow_panics(1)
+  expect is_change_stopped(forest, pool, other, 0)
 }
