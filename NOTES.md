@@ -1,7 +1,7 @@
 # Notes
 
 ## Open questions
-None.
+- Is it acceptable that `ForkMap.new` needs the grant `may use Random`? Without an id, two new maps are equal values, so nothing could tell their branches apart. A program that already imports the package has to add that line, or call `ForkMap.with_id`. The other choice is a `new` that needs no grant and doesn't catch a mix-up.
 
 ## Rules that must always hold
 1. A branch gives back exactly what was put in it and not removed since.
@@ -11,10 +11,12 @@ None.
 5. Rules 3 and 4 hold for any branches of one map, in either order and in any role, whatever their sizes and however they came by them.
 6. A fork copies no entries, and a write copies only the shared pages that it changes, unless the branch has to grow. A diff or a merge doesn't read the pages that are shared.
 7. A page is freed when the last branch lets go of it, and never before.
+8. A Branch that has been released, or that another map made, never reads or changes anything. Using it stops the program.
 
 ## Other rules
 - The caller passes a merge its common starting point, and leaves that branch unchanged until then. The map records no ancestry.
 - A merge with conflicts returns a draft that has every other change, and the base's value for each conflicting key.
+- A map is known by its id, so a copy of a map counts as the same map under rule 8.
 - A fork may copy less than its whole directory.
 - A change is judged by its outcome. A key that was changed and then put back isn't a difference, and can't conflict.
 - Removing a key on one side and changing it on the other is a conflict. Removing it on both isn't.

@@ -1,7 +1,7 @@
 # forkmap
 A flat hash map for trying many small variations on one large set of facts. Its slots are divided into reference-counted pages, so a fork only shares the page directory, a write copies only the pages that it changes, and a diff or a merge skips the pages that branches share.
 
-Add it to a project with `stet add PATH_TO_THIS_FOLDER local/forkmap`. A `ForkMap` owns the pages, and a `Branch` is a small handle to one version of the facts.
+Add it to a project with `stet add PATH_TO_THIS_FOLDER local/forkmap`, and write `may use Random` below its entry in package.stet. A `ForkMap` owns the pages, and a `Branch` is a small handle to one version of the facts.
 
 ```stet
 import local/forkmap { ForkMap }
@@ -39,6 +39,7 @@ demo/main.stet is a longer example. Build it with `stet build demo/main.stet -o 
 | Call | What it does |
 |-|-|
 | `ForkMap<K, V>.new(page_size = 8)` | Makes a map with no branches. Larger pages make the directory smaller, and a first write dearer. |
+| `ForkMap<K, V>.with_id(id, page_size = 8)` | The same, with an id of your own in place of a random one, so it needs no grant. Give each map a different id. |
 | `new_branch()`, `fork(branch)` | Starts a branch that's empty, or has the same entries as another. |
 | `release(branch)` | Ends a branch. Until then, or until the map is dropped, it keeps its pages. |
 | `get(branch, key)`, `has(branch, key)`, `size(branch)`, `each(branch, visit)` | Read a branch. |
@@ -53,7 +54,7 @@ demo/main.stet is a longer example. Build it with `stet build demo/main.stet -o 
 - **Keep the base unchanged** until you've merged against it. To carry on changing it, fork it.
 - **A branch that grows stops sharing.** Past three quarters full, it moves to new pages, and a diff against it reads every entry. `reserve` room in the base before you fork it.
 - **A map keeps the room of its freed pages** for later ones, until it's dropped. What their keys and values owned is freed at once.
-- **Use a Branch only with the map that it came from.** A mix-up isn't always detected. Using one that has been released panics.
+- **A Branch belongs to one map.** Using another map's panics, as does using one that has been released. A `copy` of a map has the same id, so keep apart the branches that the two make afterward.
 - **Keys** can be integers, Bools, Chars, Text, and any list, array, tuple, variant or `data` record of those. For another type, see hashing.stet. The hash isn't secret, so if an attacker chooses your keys, give their type a keyed hash.
 
 ## Speed
@@ -89,6 +90,6 @@ Proved:
 
 Checked on every call, and not proved:
 - A write to a page that another branch can see stops the program. Each write checks that only one part of a directory holds the page, and that no other branch shares that part, or any above it. A change to the directory itself is checked in the same way. The checks rely on the counts of references, which are only tested.
-- A branch that's used hasn't been released.
+- A branch that's used is this map's, and hasn't been released.
 
 Everything else is only tested, including that branches are independent, and that a diff lists exactly the keys that differ. tests/model.tests runs random histories beside plain Maps, also with keys that collide and wrap around the array and with branches that grow to unlike sizes, and compares every branch after each step. directories.tests checks after each step that the pages in use are exactly those that some branch can see, and compares directories of one to five levels. tables.tests takes out the copy before a write, and expects the write to be stopped. Other tests count the pages that are copied and the values that are compared, and test/large.stet and test/planner.stet try a million entries.

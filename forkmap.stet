@@ -25,8 +25,7 @@ pub data Conflict<V> { base: V?, ours: V?, theirs: V? }
 pub type Merge<K: Key, V> = clean(Branch) | conflicted(Branch, Map<K, Conflict<V>>)
 
 // Names one branch of a ForkMap. A copy of it names the same branch, so use `fork` to make another.
-// Nothing ties it to one ForkMap, so use it only with the one that it came from.
-pub type Branch { index: Size, generation: Size }
+pub type Branch { map_id: Int, index: Size, generation: Size }
 
 Branch is Equal
 
@@ -34,16 +33,23 @@ Branch is Equal
 // can't reach the one that came after it.
 type Place<K: Hashed, V: Owned + Copy> { generation: Size, table: Table<K, V>? }
 
-// Every call that takes a Branch, apart from `has_branch`, panics if it has been released.
+// Every call that takes a Branch, apart from `has_branch`, panics if it has been released or is
+// another map's.
 pub type ForkMap<K: Hashed, V: Owned + Copy> {
+  id: Int,
   store: Store<K, V>,
   places: List<Place<K, V>>,
   vacant: List<Size>,
 }
 
-// Makes a map with no branches yet.
-pub fn ForkMap.new(page_size: PageSize = 8) -> ForkMap<K, V> {
-  ForkMap { store: Store<K, V>.new(Pool.new(page_size)), places: [], vacant: [] }
+// Makes a map with no branches yet. It draws a random id, by which it knows its own branches.
+pub fn ForkMap.new(page_size: PageSize = 8) -> ForkMap<K, V> uses Random.below {
+  ForkMap.with_id(Random.below(Int.max_value()), page_size)
+}
+
+// Like `new`, for code that can't use Random. Give each map an id that no other has.
+pub fn ForkMap.with_id(id: Int, page_size: PageSize = 8) -> ForkMap<K, V> {
+  ForkMap { id, store: Store<K, V>.new(Pool.new(page_size)), places: [], vacant: [] }
 }
 
 // Starts a branch that has no entries.
@@ -51,41 +57,43 @@ pub fn ForkMap.new_branch(edit self) -> Branch { @add_branch(Table.new(edit @sto
 
 // Starts a branch with the same entries as another. It shares their pages, and copies none.
 pub fn ForkMap.fork(edit self, branch: Branch) -> Branch {
-  @add_branch(table_of(edit @places, branch).fork(edit @store))
+  @add_branch(table_of(edit @places, @id, branch).fork(edit @store))
 }
 
 // Ends a branch, and frees the pages that no other branch has. Dropping the map ends them all.
 pub fn ForkMap.release(edit self, branch: Branch) {
-  @store.release(table_of(@places, branch).directory)
+  @store.release(table_of(@places, @id, branch).directory)
   @places[branch.index] = Place { generation: branch.generation + 1, table: none }
   @vacant.push(branch.index)
 }
 
-// Whether a branch is still in use, and hasn't been released.
-pub fn ForkMap.has_branch(self, branch: Branch) -> Bool { find_table(@places, branch) is not none }
+// Whether a branch is this map's, and hasn't been released.
+pub fn ForkMap.has_branch(self, branch: Branch) -> Bool {
+  branch.map_id == @id and find_table(@places, branch) is not none
+}
 
 // The number of branches that haven't been released.
 pub fn ForkMap.branch_count(self) -> Int { @places.size - @vacant.size }
 
 // The number of entries in a branch.
-pub fn ForkMap.size(self, branch: Branch) -> Size { table_of(@places, branch).size }
+pub fn ForkMap.size(self, branch: Branch) -> Size { table_of(@places, @id, branch).size }
 
 pub inline fn ForkMap.get(self, branch: Branch, key: K) -> read V? {
   from self
 
-  table_of(@places, branch).get(@store, SlotKey.of(key))
+  table_of(@places, @id, branch).get(@store, SlotKey.of(key))
 }
 
 pub fn ForkMap.has(self, branch: Branch, key: K) -> Bool { @get(branch, key) is not none }
 
 // Sets a key's value in one branch, and returns the value that it had before.
 pub fn ForkMap.put(edit self, branch: Branch, take key: K, take value: V) -> ignorable V? {
-  table_of(edit @places, branch).put(edit @store, Slot.of(key, value))
+  table_of(edit @places, @id, branch).put(edit @store, Slot.of(key, value))
 }
 
 // Removes a key from one branch, and returns the value that it had.
 pub fn ForkMap.remove(edit self, branch: Branch, key: K) -> ignorable V? {
-  table_of(edit @places, branch).remove(edit @store, SlotKey.of(key))
+  table_of(edit @places, @id, branch).remove(edit @store, SlotKey.of(key))
 }
 
 // Puts the value, or removes the key if it's none. That applies a Difference, or settles a
@@ -100,13 +108,13 @@ pub fn ForkMap.set(edit self, branch: Branch, take key: K, take value: V?) {
 // Makes room for `more` entries in a branch, and in the forks that are then made of it. A branch
 // that has to grow stops sharing its pages, so call this before forking one that will be added to.
 pub fn ForkMap.reserve(edit self, branch: Branch, more: Size) {
-  table_of(edit @places, branch).reserve(edit @store, more)
+  table_of(edit @places, @id, branch).reserve(edit @store, more)
 }
 
 // Calls `visit` with each entry of a branch, in no particular order, until a call fails.
 pub fn ForkMap.each<K: Hashed, V: Owned + Copy, E>(self, branch: Branch, visit: fn(K, V) fails E)
     fails E {
-  table_of(@places, branch).each(@store, visit)
+  table_of(@places, @id, branch).each(@store, visit)
 }
 
 // Lists the keys whose values differ between two branches, once each and in no particular order.
@@ -129,7 +137,7 @@ pub fn ForkMap.diff_by(
   after: Branch,
   is_same: fn(V, V) -> Bool,
 ) -> List<Difference<K, V>> {
-  diffs.between(@store, table_of(@places, before), table_of(@places, after), is_same)
+  diffs.between(@store, table_of(@places, @id, before), table_of(@places, @id, after), is_same)
 }
 
 // Makes a branch with the changes that `ours` and `theirs` have each made to `base`, and leaves all
@@ -157,7 +165,7 @@ pub fn ForkMap.merge_by(
   // Their changes are made key by key. Taking one of their pages whole wouldn't be safe, even where
   // we left it alone, since one of our entries may rely on that page being full.
   changes = @diff_by(base, theirs, is_same)
-  merged = @add_branch(table_of(edit @places, ours).fork_once(edit @store))
+  merged = @add_branch(table_of(edit @places, @id, ours).fork_once(edit @store))
   var conflicts = Map<K, Conflict<V>>()
   for change in take changes {
     Difference { key, before, after } = take change
@@ -184,7 +192,7 @@ fn ForkMap.add_branch(edit self, take table: Table<K, V>) -> Branch {
   }
 
   @places[index].table = table
-  Branch { index, generation: @places[index].generation }
+  Branch { map_id: @id, index, generation: @places[index].generation }
 }
 
 // These take the places and not the map, so that a caller can edit the store beside the result.
@@ -197,6 +205,11 @@ fn find_table<K: Hashed, V: Owned + Copy>(
   if place.generation == branch.generation { try place.table } else { none }
 }
 
-fn table_of<K: Hashed, V: Owned + Copy>(places: [Place<K, V>], branch: Branch) -> edit Table<K, V> {
+fn table_of<K: Hashed, V: Owned + Copy>(
+  places: [Place<K, V>],
+  map_id: Int,
+  branch: Branch,
+) -> edit Table<K, V> {
+  if branch.map_id != map_id { panic("this branch is another map's") }
   find_table(edit places, branch) else panic("this branch has been released")
 }

@@ -69,6 +69,58 @@ test "a released branch isn't mistaken for the one that takes its place" {
   expect tasks.isolated(() => map.size(released)) fails tasks.StopReport { .. }
 }
 
+// Whether a call on a copy of the map is stopped.
+fn is_stopped(map: ForkMap<Int, Int>, call: Int, own: Branch, other: Branch) -> Bool {
+  tasks.isolated(() => {
+    var scratch = copy map
+    match call {
+      0 => _ = scratch.get(other, 1)
+      1 => _ = scratch.size(other)
+      2 => scratch.each(other, (_, _) => {})
+      3 => scratch.put(other, 1, 1)
+      4 => scratch.remove(other, 1)
+      5 => scratch.reserve(other, 1)
+      6 => _ = scratch.fork(other)
+      7 => scratch.release(other)
+      8 => _ = scratch.diff(own, other)
+      9 => _ = scratch.diff(other, own)
+      10 => _ = scratch.merge(other, own, own)
+      11 => _ = scratch.merge(own, other, own)
+      else => _ = scratch.merge(own, own, other)
+    }
+
+    false
+  }) catch _ {
+    true
+  }
+}
+
+test "every call refuses another map's branch" {
+  var first = ForkMap<Int, Int>.new(), second = ForkMap<Int, Int>.new()
+  (foreign, own) = (first.new_branch(), second.new_branch())
+  expect second.has_branch(own) and not second.has_branch(foreign) and own != foreign
+
+  call = each(0..13)
+  sim.allow_panics(1)
+  expect is_stopped(second, call, own, foreign) and not is_stopped(second, call, own, own)
+}
+
+test "every call refuses a released branch" {
+  var map = ForkMap<Int, Int>.new()
+  released = map.new_branch()
+  map.release(released)
+  later = map.new_branch()
+  sim.allow_panics(1)
+  expect is_stopped(map, each(0..13), later, released)
+}
+
+test "maps that are given their ids tell their branches apart, and a copy knows the original's" {
+  var first = ForkMap<Int, Int>.with_id(1), second = ForkMap<Int, Int>.with_id(2)
+  (foreign, own) = (first.new_branch(), second.new_branch())
+  expect second.has_branch(own) and not second.has_branch(foreign)
+  expect (copy first).has_branch(foreign)
+}
+
 test "a fork of a full branch keeps sharing its pages if room was reserved" {
   var map = ForkMap<Int, Int>.new(16)
   base = numbers(edit map, 768)  // This is all that 1,024 slots may hold.
