@@ -164,7 +164,7 @@ pub inline fn Directories.replace_slot(
 ) -> Slot<K, V> {
   index = slot >> @pool.page_bits
   page = @private_page_at(id, index) else panic("another branch could see this write")
-  @pool.replace_slot(@pool.position_of(page, slot), tag, entry)
+  @pool.replace_slot(page, slot, tag, entry)
 }
 
 // The page at this index, unless it's reached through a node that's shared. A directory that has
@@ -176,12 +176,12 @@ inline fn Directories.private_page_at(self, id: DirectoryId, index: Int) -> Page
   if patch.page != patch.hidden { patch.page } else { none }
 }
 
-// Leaves a blank page at this index, and hands out each entry that was there with its offset.
+// Leaves a blank page at this index, and puts the slots that were there in `drained`.
 pub fn Directories.drain_page(
   edit self,
   id: DirectoryId,
   index: Int,
-  receive: fn(Int, take Slot<K, V>),
+  edit drained: List<Slot<K, V>>,
 ) {
   @settle(id)
   var taken = pages.blank
@@ -190,7 +190,7 @@ pub fn Directories.drain_page(
     pages.blank
   })
 
-  @pool.drain(taken, receive)
+  @pool.drain(taken, edit drained)
 }
 
 // Makes room for this many pages. The new ones are blank.

@@ -10,7 +10,9 @@ pub type FreePages {
   summary: List<u64> = [],
   start: Size = 0,
 }
-  claim every at: Size { if has_number(@summary, at) { at < @words.size and @words[at] != 0 } }
+  claim every at: Size {
+    if has_number(@summary, at) { at < @words.size and @words[at] != 0 }
+  }
 
 spec fn has_number(words: [u64], number: Int) -> Bool {
   0 <= number >> 6 < words.size and has_bit(words[number >> 6], number & 63)

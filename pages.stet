@@ -9,9 +9,11 @@
 // directory is given that index's *home id* if that's free, and a search can fetch such a page
 // without waiting for the directory.
 
+part proofs/pages
+
 import ./free_pages { FreePages }
 import ./hashing { Hashed }
-import ./slots { Slot }
+import ./slots { Cell, Slot }
 import ./tags { group_size }
 
 pub type PageId = u32
@@ -35,7 +37,9 @@ pub type Pool<K: Hashed, V: Owned + Copy> {
   free: FreePages,
 }
 
-pub fn Pool.new(page_size: PageSize) -> Pool<K, V> {
+internal fn Pool.new(page_size: PageSize) -> Pool<K, V> {
+  claim result.is_valid() and every page: PageId { result.count(page) == 0 }
+
   Pool {
     page_bits: page_size.trailing_zeros(),
     tags: List.filled(page_size / group_size, 0),
@@ -45,82 +49,170 @@ pub fn Pool.new(page_size: PageSize) -> Pool<K, V> {
   }
 }
 
-pub fn Pool.page_size(self) -> Int { 1 << @page_bits }
+internal fn Pool.page_size(self) -> Int {
+  claim result == @size_of_page()
+
+  1 << @page_bits
+}
 
 // The number of pages that are in use, apart from the blank one.
-pub fn Pool.page_count(self) -> Int { @references.size - @free.size - 1 }
+internal fn Pool.page_count(self) -> Int { @references.size - @free.size - 1 }
 
 // The position of a page's first slot.
-pub fn Pool.start_of(self, page: PageId) -> Int { Int(page) << @page_bits }
+internal fn Pool.start_of(self, page: PageId) -> Int {
+  claim result == page_start(@page_bits, page)
+
+  Int(page) << @page_bits
+}
 
 // The position of a slot of a whole array, given the page that it's in.
-pub fn Pool.position_of(self, page: PageId, slot: Int) -> Int {
+internal fn Pool.position_of(self, page: PageId, slot: Int) -> Int {
+  claim if slot >= 0 {
+    result == page_start(@page_bits, page) + slot % @size_of_page()
+  }
+
   @start_of(page) | (slot & (@page_size() - 1))
 }
 
 // Where a slot of a whole array is if its page has its home id.
-pub fn Pool.home_position(self, slot: Int) -> Int { slot + @page_size() }
+internal fn Pool.home_position(self, slot: Int) -> Int { slot + @page_size() }
 
 // The tags of the group that the slot at this position belongs to.
-pub fn Pool.tags_at(self, position: Int) -> u64 { @tags[position >> 3] }
+internal fn Pool.tags_at(self, position: Int) -> u64 { @tags[position >> 3] }
 
-pub fn Pool.slots_of(self, page: PageId) -> [Slot<K, V>] { @slots.chunk(page, @page_size()) }
+internal fn Pool.slots_of(self, page: PageId) -> [Slot<K, V>] { @slots.chunk(page, @page_size()) }
 
-pub inline fn Pool.prefetch_tags(self, position: Int) { @tags.prefetch(position >> 3) }
+internal inline fn Pool.prefetch_tags(self, position: Int) { @tags.prefetch(position >> 3) }
 
 // Starts fetching the tags and all the slots of the group that begins at this position.
-pub inline fn Pool.prefetch_group(self, position: Int) {
+internal inline fn Pool.prefetch_group(self, position: Int) {
   @prefetch_tags(position)
   for lane in 0..group_size { @slots.prefetch(position + lane) }
 }
 
 // Starts fetching a page's count, and those of the 15 pages that share its cache line.
-pub inline fn Pool.prefetch_references(self, id: Int) { @references.prefetch(id) }
+internal inline fn Pool.prefetch_references(self, id: Int) { @references.prefetch(id) }
 
 // Adds a reference to each of these pages.
-pub inline fn Pool.share(edit self, pages: [PageId]) {
-  for page in pages {
+internal inline fn Pool.share(edit self, pages: [PageId]) {
+  proved require @is_valid(), every page in pages { @is_live(page) }
+  claim @is_valid() and @has_only_freed(old self) and @has_only_added(old self)
+  claim every page: PageId {
+    page == blank or @count(page) == (old self).count(page) + pages.count_of(page)
+  }
+
+  for at, page in pages {
+    invariant @references.size == old @references.size and @references[0] == 0
+    invariant every id: PageId {
+      id == blank or @count(id) == (old self).count(id) + pages[..at].count_of(id)
+    }
+
     if page != blank { @references[page] += 1 }
   }
 }
 
 // Gives up a reference to each of these pages, and frees those that have no other.
-pub inline fn Pool.release(edit self, pages: [PageId]) {
-  for page in pages {
-    if page == blank { continue }
-    @references[page] -= 1
-    if @references[page] == 0 { @free_page(page) }
+internal inline fn Pool.release(edit self, pages: [PageId]) {
+  proved require @is_valid()
+  claim @is_valid() and @has_only_freed(old self)
+  claim every page: PageId {
+    page == blank or @count(page) == (old self).count(page) - pages.count_of(page)
+  }
+
+  for at, page in pages {
+    invariant @is_valid() and @has_only_freed(old self)
+    invariant every id: PageId {
+      id == blank or @count(id) == (old self).count(id) - pages[..at].count_of(id)
+    }
+
+    @release_page(page)
   }
 }
 
+inline fn Pool.release_page(edit self, page: PageId) {
+  proved require @is_valid()
+  claim @is_valid() and @has_only_freed(old self)
+  claim every id: PageId {
+    id == blank or @count(id) == (old self).count(id) - Int(id == page)
+  }
+
+  if page == blank { return }
+  @references[page] -= 1
+  if @references[page] == 0 { @free_page(page) }
+}
+
 fn Pool.free_page(edit self, page: PageId) {
+  spec start = page_start(old @page_bits, page)
+  claim @slots.size == old @slots.size
+  claim every at, slot in @slots {
+    if start <= at < start + @size_of_page() {
+      slot is :vacant
+    } else {
+      identical(slot, (old @slots)[at])
+    }
+  }
+
+  claim every id: Size { @free.has(id) == (id == page or (old @free).has(id)) }
+
   for edit slot in @slots.chunk(page, @page_size()) { slot = :vacant }
   @free.add(page)
 }
 
-// Gives up a reference to a page, and hands out each of its entries with its offset. They're copied
-// only if the page is still in use.
-pub fn Pool.drain(edit self, page: PageId, receive: fn(Int, take Slot<K, V>)) {
-  is_shared = @references[page] != 1
-  for offset, edit slot in @slots.chunk(page, @page_size()) {
-    if slot is :vacant { continue }
-    receive(offset, if is_shared { copy slot } else { replace(edit slot, :vacant) })
+// Gives up a reference to a page, and puts its slots in `drained`. They're copied only if the page
+// is still in use.
+internal fn Pool.drain(edit self, page: PageId, edit drained: List<Slot<K, V>>) {
+  proved require @is_valid(), @is_live(page)
+  claim @is_valid() and @has_only_freed(old self)
+  claim every id: PageId {
+    id == blank or @count(id) == (old self).count(id) - Int(id == page)
   }
 
-  @release([page])
+  claim drained.size == @size_of_page()
+  claim every offset, slot in drained { identical(slot, (old self).cell(page, offset).slot) }
+
+  is_shared = @references[page] != 1
+  start = @start_of(page)
+  drained.clear()
+  for offset in 0..@page_size() {
+    invariant drained.size == offset and @slots.size == old @slots.size
+    invariant every at, slot in drained { identical(slot, (old @slots)[start + at]) }
+    invariant every at, slot in @slots {
+      (not is_shared and start <= at < start + offset) or identical(slot, (old @slots)[at])
+    }
+
+    edit slot = @slots[start + offset]
+    drained.push(if is_shared { copy slot } else { replace(edit slot, :vacant) })
+  }
+
+  @release_page(page)
 }
 
 // Trades a reference to a page for the only reference to a page with the same contents. A copy of
 // the blank page gets the `wanted` id if that's free, even if the lists have to stretch to reach
 // it.
-pub inline fn Pool.unshare(edit self, page: PageId, wanted: Int? = none) -> PageId {
+internal inline fn Pool.unshare(edit self, page: PageId, wanted: Int? = none) -> PageId {
+  proved require @is_valid(), @is_live(page)
+  claim @is_valid() and @has_only_added(old self) and @has_copy(result, old self, page)
+  claim @count(result) == 1
+  claim every id: PageId {
+    id == blank or @count(id) == (old self).count(id) - Int(id == page) + Int(id == result)
+  }
+
+  // Only a page that's shared is copied.
+  claim (result == page) == ((old self).count(page) == 1)
+
   if @references[page] == 1 { return page }
   if page != blank { @references[page] -= 1 }
   @copy_page(page, wanted)
 }
 
 // Returns the only reference to a new page with the same contents.
-pub fn Pool.copy_page(edit self, page: PageId, wanted: Int? = none) -> PageId {
+internal fn Pool.copy_page(edit self, page: PageId, wanted: Int? = none) -> PageId {
+  proved require @is_valid(), @is_live(page)
+  claim @is_valid() and @has_only_added(old self) and @has_copy(result, old self, page)
+  claim not (old self).is_live(result)
+  claim every id: PageId { @count(id) == (old self).count(id) + Int(id == result) }
+
   id = if page == blank and wanted is some(choice) and @is_free(choice) {
     choice
   } else {
@@ -128,16 +220,52 @@ pub fn Pool.copy_page(edit self, page: PageId, wanted: Int? = none) -> PageId {
   }
 
   new_page = u32.of(id) else panic("a map can't have more than 2^32 pages")
-  if id < @references.size { @free.remove(id) } else { @extend_to(new_page) }
-  @references[new_page] = 1
-  (from, to) = (@start_of(page), @start_of(new_page))
-  for group in 0..@page_size() by group_size {
-    @tags[(to + group) >> 3] = @tags_at(from + group)
-    if page == blank { continue }  // A free page's slots are vacant already.
-    for at in group..group + group_size { @slots[to + at] = @slots[from + at] }
+  @occupy(new_page)
+  @fill(new_page, page)
+  new_page
+}
+
+// Gives a free page its first reference.
+inline fn Pool.occupy(edit self, page: PageId) {
+  proved require @is_valid(), not @is_live(page)
+  claim @is_valid() and @has_only_added(old self)
+  claim every id: PageId { @count(id) == (old self).count(id) + Int(id == page) }
+  claim every offset in 0..@size_of_page() { @cell(page, offset).slot is :vacant }
+
+  if page < @references.size { @free.remove(page) } else { @extend_to(page) }
+  @references[page] = 1
+}
+
+// Copies a page's tags and slots into one whose slots are vacant.
+inline fn Pool.fill(edit self, page: PageId, original: PageId) {
+  proved require @is_laid_out(),
+    page != original,
+    page < @references.size,
+    original < @references.size
+  proved require every offset in 0..@size_of_page() { @cell(page, offset).slot is :vacant }
+  claim @slots.size == old @slots.size and @tags.size == old @tags.size
+  claim @has_copy(page, old self, original)
+  claim every id in 0..@references.size { id == page or @has_copy(id, old self, id) }
+
+  (from, to) = (@start_of(original), @start_of(page))
+  for group in 0..@page_size() >> 3 {
+    invariant @slots.size == old @slots.size and @tags.size == old @tags.size
+    invariant every at, word in @tags {
+      word == (old @tags)[if to / 8 <= at < to / 8 + group { at - to / 8 + from / 8 } else { at }]
+    }
+
+    @tags[(to >> 3) + group] = @tags[(from >> 3) + group]
   }
 
-  new_page
+  if original == blank { return }
+  for offset in 0..@page_size() {
+    invariant @slots.size == old @slots.size
+    invariant every at, slot in @slots {
+      identical(slot, (old @slots)[if to <= at < to + offset { at - to + from } else { at }])
+    }
+
+    @slots[to + offset] = @slots[from + offset]
+  }
 }
 
 fn Pool.next_id(edit self) -> Int { @free.lowest() else @references.size }
@@ -146,7 +274,23 @@ fn Pool.is_free(self, id: Int) -> Bool { id >= @references.size or @free.has(id)
 
 // Adds pages up to this one. The others are left free.
 fn Pool.extend_to(edit self, page: PageId) {
-  for id in @references.size..page { @free.add(id) }
+  proved require @is_laid_out(), page >= @references.size
+  claim @is_laid_out() and @references.size == page + 1
+  claim every id: PageId { @count(id) == (old self).count(id) }
+  claim every id: Size {
+    @free.has(id) == ((old @free).has(id) or old @references.size <= id < page)
+  }
+
+  claim every position: Size { identical(@cell_at(position), (old self).cell_at(position)) }
+
+  for id in @references.size..page {
+    invariant every other: Size {
+      @free.has(other) == ((old @free).has(other) or @references.size <= other < id)
+    }
+
+    @free.add(id)
+  }
+
   end = @start_of(page) + @page_size()
   @tags.grow_to(end >> 3, 0)
   @slots.grow_to(end, :vacant)
@@ -155,14 +299,25 @@ fn Pool.extend_to(edit self, page: PageId) {
 
 // Fills a slot, and returns what it held. A vacant `entry` goes with a vacant tag. Branches may
 // share the one leaf that holds a page, so write through `Directories.replace_slot`, which checks.
-pub inline fn Pool.replace_slot(
+internal inline fn Pool.replace_slot(
   edit self,
-  position: Int,
+  page: PageId,
+  slot: Size,
   tag: u8,
   take entry: Slot<K, V>,
 ) -> Slot<K, V> {
-  require @references[position >> @page_bits] == 1
+  require @references[page] == 1
+  proved require @is_valid()
+  spec offset = slot % (old self).size_of_page()
+  claim @is_valid() and identical(result, (old self).cell(page, offset).slot)
+  claim every at in 0..@size_of_page(), id: PageId {
+    identical(
+      @cell(id, at),
+      if id == page and at == offset { Cell { tag, slot: entry } } else { (old self).cell(id, at) },
+    )
+  }
 
+  position = @position_of(page, slot)
   @tags[position >> 3] = tags.with_tag(@tags_at(position), position & (group_size - 1), tag)
   replace(edit @slots[position], entry)
 }

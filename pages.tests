@@ -1,7 +1,7 @@
 // Returns a page that has one entry, in its second group.
 fn Pool.page_with(edit self, take key: K, take value: V) -> PageId {
   page = @unshare(blank)
-  _ = @replace_slot(@position_of(page, 9), 0x85, Slot.of(key, value))
+  _ = @replace_slot(page, 9, 0x85, Slot.of(key, value))
   page
 }
 
@@ -22,7 +22,7 @@ test "a page is copied only while it's shared" {
   pool.share([first])
   second = pool.unshare(first)
   expect pool.page_count() == 2 and pool.tags_at(pool.position_of(second, 9)) == 0x8500
-  expect pool.replace_slot(pool.position_of(second, 9), 0, :vacant).value() == "one"
+  expect pool.replace_slot(second, 9, 0, :vacant).value() == "one"
   expect pool.slots_of(first)[9].value() == "one"
     and pool.tags_at(pool.position_of(first, 9)) == 0x8500
   expect pool.unshare(first) == first

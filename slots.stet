@@ -4,6 +4,11 @@ import ./hashing { Hashed }
 
 pub type Slot<K: Hashed, V> = vacant | whole(K, V) | packed(K.PackedKey, V)
 
+// A slot with its tag, which is how claims see it.
+pub spec data Cell<K: Hashed, V> { tag: u8, slot: Slot<K, V> }
+
+pub spec fn Cell.is_blank(self) -> Bool { @tag == 0 and @slot is :vacant }
+
 // A key in the form that a slot would hold it in.
 pub type SlotKey<K: Hashed> = whole(read K) | packed(K.PackedKey)
 

@@ -183,17 +183,20 @@ fn Table.grow(edit self, edit store: Store<K, V>, page_count: Size) {
   @slot_count = page_count << store.pool.page_bits
   @lineage = none  // Every page is about to be replaced, before anything is written to it.
 
-  var at_home = List<(u64, Slot<K, V>)>(), waiting = List<(u64, Slot<K, V>)>()
+  var drained = List<Slot<K, V>>(), waiting = List<(u64, Slot<K, V>)>()
   for index in 0..old_page_count {
     if store.page_at(@directory, index) == pages.blank { continue }
     start = index << store.pool.page_bits
-    store.drain_page(@directory, index, (offset, take entry) => {
+    store.drain_page(@directory, index, edit drained)
+    while take drained.pop() is some(entry) {
+      if entry is :vacant { continue }
       hash = entry.key().hash()
-      is_at_home = group_of(Int.wrap(hash) & (old_slot_count - 1)) == group_of(start + offset)
-      if is_at_home { at_home.push((hash, entry)) } else { waiting.push((hash, entry)) }
-    })
-
-    while take at_home.pop() is some((hash, entry)) { @add_absent(edit store, hash, entry) }
+      if group_of(Int.wrap(hash) & (old_slot_count - 1)) == group_of(start + drained.size) {
+        @add_to_group(edit store, @spot_of(store, @home(hash)), hash, entry)
+      } else {
+        waiting.push((hash, entry))
+      }
+    }
   }
 
   for (hash, entry) in take waiting { @add_absent(edit store, hash, entry) }

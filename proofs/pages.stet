@@ -1,0 +1,86 @@
+// What a pool's claims mean, and the lemmas that they need.
+
+part of pages
+
+// How many references a page has. It's 0 for the blank page, and for one that's free.
+pub spec fn Pool.count(self, page: Int) -> Int { @references.get(page) else 0 }
+
+pub spec fn Pool.is_live(self, page: Int) -> Bool { page == blank or @count(page) > 0 }
+
+// The position of a page's first slot.
+pub spec fn page_start(page_bits: Int, page: Int) -> Int {
+  opaque
+
+  require 3 <= page_bits < 63
+  claim result % group_size == 0 and (page >= 0) == (result >= 0) and (page == 0) == (result == 0)
+
+  page << page_bits
+}
+
+pub spec fn Pool.size_of_page(self) -> Int { page_start(@page_bits, 1) }
+
+proof fn pages_do_not_overlap(page_bits: Int, first: Int, second: Int) {
+  require 3 <= page_bits < 63
+
+  about page_start(page_bits, first), page_start(page_bits, second)
+  claim if first < second {
+    page_start(page_bits, first) + page_start(page_bits, 1) <= page_start(page_bits, second)
+  }
+
+  unfold page_start(page_bits, first)
+  unfold page_start(page_bits, second)
+  unfold page_start(page_bits, 1)
+}
+
+pub spec fn Pool.cell_at(self, position: Int) -> Cell<K, V> {
+  Cell {
+    tag: tags.tag_at(@tags.get(position / 8) else 0, position.floor_mod(8)),
+    slot: @slots.get(position) else :vacant,
+  }
+}
+
+// What a page holds at an offset.
+pub spec fn Pool.cell(self, page: Int, offset: Int) -> Cell<K, V> {
+  @cell_at(page_start(@page_bits, page) + offset)
+}
+
+// The lists have the same pages, and the blank page is blank.
+spec fn Pool.is_laid_out(self) -> Bool {
+  1 <= @references.size <= 1 << 32
+    and @slots.size == page_start(@page_bits, @references.size)
+    and @slots.size == group_size * @tags.size
+    and @references[0] == 0
+    and every offset in 0..@size_of_page() { @cell(0, offset).is_blank() }
+}
+
+// A page is free exactly when it has no references, and then it holds nothing.
+pub spec fn Pool.is_valid(self) -> Bool {
+  @is_laid_out()
+    and (every page: Size {
+      @free.has(page) == (page < @references.size and not @is_live(page))
+    })
+    and every page in 0..@references.size, offset in 0..@size_of_page() {
+      @is_live(page) or @cell(page, offset).slot is :vacant
+    }
+}
+
+// This pool's `page` holds what an earlier one's `original` did.
+pub spec fn Pool.has_copy(self, page: Int, earlier: Pool<K, V>, original: Int) -> Bool {
+  every offset in 0..@size_of_page() {
+    identical(@cell(page, offset), earlier.cell(original, offset))
+  }
+}
+
+// Every page that's live now was live before, and hasn't been written since.
+pub spec fn Pool.has_only_freed(self, earlier: Pool<K, V>) -> Bool {
+  @page_bits == earlier.page_bits and every page: PageId {
+    if @is_live(page) { earlier.is_live(page) and @has_copy(page, earlier, page) }
+  }
+}
+
+// Every page that was live before is still live, and hasn't been written since.
+pub spec fn Pool.has_only_added(self, earlier: Pool<K, V>) -> Bool {
+  @page_bits == earlier.page_bits and every page: PageId {
+    if earlier.is_live(page) { @is_live(page) and @has_copy(page, earlier, page) }
+  }
+}
