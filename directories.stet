@@ -144,12 +144,7 @@ pub fn Directories.own_page(
   }
 
   @settle(id)
-  @forest.change_page(
-    edit @pool,
-    edit @all[id].tree,
-    index,
-    (edit pool, page) => pool.unshare(page, wanted),
-  )
+  @forest.own_page(edit @pool, edit @all[id].tree, index, wanted)
 }
 
 // Fills a slot of a directory's array, and returns what it held. Call `own_page` first, since this
@@ -184,12 +179,7 @@ pub fn Directories.drain_page(
   edit drained: List<Slot<K, V>>,
 ) {
   @settle(id)
-  var taken = pages.blank
-  @forest.change_page(edit @pool, edit @all[id].tree, index, (edit _, page) => {
-    taken = page
-    pages.blank
-  })
-
+  taken = @forest.swap_page(edit @pool, edit @all[id].tree, index, pages.blank)
   @pool.drain(taken, edit drained)
 }
 
@@ -207,15 +197,14 @@ pub fn Directories.differing_pages(
 ) -> List<PagePair> {
   was = @all[before]
   now = @all[after]
-  var pairs = List<PagePair>()
-  pairs.reserve(was.patches.size + now.patches.size)
-  @forest.each_difference(was.tree, now.tree, (index, pair) => {
-    if was.find_patch(index) is none and now.find_patch(index) is none { pairs.push(pair) }
-  })
+  var pairs = @forest.differing_pages(was.tree, now.tree, was.patches.size + now.patches.size)
+  pairs.retain(pair => was.find_patch(pair.index) is none and now.find_patch(pair.index) is none)
 
   for patch in was.patches {
     page = @page_at(after, patch.index)
-    if page != patch.page { pairs.push(PagePair { before: patch.page, after: page }) }
+    if page != patch.page {
+      pairs.push(PagePair { index: patch.index, before: patch.page, after: page })
+    }
   }
 
   for patch in now.patches {
@@ -226,7 +215,9 @@ pub fn Directories.differing_pages(
         @forest.page_at(was.tree, patch.index)
       }
 
-      if page != patch.page { pairs.push(PagePair { before: page, after: patch.page }) }
+      if page != patch.page {
+        pairs.push(PagePair { index: patch.index, before: page, after: patch.page })
+      }
     }
   }
 
@@ -254,10 +245,8 @@ fn Directories.apply_patches(edit self, id: DirectoryId) {
   edit directory = @all[id]
   for patch in directory.patches { @forest.prefetch_leaf(@pool, directory.tree, patch.index) }
   for patch in directory.patches {
-    @forest.change_page(edit @pool, edit directory.tree, patch.index, (edit pool, hidden) => {
-      pool.release([hidden])
-      patch.page
-    })
+    hidden = @forest.swap_page(edit @pool, edit directory.tree, patch.index, patch.page)
+    @pool.release([hidden])
   }
 
   directory.clear_patches()

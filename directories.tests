@@ -43,7 +43,7 @@ test "the pages in use are exactly those that some directory can see" (seed: u64
     expect_exact_pages(directories, twins)
     (before, after) = (rng.below(twins.size), rng.below(twins.size))
     pairs = List.filled_by(page_count, index => {
-      PagePair { before: twins[before].pages[index], after: twins[after].pages[index] }
+      PagePair { index, before: twins[before].pages[index], after: twins[after].pages[index] }
     })
 
     expected = pairs.filter(pair => pair.before != pair.after)
@@ -86,8 +86,12 @@ test "directories of any sizes differ exactly where their pages do" (seed: u64) 
 
     before = twins[rng.below(twins.size)]
     for after in twins {
-      pairs =
-        far_indexes.map(far => PagePair { before: before.page_at(far), after: after.page_at(far) })
+      pairs = far_indexes.map(far => PagePair {
+        index: far,
+        before: before.page_at(far),
+        after: after.page_at(far),
+      })
+
       expected = pairs.filter(pair => pair.before != pair.after)
       found = directories.differing_pages(before.id, after.id)
       expect found.size == expected.size and Set.of(found) == Set.of(expected)

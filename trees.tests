@@ -3,18 +3,7 @@ import tasks
 
 // Gives the tree a page of its own at this index, and returns it.
 fn Forest.write(edit self, edit pool: Pool<Int, Int>, edit tree: Tree, index: Int) -> PageId {
-  @change_page(edit pool, edit tree, index, (edit owner, page) => owner.unshare(page))
-}
-
-fn Forest.differing_pages(self, before: Tree, after: Tree) -> List<PagePair> {
-  var pairs = List<PagePair>()
-  @each_difference(before, after, (index, pair) => {
-    expect pair.before == pages.blank or pair.before == @page_at(before, index)
-    expect pair.after == pages.blank or pair.after == @page_at(after, index)
-    pairs.push(pair)
-  })
-
-  pairs
+  @own_page(edit pool, edit tree, index)
 }
 
 test "a write copies one path, and a release frees what no other tree holds" {
@@ -27,7 +16,7 @@ test "a write copies one path, and a release frees what no other tree holds" {
   page = forest.write(edit pool, edit other, 64)
   expect forest.node_count() == 9 and pool.page_count() == 4
   expect forest.differing_pages(tree, other)
-    == [PagePair { before: forest.page_at(tree, 64), after: page }]
+    == [PagePair { index: 64, before: forest.page_at(tree, 64), after: page }]
 
   forest.release(edit pool, tree)
   expect forest.node_count() == 6 and pool.page_count() == 3
@@ -44,8 +33,10 @@ test "a widened tree keeps its pages, and can be compared with a lower one" {
   last = forest.write(edit pool, edit high, page_count - 1)
   expect forest.page_at(high, 63) == first and forest.page_at(high, page_count - 1) == last
   expect forest.page_at(high, 0) == pages.blank
-  expect forest.differing_pages(low, high) == [PagePair { before: pages.blank, after: last }]
-  expect forest.differing_pages(high, low) == [PagePair { before: last, after: pages.blank }]
+  expect forest.differing_pages(low, high)
+    == [PagePair { index: page_count - 1, before: pages.blank, after: last }]
+  expect forest.differing_pages(high, low)
+    == [PagePair { index: page_count - 1, before: last, after: pages.blank }]
 }
 
 test "a page is private only while no node above it is shared, at any level" {
