@@ -58,6 +58,13 @@ internal fn Pool.page_size(self) -> Int {
 // The number of pages that are in use, apart from the blank one.
 internal fn Pool.page_count(self) -> Int { @references.size - @free.size - 1 }
 
+// The index of the page that a slot of a whole array is in.
+internal inline fn Pool.page_index(self, slot: Size) -> Size {
+  claim result == @index_of(slot)
+
+  slot >> @page_bits
+}
+
 // The position of a page's first slot.
 internal fn Pool.start_of(self, page: PageId) -> Int {
   claim result == page_start(@page_bits, page)
@@ -67,9 +74,7 @@ internal fn Pool.start_of(self, page: PageId) -> Int {
 
 // The position of a slot of a whole array, given the page that it's in.
 internal fn Pool.position_of(self, page: PageId, slot: Int) -> Int {
-  claim if slot >= 0 {
-    result == page_start(@page_bits, page) + slot % @size_of_page()
-  }
+  claim if slot >= 0 { result == page_start(@page_bits, page) + @offset_of(slot) }
 
   @start_of(page) | (slot & (@page_size() - 1))
 }
@@ -308,7 +313,7 @@ internal inline fn Pool.replace_slot(
 ) -> Slot<K, V> {
   require @references[page] == 1
   proved require @is_valid()
-  spec offset = slot % (old self).size_of_page()
+  spec offset = (old self).offset_of(slot)
   claim @is_valid() and identical(result, (old self).cell(page, offset).slot)
   claim every at in 0..@size_of_page(), id: PageId {
     identical(

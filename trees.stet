@@ -9,7 +9,7 @@ import masks
 import ./hashing { Hashed }
 import ./pages { PageId, Pool }
 
-type NodeId = u32
+pub type NodeId = u32
 
 const node_bits = 6
 const node_size = 1 << node_bits
@@ -19,7 +19,7 @@ const blank: NodeId = 0
 
 // Holds one reference to its root. A page's index, shifted right by `shift`, picks the root's
 // child. Past its end, a tree reads as blank, so it can be asked about any index of a larger one.
-pub type Tree { root: NodeId = blank, shift: Int where 0 <= it < 60 = 0 }
+pub type Tree { pub readonly root: NodeId = blank, shift: Int where 0 <= it < 60 = 0 }
 
 Tree is Equal
 

@@ -84,3 +84,20 @@ pub spec fn Pool.has_only_added(self, earlier: Pool<K, V>) -> Bool {
     if earlier.is_live(page) { @is_live(page) and @has_copy(page, earlier, page) }
   }
 }
+
+// The index of the page that a slot of a whole array is in.
+pub spec fn Pool.index_of(self, slot: Int) -> Int { page_index(@page_bits, slot) }
+
+pub spec fn Pool.offset_of(self, slot: Int) -> Int {
+  slot - page_start(@page_bits, @index_of(slot))
+}
+
+pub spec fn page_index(page_bits: Int, slot: Int) -> Int {
+  opaque
+
+  require 3 <= page_bits < 63
+  claim 0 <= slot - page_start(page_bits, result) < page_start(page_bits, 1)
+  claim if slot >= 0 { 0 <= result <= slot }
+
+  slot >> page_bits
+}
