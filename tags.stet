@@ -17,9 +17,14 @@ pub type Lane = Int where 0 <= it < group_size
 
 // A set of lanes, as the top bit of each lane's byte.
 pub type Lanes { bits: u64 }
+  claim @bits & ~high_bits == 0
 
 pub Lanes is Iterator {
   fn next(edit self) -> Lane? {
+    claim (result is none) == (old self).is_empty()
+    claim if result is some(lane) { (old self).has(lane) }
+    claim every lane in 0..8 { @has(lane) == ((old self).has(lane) and lane != result) }
+
     if @bits == 0 { return none }
     lane = @bits.trailing_zeros() >> 3
     @bits &= @bits - 1
@@ -27,10 +32,16 @@ pub Lanes is Iterator {
   }
 }
 
-pub fn Lanes.is_empty(self) -> Bool { @bits == 0 }
+pub fn Lanes.is_empty(self) -> Bool {
+  claim result == every lane in 0..8 { not @has(lane) }
+
+  @bits == 0
+}
 
 // The first of these lanes from `start` on, wrapping around.
 pub fn Lanes.first_from(self, start: Lane) -> Lane? {
+  claim if result is some(lane) { @has(lane) } else { @is_empty() }
+
   if @bits == 0 { return none }
   (start + (@bits.rotate_right(8 * start).trailing_zeros() >> 3)) & (group_size - 1)
 }
