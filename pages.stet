@@ -65,6 +65,13 @@ internal inline fn Pool.page_index(self, slot: Size) -> Size {
   slot >> @page_bits
 }
 
+// The first slot of the page at this index of a whole array.
+internal inline fn Pool.start_of_index(self, index: Size) -> Int {
+  claim result == page_start(@page_bits, index)
+
+  index << @page_bits
+}
+
 // The position of a page's first slot.
 internal fn Pool.start_of(self, page: PageId) -> Int {
   claim result == page_start(@page_bits, page)

@@ -13,6 +13,9 @@ pub spec fn Cell.is_blank(self) -> Bool { @tag == 0 and @slot is :vacant }
 pub type SlotKey<K: Hashed> = whole(read K) | packed(K.PackedKey)
 
 pub inline fn SlotKey.of(key: K) -> SlotKey<K> {
+  claim result == form_of(key)
+
+  proof unfold form_of(key)
   if K.pack_key(key) is some(packed) { :packed(packed) } else { :whole(key) }
 }
 
@@ -24,6 +27,12 @@ pub inline fn SlotKey.hash(self) -> u64 {
 }
 
 pub inline fn SlotKey.to_key(self) -> K {
+  claim every key: K {
+    if form_of(key) == self { result == key }
+  } by {
+    unfold form_of(key)
+  }
+
   match self {
     :whole(key) => key
     :packed(packed) => K.unpack_key(packed)
@@ -31,10 +40,15 @@ pub inline fn SlotKey.to_key(self) -> K {
 }
 
 pub inline fn Slot.of(take key: K, take value: V) -> Slot<K, V> {
+  claim result.held_key() == form_of(key) and identical(result.held_value(), some(value))
+
+  proof unfold form_of(key)
   if K.pack_key(key) is some(packed) { :packed(packed, value) } else { :whole(key, value) }
 }
 
 pub inline fn Slot.has_key(self, key: SlotKey<K>) -> Bool {
+  claim result == (@held_key() == key)
+
   match key {
     :whole(wanted) => self is :whole(held, _) and held == wanted
     :packed(wanted) => self is :packed(held, _) and held == wanted
@@ -71,5 +85,35 @@ pub inline fn Slot.visit<K: Hashed, V, E>(self, visit: fn(K, V) fails E) fails E
     :whole(key, value) => visit(key, value)
     :packed(packed, value) => visit(K.unpack_key(packed), value)
     :vacant => {}
+  }
+}
+
+// What the claims mean.
+
+// The form that a slot holds this key in.
+pub spec fn form_of<K: Hashed>(key: K) -> SlotKey<K> {
+  opaque
+
+  if K.pack_key(key) is some(packed) { :packed(packed) } else { :whole(key) }
+}
+
+pub spec fn SlotKey.is_well_formed(self) -> Bool {
+  opaque
+
+  any key: K { form_of(key) == self }
+}
+
+pub spec fn Slot.held_key(self) -> SlotKey<K>? {
+  match self {
+    :whole(key, _) => SlotKey<K>.whole(key)
+    :packed(packed, _) => SlotKey<K>.packed(packed)
+    :vacant => none
+  }
+}
+
+pub spec fn Slot.held_value(self) -> V? {
+  match self {
+    :whole(_, value) | :packed(_, value) => some(value)
+    :vacant => none
   }
 }

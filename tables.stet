@@ -5,10 +5,13 @@
 // group that has a vacancy. Within a group, a key takes the first vacant lane from one that its
 // hash picks, so a search can fetch the likeliest slot before it has seen the tags.
 
+part proofs/tables
+
 import ./directories { Directories, DirectoryId }
 import ./hashing { Hashed }
 import ./pages
-import ./slots { Slot, SlotKey }
+import ./proofs/cells { SlotCount }
+import ./slots { Cell, Slot, SlotKey }
 import ./tags { Lane, group_size }
 
 // What all the tables of one map share.
@@ -16,8 +19,7 @@ pub type Store<K: Hashed, V: Owned + Copy> = Directories<K, V>
 
 pub type Table<K: Hashed, V: Owned + Copy> {
   pub readonly directory: DirectoryId,
-  // This is a power of two.
-  slot_count: Size,
+  slot_count: SlotCount,
   pub readonly size: Size = 0,
   // None until the table is forked, and again once it has grown. It then has all of its pages to
   // itself, apart from blank ones, and no slot is marked.
@@ -25,6 +27,9 @@ pub type Table<K: Hashed, V: Owned + Copy> {
   // Otherwise it marks each slot that it writes. So two tables of one lineage have the same entry,
   // or none, in any slot that neither has marked.
   pub readonly lineage: Size? = none,
+  // What the array holds, and what it held when its lineage began.
+  pub readonly cells: ProofOnly<List<Cell<K, V>>>,
+  pub readonly origin: ProofOnly<List<Cell<K, V>>> = proof_only([]),
 }
 
 // A slot's number in the table's array, and its position in the pool.
@@ -33,38 +38,72 @@ type Spot { slot: Int, position: Int }
 // Where a search ended: at the key's slot, or in the group where it would be given one.
 type Search = found(Spot) | vacant(Spot)
 
-pub fn Table.new(edit store: Store<K, V>) -> Table<K, V> {
-  Table { directory: store.add(), slot_count: store.pool.page_size() }
+internal fn Table.new(edit store: Store<K, V>) -> Table<K, V> {
+  proved require store.is_valid()
+  claim store.is_valid()
+    and store.keeps_others(old store, none)
+    and store.lineage_count == old store.lineage_count
+  claim result.is_valid(store) and not (old store).is_used(result.directory)
+  claim result.size == 0
+    and result.lineage is none
+    and every key: SlotKey<K> { result.lookup(key) is none }
+
+  directory = store.add()
+  slot_count = store.pool.page_size()
+  Table { directory, slot_count, cells: proof_only(cells.cleared<K, V>([], slot_count, 0, 0)) }
 }
 
 // Makes a table with the same entries. A plain copy would share its directory.
-pub fn Table.fork(edit self, edit store: Store<K, V>) -> Table<K, V> {
-  if @lineage is none { @lineage = store.new_lineage() }
+internal fn Table.fork(edit self, edit store: Store<K, V>) -> Table<K, V> {
+  proved require @is_valid(store)
+  claim result.is_fork_of(self, store, old self, old store)
+
+  @start_lineage(edit store)
   Table { ..self, directory: store.fork(@directory) }
 }
 
 // Like `fork`, for a table that isn't likely to be forked again.
-pub fn Table.fork_once(edit self, edit store: Store<K, V>) -> Table<K, V> {
-  if @lineage is none { @lineage = store.new_lineage() }
+internal fn Table.fork_once(edit self, edit store: Store<K, V>) -> Table<K, V> {
+  proved require @is_valid(store)
+  claim result.is_fork_of(self, store, old self, old store)
+
+  @start_lineage(edit store)
   Table { ..self, directory: store.fork_as_it_is(@directory) }
 }
 
-pub inline fn Table.get(self, store: Store<K, V>, key: SlotKey<K>) -> read V? {
-  from store
+inline fn Table.start_lineage(edit self, edit store: Store<K, V>) {
+  proved require @is_valid(store)
+  claim @is_valid(store) and @has_lineage_of(store, old self, old store)
+  claim store.keeps_others(old store, none)
 
-  hash = key.hash()
+  if @lineage is none {
+    @lineage = store.new_lineage()
+    @origin = proof_only(@cells)
+  }
+}
+
+internal inline fn Table.get(self, store: Store<K, V>, key: SlotKey<K>) -> read V? {
+  from store
+  proved require @is_valid(store)
+  claim identical(result, @lookup(key))
+
+  hash = hash_key(key)
   @prefetch_for_read(store, hash)
 
   // Nearly every search ends in its first group, at the first tag that matches, or with none that
   // do.
   home = @home(hash)
-  if store.is_surely_at_home(@directory, home >> store.pool.page_bits) {
+  if store.is_surely_at_home(@directory, store.pool.page_index(home)) {
     position = store.pool.home_position(home)
-    word = store.pool.tags_at(position)
+    proof directories.group_is_in_one_page(store, @directory, home)
+    prove position == store.position(@directory, home)
+    word = @tags_of(store, Spot { slot: home, position })
     if tags.matching(word, tags.of_hash(hash)).first() is some(lane) {
       slot = store.pool.slots[position + lane]
+      prove identical(slot, @cells[home + lane].slot)
       if slot.has_key(key) { return slot.value() }
     } else if not tags.vacant(word).is_empty() {
+      proof cells.vacancy_ends_a_search(@cells, key, home)
       return none
     }
   }
@@ -74,13 +113,26 @@ pub inline fn Table.get(self, store: Store<K, V>, key: SlotKey<K>) -> read V? {
 
 // Returns the position of the key's slot.
 fn Table.find(self, store: Store<K, V>, key: SlotKey<K>, hash: u64) -> Int? {
+  proved require @is_valid(store), hash == cells.hash_of(key)
+  claim if result is some(position) {
+    identical(store.pool.cell_at(position).slot.held_value(), @lookup(key))
+  } else {
+    @lookup(key) is none
+  }
+
   :found(spot) = @search(store, key, hash) else return none
   spot.position
 }
 
 // Returns the value that the key had before.
-pub inline fn Table.put(edit self, edit store: Store<K, V>, take entry: Slot<K, V>) -> V? {
-  hash = entry.key().hash()
+internal inline fn Table.put(edit self, edit store: Store<K, V>, take entry: Slot<K, V>) -> V? {
+  proved require @is_valid(store), entry.held_key() is some(key) and key.is_well_formed()
+  claim @is_valid(store) and @follows(store, old self, old store)
+  claim cells.have_only_changed(@cells, old @cells, entry.held_key(), entry.held_value())
+  claim entry.held_key() is some(key) and identical(result, (old self).lookup(key))
+  claim @size == old @size + Int(result is none)
+
+  hash = hash_key(entry.key())
   @prefetch_for_write(store, hash)
   match @search(store, entry.key(), hash) {
     :found(spot) => @replace_slot(edit store, spot, tags.of_hash(hash), entry).into_value()
@@ -99,12 +151,18 @@ pub inline fn Table.put(edit self, edit store: Store<K, V>, take entry: Slot<K, 
 }
 
 // Returns the value that the key had.
-pub inline fn Table.remove(edit self, edit store: Store<K, V>, key: SlotKey<K>) -> V? {
-  hash = key.hash()
+internal inline fn Table.remove(edit self, edit store: Store<K, V>, key: SlotKey<K>) -> V? {
+  proved require @is_valid(store)
+  claim @is_valid(store) and @follows(store, old self, old store)
+  claim cells.have_only_changed(@cells, old @cells, key, none)
+  claim identical(result, (old self).lookup(key)) and @size == old @size - Int(result is not none)
+
+  hash = hash_key(key)
   @prefetch_for_write(store, hash)
   :found(spot) = @search(store, key, hash) else return none
-  was_full = tags.vacant(store.pool.tags_at(spot.position)).is_empty()
+  was_full = tags.vacant(@tags_of(store, spot)).is_empty()
   entry = @replace_slot(edit store, spot, 0, :vacant)
+  proof cells.removal_leaves_a_gap(@cells, old @cells, spot.slot)
   @size -= 1
   if was_full { @close_gap(edit store, spot.slot) }
   entry.into_value()
@@ -114,28 +172,80 @@ pub inline fn Table.remove(edit self, edit store: Store<K, V>, key: SlotKey<K>) 
 // of those back into the gap, and then does the same for the gap that leaves. There are no
 // tombstones, and the only pages that are written are those where an entry moves.
 fn Table.close_gap(edit self, edit store: Store<K, V>, first_gap: Int) {
+  proved require @is_sound(store), cells.have_gap(@cells, first_gap, cells.group_at(first_gap))
+  claim @is_valid(store) and @follows(store, old self, old store)
+  claim cells.have_same_entries(@cells, old @cells) and @size == old @size
+
   var gap = first_gap, group = group_of(first_gap)
   loop {
+    invariant @is_sound(store) and @follows(store, old self, old store)
+    invariant cells.have_same_entries(@cells, old @cells) and @size == old @size
+    invariant cells.is_group(group, @slot_count) and cells.have_gap(@cells, gap, group)
+
+    spec (earlier, previous, earlier_gap) = (@cells, group, gap)
     group = @next_group(group)
     start = @spot_of(store, group)
-    word = store.pool.tags_at(start.position)
-    for lane in tags.occupied(word) {
-      home = @home(store.pool.slots[start.position + lane].key().hash())
-      if @distance(home, group) >= @distance(group_of(gap), group) {
-        entry = @replace_slot(edit store, start.plus(lane), 0, :vacant)
-        _ = @replace_slot(edit store, @spot_of(store, gap), tags.tag_at(word, lane), entry)
-        gap = group + lane
-        break
-      }
+    word = @tags_of(store, start)
+    if @find_passing(store, start, word, gap) is some(lane) {
+      @shift_back(edit store, start.plus(lane), tags.tag_at(word, lane), gap)
+      proof cells.shifting_moves_the_gap(@cells, earlier, gap, previous, group + lane)
+      gap = group + lane
+    } else {
+      proof cells.gap_is_passed_further_on(@cells, gap, previous, group)
     }
 
     // No entry has passed a group that had a vacancy.
-    if not tags.vacant(word).is_empty() { return }
+    if not tags.vacant(word).is_empty() {
+      prove cells.has_vacancy(earlier, group)
+      return
+    }
   }
 }
 
-pub fn Table.each<K: Hashed, V: Owned + Copy, E>(self, store: Store<K, V>, visit: fn(K, V) fails E)
-    fails E {
+// The first entry of a group whose search goes through the gap's group.
+inline fn Table.find_passing(self, store: Store<K, V>, start: Spot, word: u64, gap: Int) -> Lane? {
+  proved require @is_sound(store), @is_spot(store, start), start.slot % 8 == 0
+  proved require cells.are_tags_of(word, @cells, start.slot), 0 <= gap < @slot_count
+  claim if result is some(lane) { cells.may_move(@cells, start.slot + lane, gap) }
+  claim every lane in 0..8 {
+    result is not none or not cells.may_move(@cells, start.slot + lane, gap)
+  }
+
+  for lane in tags.occupied(word) {
+    invariant every other in 0..8 {
+      _rest.has(other) or not cells.may_move(@cells, start.slot + other, gap)
+    }
+
+    slot = store.pool.slots[start.position + lane]
+    prove identical(slot, @cells[start.slot + lane].slot)
+    home = @home(hash_key(slot.key()))
+    if @distance(home, start.slot) >= @distance(group_of(gap), start.slot) { return lane }
+  }
+
+  none
+}
+
+// Moves the entry at a spot, which has this tag, into a vacant slot.
+inline fn Table.shift_back(edit self, edit store: Store<K, V>, spot: Spot, tag: u8, gap: Int) {
+  proved require @is_sound(store),
+    cells.key_at(@cells, spot.slot) is not none,
+    @cells[spot.slot].tag == tag
+  proved require 0 <= gap < @slot_count, cells.key_at(@cells, gap) is none
+  claim @is_sound(store) and @follows(store, old self, old store)
+  claim cells.have_same_entries(@cells, old @cells) and @size == old @size
+  claim cells.have_only_moved(@cells, old @cells, spot.slot, gap)
+
+  entry = @replace_slot(edit store, spot, 0, :vacant)
+  _ = @replace_slot(edit store, @spot_of(store, gap), tag, entry)
+}
+
+internal fn Table.each<K: Hashed, V: Owned + Copy, E>(
+  self,
+  store: Store<K, V>,
+  visit: fn(K, V) fails E,
+) fails E {
+  proved require store.is_valid()
+
   // A large table is read in runs of up to 256 slots, since jumping for each small page is slow.
   run_size = max(min(256 >> store.pool.page_bits, @page_count(store) >> 8), 1)
   run_count = @page_count(store) / run_size
@@ -161,7 +271,11 @@ pub fn scattered(turn: Int, page_count: Size) -> Int {
 }
 
 // Grows now, if that's needed for `more` entries to be added without growing.
-pub fn Table.reserve(edit self, edit store: Store<K, V>, more: Size) {
+internal fn Table.reserve(edit self, edit store: Store<K, V>, more: Size) {
+  proved require @is_valid(store)
+  claim @is_valid(store) and @follows(store, old self, old store)
+  claim cells.have_same_entries(@cells, old @cells) and @size == old @size
+
   var page_count = @page_count(store)
   while max_size(page_count << store.pool.page_bits) < @size + more { page_count *= 2 }
   if page_count > @page_count(store) { @grow(edit store, page_count) }
@@ -178,34 +292,123 @@ fn max_size(slot_count: Int) -> Int { slot_count / 4 * 3 }
 // A group's entries can only go to groups that no other sends any to, so they all fit. Those that
 // had passed their home would spoil that, so they wait until the end.
 fn Table.grow(edit self, edit store: Store<K, V>, page_count: Size) {
-  (old_page_count, old_slot_count) = (@page_count(store), @slot_count)
-  store.widen(@directory, page_count)
-  @slot_count = page_count << store.pool.page_bits
-  @lineage = none  // Every page is about to be replaced, before anything is written to it.
+  proved require @is_valid(store), page_count >= store.pool.index_of(@slot_count)
+  claim @is_valid(store) and @follows(store, old self, old store)
+  claim cells.have_same_entries(@cells, old @cells) and @size == old @size
 
-  var drained = List<Slot<K, V>>(), waiting = List<(u64, Slot<K, V>)>()
+  (old_page_count, old_slot_count) = (@page_count(store), @slot_count)
+  proof slot_count_is_whole_pages(@slot_count, store.pool.page_bits)
+  @lengthen(edit store, page_count)
+
+  var drained = List<Slot<K, V>>(), waiting = List<Slot<K, V>>()
   for index in 0..old_page_count {
-    if store.page_at(@directory, index) == pages.blank { continue }
-    start = index << store.pool.page_bits
-    store.drain_page(@directory, index, edit drained)
+    invariant @is_growing(store, old self, old store) and drained.is_empty()
+    invariant cells.are_shared_out(old @cells, @cells, drained, waiting)
+    invariant cells.are_at_home(
+      @cells,
+      pages.page_start(store.pool.page_bits, index),
+      old_slot_count,
+    )
+
+    start = store.pool.start_of_index(index)
+    spec end = start + store.pool.size_of_page()
+    prove end == pages.page_start(store.pool.page_bits, index + 1)
+    if store.page_at(@directory, index) == pages.blank {
+      proof directories.blank_page_has_blank_cells(store, @directory)
+      prove every slot in start..end {
+        store.pool.index_of(slot) == index and cells.key_at(@cells, slot) is none
+      }
+
+      continue
+    }
+
+    @drain_page(edit store, index, edit drained)
     while take drained.pop() is some(entry) {
+      invariant @is_growing(store, old self, old store)
+      invariant cells.are_shared_out(old @cells, @cells, drained, waiting)
+      invariant cells.are_at_home(@cells, end, old_slot_count)
+
       if entry is :vacant { continue }
-      hash = entry.key().hash()
+      hash = hash_key(entry.key())
       if group_of(Int.wrap(hash) & (old_slot_count - 1)) == group_of(start + drained.size) {
-        @add_to_group(edit store, @spot_of(store, @home(hash)), hash, entry)
+        @add_at_home(edit store, hash, entry)
       } else {
-        waiting.push((hash, entry))
+        waiting.push(entry)
       }
     }
   }
 
-  for (hash, entry) in take waiting { @add_absent(edit store, hash, entry) }
+  while take waiting.pop() is some(entry) {
+    invariant @is_growing(store, old self, old store) and cells.are_findable(@cells)
+    invariant cells.are_shared_out(old @cells, @cells, drained, waiting)
+
+    @add_absent(edit store, hash_key(entry.key()), entry)
+  }
+}
+
+// Adds blank slots, and leaves the entries where they are.
+inline fn Table.lengthen(edit self, edit store: Store<K, V>, page_count: Size) {
+  proved require @is_valid(store), pages.page_start(store.pool.page_bits, page_count) >= @slot_count
+  claim @is_growing(store, old self, old store) and cells.have_same_entries(@cells, old @cells)
+  claim cells.are_at_home(@cells, 0, old @slot_count)
+
+  store.widen(@directory, page_count)
+  @slot_count = store.pool.start_of_index(page_count)
+  @lineage = none  // Every page is about to be replaced, before anything is written to it.
+  @cells = proof_only(cells.cleared(@cells, @slot_count, 0, 0))
+  proof cells.clearing_slots(@cells, old @cells, 0, 0)
+}
+
+// Takes all the entries out of one page of a table that's growing.
+inline fn Table.drain_page(
+  edit self,
+  edit store: Store<K, V>,
+  index: Size,
+  edit drained: List<Slot<K, V>>,
+) {
+  spec start = pages.page_start(old store.pool.page_bits, index)
+  spec end = start + (old store).pool.size_of_page()
+  proved require @is_sound(store), @lineage is none, end <= @slot_count
+  claim @is_growing(store, old self, old store)
+    and cells.have_only_cleared(@cells, old @cells, start, end)
+  claim @slot_count == old @slot_count
+    and every entry in drained { cells.has_entry(old @cells, entry) }
+  claim every key: SlotKey<K> {
+    (@lookup(key) is none or identical(@lookup(key), (old self).lookup(key)))
+      and Int(@lookup(key) is not none) + cells.times_held(drained, key)
+        == Int((old self).lookup(key) is not none)
+  } by {
+    cells.run_has_each_key_once(old @cells, start, drained, key)
+  }
+
+  store.drain_page(@directory, index, edit drained)
+  @cells = proof_only(cells.cleared(@cells, @slot_count, start, end))
+  prove every offset, entry in drained { identical(entry, (old @cells)[start + offset].slot) }
+  proof cells.clearing_slots(@cells, old @cells, start, end)
+}
+
+// Gives an entry a slot in its home group, which must have room for it.
+inline fn Table.add_at_home(edit self, edit store: Store<K, V>, hash: u64, take entry: Slot<K, V>) {
+  proved require @is_sound(store), @lacks(entry, hash)
+  claim @has_added(store, old self, old store, entry)
+  claim every slot in 0..@cells.size {
+    cells.home_at(@cells, slot) == cells.group_at(slot)
+      or identical(@cells[slot], (old @cells)[slot])
+  }
+
+  @add_to_group(edit store, @spot_of(store, @home(hash)), hash, entry)
 }
 
 // Gives a slot to an entry whose key isn't in the table, which must have room for it.
 inline fn Table.add_absent(edit self, edit store: Store<K, V>, hash: u64, take entry: Slot<K, V>) {
+  proved require @is_valid(store), @lacks(entry, hash)
+  claim @has_added(store, old self, old store, entry) and cells.are_findable(@cells)
+
   var group = @spot_of(store, @home(hash))
-  while tags.vacant(store.pool.tags_at(group.position)).is_empty() {
+  while tags.vacant(@tags_of(store, group)).is_empty() {
+    invariant @is_reached(store, group, hash)
+
+    prove not cells.has_vacancy(@cells, group.slot)
     group = @spot_of(store, @next_group(group.slot))
   }
 
@@ -219,24 +422,77 @@ inline fn Table.add_to_group(
   hash: u64,
   take entry: Slot<K, V>,
 ) {
-  vacant = tags.vacant(store.pool.tags_at(group.position))
+  proved require @is_sound(store), @lacks(entry, hash), @is_reached(store, group, hash)
+  claim @has_added(store, old self, old store, entry)
+  claim any lane in 0..8 {
+    cells.have_only_set(@cells, old @cells, group.slot + lane, entry)
+  }
+
+  claim if cells.are_findable(old @cells) { cells.are_findable(@cells) }
+
+  vacant = tags.vacant(@tags_of(store, group))
   lane = vacant.first_from(first_lane(hash)) else panic("the group is full")
   _ = @replace_slot(edit store, group.plus(lane), tags.of_hash(hash), entry)
 }
 
 inline fn Table.search(self, store: Store<K, V>, key: SlotKey<K>, hash: u64) -> Search {
+  proved require @is_valid(store), hash == cells.hash_of(key)
+  claim match result {
+    :found(spot) => @is_spot(store, spot) and cells.key_at(@cells, spot.slot) == key
+    :vacant(group) => @is_reached(store, group, hash) and @lookup(key) is none
+  }
+
+  spec home = cells.home_of(hash, @slot_count)
   var slot = @home(hash)
   loop {
+    invariant cells.is_group(slot, @slot_count) and cells.is_full_between(@cells, home, slot)
+    invariant every other in 0..@slot_count {
+      not cells.passes(home, other, slot) or cells.key_at(@cells, other) != key
+    }
+
     group = @spot_of(store, slot)
     store.pool.slots.prefetch(group.position + first_lane(hash))  // The page may not be at home.
-    word = store.pool.tags_at(group.position)
+    word = @tags_of(store, group)
     for lane in tags.matching(word, tags.of_hash(hash)) {
+      invariant every other in slot..slot + 8 {
+        _rest.has(other - slot) or cells.key_at(@cells, other) != key
+      }
+
+      prove identical(store.pool.cell_at(group.position + lane), @cells[slot + lane])
       if store.pool.slots[group.position + lane].has_key(key) { return :found(group.plus(lane)) }
     }
 
-    if not tags.vacant(word).is_empty() { return :vacant(group) }
+    if not tags.vacant(word).is_empty() {
+      proof cells.vacancy_ends_a_search(@cells, key, slot)
+      return :vacant(group)
+    }
+
+    prove not cells.has_vacancy(@cells, slot)
     slot = @next_group(slot)
   }
+}
+
+// The tags of the group that a spot is in.
+inline fn Table.tags_of(self, store: Store<K, V>, spot: Spot) -> u64 {
+  spec group = cells.group_at(spot.slot)
+  proved require @is_sound(store), @is_spot(store, spot)
+  claim cells.are_tags_of(result, @cells, group)
+  claim tags.vacant(result).is_empty() == not cells.has_vacancy(@cells, group)
+
+  word = store.pool.tags_at(spot.position)
+  prove every lane in 0..8 { tags.tag_at(word, lane) == @cells[group + lane].tag }
+  prove every slot in group..group + 8 {
+    tags.vacant(word).has(slot - group) == (cells.key_at(@cells, slot) is none)
+  }
+
+  word
+}
+
+inline fn hash_key<K: Hashed>(key: SlotKey<K>) -> u64 {
+  claim result == cells.hash_of(key)
+
+  proof unfold cells.hash_of(key)
+  key.hash()
 }
 
 // Most entries are in the lane that their hash picks, and most of the rest are in the next.
@@ -259,25 +515,53 @@ inline fn Table.prefetch_for_write(self, store: Store<K, V>, hash: u64) {
 
 // Slots are numbered across the whole array, and a group goes by the number of its first slot.
 
-fn Table.page_count(self, store: Store<K, V>) -> Size { @slot_count >> store.pool.page_bits }
+fn Table.page_count(self, store: Store<K, V>) -> Size { store.pool.page_index(@slot_count) }
 
-inline fn Table.spot_of(self, store: Store<K, V>, slot: Int) -> Spot {
-  page = store.page_at(@directory, slot >> store.pool.page_bits)
+inline fn Table.spot_of(self, store: Store<K, V>, slot: Size) -> Spot {
+  proved require @is_sound(store), slot < @slot_count
+  claim result.slot == slot and @is_spot(store, result)
+
+  page = store.page_at(@directory, store.pool.page_index(slot))
+  proof directories.group_is_in_one_page(store, @directory, cells.group_at(slot))
+  prove store.pool.index_of(slot) == store.pool.index_of(cells.group_at(slot))
   Spot { slot, position: store.pool.position_of(page, slot) }
 }
 
 fn Spot.plus(self, lane: Lane) -> Spot { Spot { slot: @slot + lane, position: @position + lane } }
 
-fn Table.home(self, hash: u64) -> Int { Int.wrap(hash) & (@slot_count - group_size) }
+fn Table.home(self, hash: u64) -> Size {
+  claim result == cells.home_of(hash, @slot_count) and cells.is_group(result, @slot_count)
+
+  proof {
+    unfold cells.home_of(hash, @slot_count)
+    low_bits_are_the_remainder(hash, @slot_count)
+  }
+
+  Int.wrap(hash) & (@slot_count - group_size)
+}
 
 fn first_lane(hash: u64) -> Lane { Int(hash & (group_size - 1)) }
 
-fn Table.next_group(self, group: Int) -> Int { (group + group_size) & (@slot_count - 1) }
+fn Table.next_group(self, group: Int) -> Size {
+  proved require cells.is_group(group, @slot_count)
+  claim result == cells.group_after(group, @slot_count)
 
-fn group_of(slot: Int) -> Int { slot & ~(group_size - 1) }
+  (group + group_size) & (@slot_count - 1)
+}
+
+fn group_of(slot: Int) -> Int {
+  claim slot < 0 or result == cells.group_at(slot)
+
+  slot & ~(group_size - 1)
+}
 
 // How many slots a search goes forward to get from one to the other.
-fn Table.distance(self, from: Int, to: Int) -> Int { (to - from) & (@slot_count - 1) }
+fn Table.distance(self, from: Int, to: Int) -> Int {
+  proved require 0 <= from < @slot_count, 0 <= to < @slot_count
+  claim result == cells.distance(from, to, @slot_count)
+
+  (to - from) & (@slot_count - 1)
+}
 
 // Every write goes through here, and copies the slot's page first if that's shared.
 inline fn Table.replace_slot(
@@ -287,10 +571,24 @@ inline fn Table.replace_slot(
   tag: u8,
   take entry: Slot<K, V>,
 ) -> Slot<K, V> {
-  is_forked = @lineage is not none
-  if is_forked or spot.position >> store.pool.page_bits == pages.blank {
-    store.own_page(@directory, spot.slot >> store.pool.page_bits, @is_dense())
+  spec had = cells.key_at(old @cells, spot.slot)
+  proved require @is_sound(store), 0 <= spot.slot < @slot_count, cells.is_tag_of(tag, entry)
+  proved require if entry.held_key() is some(key) {
+    had == key or (had is none and @lookup(key) is none)
   }
 
-  store.replace_slot(@directory, spot.slot, if is_forked { tag | tags.mark } else { tag }, entry)
+  claim @is_sound(store) and @follows(store, old self, old store)
+  claim cells.have_only_set(@cells, old @cells, spot.slot, entry)
+  claim cells.have_only_changed(@cells, old @cells, entry.held_key() else had, entry.held_value())
+  claim identical(result, (old @cells)[spot.slot].slot)
+
+  is_forked = @lineage is not none
+  if is_forked or spot.position >> store.pool.page_bits == pages.blank {
+    store.own_page(@directory, store.pool.page_index(spot.slot), @is_dense())
+  }
+
+  stored_tag = if is_forked { tag | tags.mark } else { tag }
+  @cells = proof_only(@cells.with_item_at(spot.slot, Cell { tag: stored_tag, slot: entry }))
+  proof cells.setting_a_slot(@cells, old @cells, spot.slot, entry)
+  store.replace_slot(@directory, spot.slot, stored_tag, entry)
 }

@@ -1,0 +1,179 @@
+// How a table's claims tie its plain list of cells to the store.
+
+part of tables
+
+// The store has these cells in the table's slots, and blank ones past them.
+spec fn Table.is_stored(self, store: Store<K, V>) -> Bool {
+  store.is_used(@directory)
+    and @cells.size == @slot_count
+    and @slot_count >= store.pool.size_of_page()
+    and every slot: Size {
+      if slot < @cells.size {
+        identical(store.cell(@directory, slot), @cells[slot])
+      } else {
+        store.cell(@directory, slot).is_blank()
+      }
+    }
+}
+
+// Any slot that isn't marked has what it had when the table's lineage began.
+spec fn Table.is_marked(self) -> Bool {
+  @lineage is none
+    or (@origin.size == @cells.size and every slot, cell in @cells {
+      cell.tag >= tags.mark or identical(cell.slot, @origin[slot].slot)
+    })
+}
+
+// All that holds even while entries are being moved.
+spec fn Table.is_sound(self, store: Store<K, V>) -> Bool {
+  store.is_valid() and @is_stored(store) and @is_marked() and cells.are_sound(@cells)
+}
+
+pub spec fn Table.is_valid(self, store: Store<K, V>) -> Bool {
+  opaque
+
+  @is_sound(store) and cells.are_findable(@cells)
+}
+
+pub spec fn Table.lookup(self, key: SlotKey<K>) -> V? { cells.lookup(@cells, key) }
+
+// A change to this table has left every other directory alone, and hasn't joined another lineage.
+pub spec fn Table.follows(
+  self,
+  store: Store<K, V>,
+  earlier: Table<K, V>,
+  earlier_store: Store<K, V>,
+) -> Bool {
+  @directory == earlier.directory
+    and store.is_valid()
+    and store.keeps_others(earlier_store, @directory)
+    and store.lineage_count == earlier_store.lineage_count
+    and (@lineage is none or @lineage == earlier.lineage)
+    and identical(@origin, earlier.origin)
+}
+
+// This is a new table with the entries of `parent`, which was `earlier` before it was forked.
+pub spec fn Table.is_fork_of(
+  self,
+  parent: Table<K, V>,
+  store: Store<K, V>,
+  earlier: Table<K, V>,
+  earlier_store: Store<K, V>,
+) -> Bool {
+  store.is_valid()
+    and store.keeps_others(earlier_store, none)
+    and parent.is_valid(store)
+    and parent.has_lineage_of(store, earlier, earlier_store)
+    and @is_valid(store)
+    and not earlier_store.is_used(@directory)
+    and identical(self, Table { ..parent, directory: @directory })
+}
+
+// The table has kept its lineage, or else started a new one, and is otherwise the same.
+pub spec fn Table.has_lineage_of(
+  self,
+  store: Store<K, V>,
+  earlier: Table<K, V>,
+  earlier_store: Store<K, V>,
+) -> Bool {
+  identical(self, Table { ..earlier, lineage: @lineage, origin: @origin })
+    and store.lineage_count >= earlier_store.lineage_count
+    and if earlier.lineage is none {
+      @lineage == store.lineage_count and store.lineage_count > earlier_store.lineage_count
+    } else {
+      identical(self, earlier)
+    }
+}
+
+// The spot is in the array, and the pool has its group where it says.
+spec fn Table.is_spot(self, store: Store<K, V>, spot: Spot) -> Bool {
+  0 <= spot.slot < @cells.size
+    and spot.position >= 0
+    and spot.position % 8 == spot.slot % 8
+    and every slot, cell in @cells {
+      cells.group_at(slot) != cells.group_at(spot.slot)
+        or identical(cell, store.pool.cell_at(spot.position + slot - spot.slot))
+    }
+}
+
+// The spot is the first of a group that a search for this hash gets as far as.
+spec fn Table.is_reached(self, store: Store<K, V>, group: Spot, hash: u64) -> Bool {
+  @is_spot(store, group)
+    and group.slot % 8 == 0
+    and cells.is_full_between(@cells, cells.home_of(hash, @slot_count), group.slot)
+}
+
+// The entry's key has this hash, and isn't in the table.
+spec fn Table.lacks(self, entry: Slot<K, V>, hash: u64) -> Bool {
+  entry.held_key() is some(key)
+    and key.is_well_formed()
+    and cells.hash_of(key) == hash
+    and @lookup(key) is none
+}
+
+// The table has gained this entry, and has the others that it had.
+spec fn Table.has_added(
+  self,
+  store: Store<K, V>,
+  earlier: Table<K, V>,
+  earlier_store: Store<K, V>,
+  entry: Slot<K, V>,
+) -> Bool {
+  @is_sound(store)
+    and @follows(store, earlier, earlier_store)
+    and @size == earlier.size
+    and @slot_count == earlier.slot_count
+    and cells.have_only_changed(@cells, earlier.cells, entry.held_key(), entry.held_value())
+}
+
+spec fn Table.is_growing(
+  self,
+  store: Store<K, V>,
+  earlier: Table<K, V>,
+  earlier_store: Store<K, V>,
+) -> Bool {
+  @is_sound(store)
+    and @follows(store, earlier, earlier_store)
+    and @size == earlier.size
+    and @slot_count >= earlier.slot_count
+    and @lineage is none
+}
+
+// A table stays valid while the store changes around it.
+pub proof fn others_stay_valid<K: Hashed, V: Owned + Copy>(
+  table: Table<K, V>,
+  store: Store<K, V>,
+  earlier: Store<K, V>,
+  changed: DirectoryId?,
+) {
+  require table.is_valid(earlier),
+    store.is_valid(),
+    store.keeps_others(earlier, changed),
+    table.directory != changed
+  claim table.is_valid(store)
+
+  unfold table.is_valid(earlier)
+  unfold table.is_valid(store)
+}
+
+proof fn slot_count_is_whole_pages(slot_count: SlotCount, page_bits: Int) {
+  require 3 <= page_bits < 63, slot_count >= pages.page_start(page_bits, 1)
+  claim pages.page_start(page_bits, pages.page_index(page_bits, slot_count)) == slot_count
+
+  unfold pages.page_start(page_bits, 1)
+  unfold pages.page_index(page_bits, slot_count)
+  unfold pages.page_start(page_bits, slot_count >> page_bits)
+  prove (slot_count >> page_bits) << page_bits == slot_count by bits
+}
+
+proof fn low_bits_are_the_remainder(hash: u64, slot_count: SlotCount) {
+  claim Int.wrap(hash) & (slot_count - group_size) == cells.group_at(hash % slot_count)
+  claim slot_count % group_size == 0
+
+  low = Int(hash & u64(slot_count - 1))
+  prove low == hash % slot_count by {
+    power_of_two_masks_u64_(hash, u64(slot_count), slot_count.trailing_zeros())
+  }
+
+  prove Int.wrap(hash) & (slot_count - group_size) == low / 8 * 8 by bits
+}
