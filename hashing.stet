@@ -16,8 +16,22 @@ pub trait Hashed: Key + Owned + Copy reads {
 
   // A key that owns memory may have a packed form, which a slot holds in its place. Only Text does.
   type PackedKey: Key + Plain = Nothing
+
   internal pack_key(_key: Self) -> Self.PackedKey? uses nothing { none }
-  internal unpack_key(_packed: Self.PackedKey) -> Self uses nothing { panic("it can't be packed") }
+
+  internal unpack_key(_packed: Self.PackedKey) -> Self uses nothing {
+    claim every key: Self { Self.pack_key(key) != _packed or result == key }
+
+    panic("it can't be packed")
+  }
+
+  // A trait can't have a lemma, so this stands in for one: no two keys are packed alike.
+  internal spec are_packed_apart(a: Self, b: Self) -> Bool {
+    claim result and (a == b or Self.pack_key(a) is none or Self.pack_key(a) != Self.pack_key(b))
+
+    true
+  }
+
   internal hash_packed_key(_packed: Self.PackedKey) -> u64 uses nothing {
     panic("it can't be packed")
   }

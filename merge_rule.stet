@@ -16,3 +16,13 @@ pub fn decide<V: Owned>(
 fn agree<V: Owned>(a: read V?, b: read V?, is_same: fn(V, V) -> Bool) -> Bool {
   if a is some(x) and b is some(y) { is_same(x, y) } else { a is none and b is none }
 }
+
+// What claims mean by two branches agreeing about a key. It's kept apart from `agree`, so that a
+// slip in that can't change both.
+pub spec fn are_alike<V: Owned>(a: V?, b: V?, is_same: fn(V, V) -> Bool) -> Bool {
+  match (a, b) {
+    (some(x), some(y)) => is_same(x, y)
+    (none, none) => true
+    else => false
+  }
+}

@@ -29,6 +29,8 @@ pub spec fn ShortText.holds(self, bytes: [u8]) -> Bool {
 // So no two texts are packed alike.
 pub proof fn holds_one_text(short: ShortText, a: Str, b: Str) {
   require short.holds(a), short.holds(b)
+
+  about short.holds(a), short.holds(b)
   claim a == b
 
   has_no_ff(a)

@@ -33,6 +33,8 @@ pub inline fn SlotKey.to_key(self) -> K {
     unfold form_of(key)
   }
 
+  claim if @is_well_formed() { form_of(result) == self }
+
   match self {
     :whole(key) => key
     :packed(packed) => K.unpack_key(packed)
@@ -116,4 +118,14 @@ pub spec fn Slot.held_value(self) -> V? {
     :whole(_, value) | :packed(_, value) => some(value)
     :vacant => none
   }
+}
+
+// No two keys have the same form.
+pub proof fn forms_differ<K: Hashed>(a: K, b: K) {
+  about form_of(a), form_of(b)
+  claim a == b or form_of(a) != form_of(b)
+
+  unfold form_of(a)
+  unfold form_of(b)
+  prove K.are_packed_apart(a, b)
 }

@@ -261,14 +261,17 @@ internal fn Table.each<K: Hashed, V: Owned + Copy, E>(
 
 // The index of the page or run to visit on this turn, when entries are handed out. In the array's
 // own order, putting them in a smaller table would overfill one end of it, and take quadratic time.
-pub fn scattered(turn: Int, page_count: Size) -> Int {
+pub fn scattered(turn: Size, page_count: Size) -> Int {
   require page_count.is_power_of_two()
+  claim result == visited_on(turn, page_count)
 
-  // The stride is odd, so each page comes up once. It also spreads the turns evenly over a table of
-  // any size: divided by 2^n, for n up to 32, its continued fraction has no term above 14.
-  stride = 0x5131_5d93
+  proof wrapping_keeps_the_remainder(turn, page_count)
   (turn *% stride) & (page_count - 1)
 }
+
+// The stride is odd, so each page comes up once. It also spreads the turns evenly over a table of
+// any size: divided by 2^n, for n up to 32, its continued fraction has no term above 14.
+const stride = 0x5131_5d93
 
 // Grows now, if that's needed for `more` entries to be added without growing.
 internal fn Table.reserve(edit self, edit store: Store<K, V>, more: Size) {

@@ -81,6 +81,14 @@ pub fn occupied(word: u64) -> Lanes {
   Lanes { bits: ((word & ~high_bits) + ~high_bits) & high_bits }
 }
 
+pub fn occupied_in_either(a: u64, b: u64) -> Lanes {
+  claim every lane in 0..8 {
+    result.has(lane) == ((tag_at(a, lane) & 0x7f) != 0 or (tag_at(b, lane) & 0x7f) != 0)
+  } by bits
+
+  occupied(a | b)
+}
+
 pub fn vacant(word: u64) -> Lanes {
   claim every lane in 0..8 { result.has(lane) == ((tag_at(word, lane) & 0x7f) == 0) } by bits
 

@@ -177,3 +177,117 @@ proof fn low_bits_are_the_remainder(hash: u64, slot_count: SlotCount) {
 
   prove Int.wrap(hash) & (slot_count - group_size) == low / 8 * 8 by bits
 }
+
+// Tables of one lineage began as one.
+pub spec fn Table.agrees_with(self, other: Table<K, V>) -> Bool {
+  @lineage is none or @lineage != other.lineage or identical(@origin, other.origin)
+}
+
+// What a slot of the store has is what the table has for that key, and it's nowhere else.
+pub proof fn slot_has_its_entry<K: Hashed, V: Owned + Copy>(
+  table: Table<K, V>,
+  store: Store<K, V>,
+  slot: Size,
+) {
+  require table.is_valid(store)
+
+  spec cell = store.cell(table.directory, slot)
+  claim cells.is_tag_of(cell.tag, cell.slot) and cells.has_entry(table.cells, cell.slot)
+  claim every key: SlotKey<K> {
+    (cells.slot_of(table.cells, key) == slot) == (cell.slot.held_key() == key)
+  }
+
+  unfold table.is_valid(store)
+}
+
+// This is what lets a diff skip the slots that neither table has marked.
+pub proof fn unmarked_slots_agree<K: Hashed, V: Owned + Copy>(
+  a: Table<K, V>,
+  b: Table<K, V>,
+  store: Store<K, V>,
+  slot: Size,
+) {
+  require a.is_valid(store),
+    b.is_valid(store),
+    a.agrees_with(b),
+    a.lineage is not none,
+    a.lineage == b.lineage
+
+  spec (first, second) = (store.cell(a.directory, slot), store.cell(b.directory, slot))
+  claim first.tag >= tags.mark or second.tag >= tags.mark or identical(first.slot, second.slot)
+
+  unfold a.is_valid(store)
+  unfold b.is_valid(store)
+}
+
+// The order of visits
+
+// Times the stride, this is 1 modulo 2^56.
+const inverse_stride = 0x6c_ba58_4ee9_489b
+
+pub spec fn visited_on(turn: Int, count: Int) -> Int {
+  opaque
+
+  claim count <= 0 or 0 <= result < count
+
+  if count <= 0 { 0 } else { (turn * stride).floor_mod(count) }
+}
+
+pub spec fn turn_for(index: Int, count: Int) -> Int {
+  opaque
+
+  claim count <= 0 or 0 <= result < count
+
+  if count <= 0 { 0 } else { (index * inverse_stride).floor_mod(count) }
+}
+
+proof fn wrapping_keeps_the_remainder(turn: Size, count: Size) {
+  require count.is_power_of_two()
+  claim (turn *% stride) & (count - 1) == visited_on(turn, count)
+
+  unfold visited_on(turn, count)
+  wrapped = u64.wrap(turn * stride)
+  prove (turn *% stride) & (count - 1) == wrapped & u64(count - 1) by {
+    same_low_bits(turn *% stride, wrapped, count)
+  }
+
+  power_of_two_masks_u64_(wrapped, u64(count), count.trailing_zeros())
+  prove wrapped % count == (turn * stride) % count by { cases count.trailing_zeros() }
+}
+
+proof fn same_low_bits(signed: Int, unsigned: u64, count: Size) {
+  require count > 0, unsigned == u64.wrap(signed)
+  claim signed & (count - 1) == unsigned & u64(count - 1) by bits
+}
+
+proof fn multiples_are_ignored(n: Int, times: Int, count: Int) {
+  require 0 <= n < count
+  claim (n + times * count).floor_mod(count) == n
+}
+
+proof fn inverse_undoes(n: Int, factor: Int, inverse: Int, count: Size) {
+  require count.is_power_of_two(), 0 <= n < count
+  require (factor == stride and inverse == inverse_stride)
+    or (factor == inverse_stride and inverse == stride)
+  claim ((n * factor).floor_mod(count) * inverse).floor_mod(count) == n
+
+  prove (stride * inverse_stride - 1) % count == 0 by { cases count.trailing_zeros() }
+
+  excess = (stride * inverse_stride - 1) / count
+  laps = (n * factor).floor_div(count)
+  prove (n * factor).floor_mod(count) * inverse == n + (n * excess - laps * inverse) * count by {
+    cases factor == stride
+  }
+
+  multiples_are_ignored(n, n * excess - laps * inverse, count)
+}
+
+pub proof fn turns_visit_each_once(turn: Int, index: Int, count: Size) {
+  require count.is_power_of_two(), 0 <= turn < count, 0 <= index < count
+  claim (visited_on(turn, count) == index) == (turn_for(index, count) == turn)
+
+  unfold visited_on(turn, count)
+  unfold turn_for(index, count)
+  inverse_undoes(turn, stride, inverse_stride, count)
+  inverse_undoes(index, inverse_stride, stride, count)
+}
