@@ -6,7 +6,7 @@ import ./directories { DirectoryId }
 import ./hashing { Hashed }
 import ./merge_rule { are_alike }
 import ./pages
-import ./proofs/cells
+import ./cells
 import ./slots { SlotKey, form_of }
 import ./tables { Store, Table }
 import ./tags { Lanes, group_size }

@@ -4,11 +4,14 @@
 
 pub module
 
+part proofs/forkmap
+
 import ./diffs
+import ./directories { DirectoryId }
 import ./hashing { Hashed }
-import ./merge_rule
+import ./merge_rule { are_alike }
 import ./pages { Pool }
-import ./slots { Slot, SlotKey }
+import ./slots { Slot, SlotKey, form_of }
 import ./tables { Store, Table }
 
 // The number of slots in a page, which is a power of two from 8 up.
@@ -41,28 +44,61 @@ pub type ForkMap<K: Hashed, V: Owned + Copy> {
   places: List<Place<K, V>>,
   vacant: List<Size>,
 }
+  claim are_valid(@places, @store) and are_vacant(@places, @vacant)
 
 // Makes a map with no branches yet. It draws a random id, by which it knows its own branches.
 pub fn ForkMap.new(page_size: PageSize = 8) -> ForkMap<K, V> uses Random.below {
+  claim every branch: Branch { not result.has_branch(branch) }
+
   ForkMap.with_id(Random.below(Int.max_value()), page_size)
 }
 
 // Like `new`, for code that can't use Random. Give each map an id that no other has.
 pub fn ForkMap.with_id(id: Int, page_size: PageSize = 8) -> ForkMap<K, V> {
+  claim every branch: Branch { not result.has_branch(branch) }
+
   ForkMap { id, store: Store<K, V>.new(Pool.new(page_size)), places: [], vacant: [] }
 }
 
 // Starts a branch that has no entries.
-pub fn ForkMap.new_branch(edit self) -> Branch { @add_branch(Table.new(edit @store)) }
+pub fn ForkMap.new_branch(edit self) -> Branch {
+  claim @has_only_added(result, old self)
+  claim @size_of(result) == 0 and every key: K { @value_of(result, key) is none }
+
+  table = Table.new(edit @store)
+  proof tables_stay_valid(@places, @store, old @store, none)
+  @add_branch(table)
+}
 
 // Starts a branch with the same entries as another. It shares their pages, and copies none.
 pub fn ForkMap.fork(edit self, branch: Branch) -> Branch {
-  @add_branch(table_of(edit @places, @id, branch).fork(edit @store))
+  claim (old self).has_branch(branch) and @has_only_added(result, old self)
+  claim @has_entries_of(result, old self, branch)
+
+  table = table_of(edit @places, @id, branch).fork(edit @store)
+  proof tables_stay_valid(old @places, @store, old @store, none)
+  @add_branch(table)
+}
+
+// Like `fork`, for a branch that isn't likely to be forked again.
+fn ForkMap.fork_once(edit self, branch: Branch) -> Branch {
+  claim (old self).has_branch(branch) and @has_only_added(result, old self)
+  claim @has_entries_of(result, old self, branch)
+
+  table = table_of(edit @places, @id, branch).fork_once(edit @store)
+  proof tables_stay_valid(old @places, @store, old @store, none)
+  @add_branch(table)
 }
 
 // Ends a branch, and frees the pages that no other branch has. Dropping the map ends them all.
 pub fn ForkMap.release(edit self, branch: Branch) {
-  @store.release(table_of(@places, @id, branch).directory)
+  claim (old self).has_branch(branch)
+    and @has_released(branch)
+    and @has_only_changed(branch, old self)
+
+  directory = table_of(@places, @id, branch).directory
+  @store.release(directory)
+  proof tables_stay_valid(@places, @store, old @store, directory)
   @places[branch.index] = Place { generation: branch.generation + 1, table: none }
   @vacant.push(branch.index)
 }
@@ -76,29 +112,50 @@ pub fn ForkMap.has_branch(self, branch: Branch) -> Bool {
 pub fn ForkMap.branch_count(self) -> Int { @places.size - @vacant.size }
 
 // The number of entries in a branch.
-pub fn ForkMap.size(self, branch: Branch) -> Size { table_of(@places, @id, branch).size }
+pub fn ForkMap.size(self, branch: Branch) -> Size {
+  claim @has_branch(branch) and result == @size_of(branch)
+
+  table_of(@places, @id, branch).size
+}
 
 pub inline fn ForkMap.get(self, branch: Branch, key: K) -> read V? {
   from self
+  claim @has_branch(branch) and identical(result, @value_of(branch, key))
 
   table_of(@places, @id, branch).get(@store, SlotKey.of(key))
 }
 
-pub fn ForkMap.has(self, branch: Branch, key: K) -> Bool { @get(branch, key) is not none }
+pub fn ForkMap.has(self, branch: Branch, key: K) -> Bool {
+  claim @has_branch(branch) and result == (@value_of(branch, key) is not none)
+
+  @get(branch, key) is not none
+}
 
 // Sets a key's value in one branch, and returns the value that it had before.
 pub fn ForkMap.put(edit self, branch: Branch, take key: K, take value: V) -> ignorable V? {
-  table_of(edit @places, @id, branch).put(edit @store, Slot.of(key, value))
+  claim @has_only_set(branch, key, some(value), old self)
+  claim identical(result, (old self).value_of(branch, key))
+
+  previous = table_of(edit @places, @id, branch).put(edit @store, Slot.of(key, value))
+  proof one_table_changed(@places, @store, old @places, old @store, branch.index)
+  previous
 }
 
 // Removes a key from one branch, and returns the value that it had.
 pub fn ForkMap.remove(edit self, branch: Branch, key: K) -> ignorable V? {
-  table_of(edit @places, @id, branch).remove(edit @store, SlotKey.of(key))
+  claim @has_only_set(branch, key, none, old self)
+  claim identical(result, (old self).value_of(branch, key))
+
+  previous = table_of(edit @places, @id, branch).remove(edit @store, SlotKey.of(key))
+  proof one_table_changed(@places, @store, old @places, old @store, branch.index)
+  previous
 }
 
 // Puts the value, or removes the key if it's none. That applies a Difference, or settles a
 // Conflict.
 pub fn ForkMap.set(edit self, branch: Branch, take key: K, take value: V?) {
+  claim @has_only_set(branch, key, value, old self)
+
   match take value {
     some(new_value) => @put(branch, key, new_value)
     none => @remove(branch, key)
@@ -108,12 +165,17 @@ pub fn ForkMap.set(edit self, branch: Branch, take key: K, take value: V?) {
 // Makes room for `more` entries in a branch, and in the forks that are then made of it. A branch
 // that has to grow stops sharing its pages, so call this before forking one that will be added to.
 pub fn ForkMap.reserve(edit self, branch: Branch, more: Size) {
+  claim @has_only_changed(branch, old self) and @has_entries_of(branch, old self, branch)
+
   table_of(edit @places, @id, branch).reserve(edit @store, more)
+  proof one_table_changed(@places, @store, old @places, old @store, branch.index)
 }
 
 // Calls `visit` with each entry of a branch, in no particular order, until a call fails.
 pub fn ForkMap.each<K: Hashed, V: Owned + Copy, E>(self, branch: Branch, visit: fn(K, V) fails E)
     fails E {
+  claim @has_branch(branch)
+
   table_of(@places, @id, branch).each(@store, visit)
 }
 
@@ -126,6 +188,14 @@ pub fn ForkMap.diff<K: Hashed, V: Key + Owned + Copy>(
   before: Branch,
   after: Branch,
 ) -> List<Difference<K, V>> {
+  claim @has_branch(before) and @has_branch(after) and @has_values_in(result, before, after)
+
+  // A key is listed once if its values differ, and otherwise not at all, wherever its entries are.
+  claim every key: K {
+    result.count(difference => difference.key == key)
+      == Int(@value_of(before, key) != @value_of(after, key))
+  }
+
   @diff_by(before, after, (a, b) => a == b)
 }
 
@@ -137,7 +207,21 @@ pub fn ForkMap.diff_by(
   after: Branch,
   is_same: fn(V, V) -> Bool,
 ) -> List<Difference<K, V>> {
-  diffs.between(@store, table_of(@places, @id, before), table_of(@places, @id, after), is_same)
+  claim @has_branch(before) and @has_branch(after) and @has_values_in(result, before, after)
+  claim if every value: V { is_same(value, value) } {
+    every key: K {
+      result.count(difference => difference.key == key)
+        == Int(not are_alike(@value_of(before, key), @value_of(after, key), is_same))
+    }
+  }
+
+  found =
+    diffs.between(@store, table_of(@places, @id, before), table_of(@places, @id, after), is_same)
+  prove every key: K {
+    found.count(difference => difference.key == key) == diffs.times_found(found, form_of(key))
+  }
+
+  found
 }
 
 // Makes a branch with the changes that `ours` and `theirs` have each made to `base`, and leaves all
@@ -151,6 +235,32 @@ pub fn ForkMap.merge<K: Hashed, V: Key + Owned + Copy>(
   ours: Branch,
   theirs: Branch,
 ) -> Merge<K, V> {
+  claim @has_only_added(made_by(result), old self)
+  claim (old self).has_branch(base)
+    and (old self).has_branch(ours)
+    and (old self).has_branch(theirs)
+
+  // There's a conflict exactly when both sides changed a key to different outcomes.
+  claim every key: K {
+    (conflict_in(result, key) is not none)
+      == (@value_of(ours, key) != @value_of(base, key)
+        and @value_of(theirs, key) != @value_of(base, key)
+        and @value_of(ours, key) != @value_of(theirs, key))
+  }
+
+  claim if result is :conflicted(_, conflicts) { not conflicts.is_empty() }
+
+  // A conflict has the three values, and leaves the base's. Any other change is kept.
+  claim every key: K {
+    if conflict_in(result, key) is some(conflict) {
+      conflict == @values_of(base, ours, theirs, key)
+        and @value_of(made_by(result), key) == conflict.base
+    } else {
+      @value_of(made_by(result), key)
+        == @value_of(if @value_of(ours, key) != @value_of(base, key) { ours } else { theirs }, key)
+    }
+  }
+
   @merge_by(base, ours, theirs, (a, b) => a == b)
 }
 
@@ -162,12 +272,49 @@ pub fn ForkMap.merge_by(
   theirs: Branch,
   is_same: fn(V, V) -> Bool,
 ) -> Merge<K, V> {
+  spec is_reflexive = every value: V { is_same(value, value) }
+  claim @has_only_added(made_by(result), old self)
+  claim (old self).has_branch(base)
+    and (old self).has_branch(ours)
+    and (old self).has_branch(theirs)
+  claim if result is :conflicted(_, conflicts) { not conflicts.is_empty() }
+  claim if is_reflexive {
+    every key: K {
+      is_merged(
+        (old self).values_of(base, ours, theirs, key),
+        @value_of(made_by(result), key),
+        conflict_in(result, key),
+        is_same,
+      )
+    }
+  }
+
   // Their changes are made key by key. Taking one of their pages whole wouldn't be safe, even where
   // we left it alone, since one of our entries may rely on that page being full.
   changes = @diff_by(base, theirs, is_same)
-  merged = @add_branch(table_of(edit @places, @id, ours).fork_once(edit @store))
+  spec all = changes
+  merged = @fork_once(ours)
   var conflicts = Map<K, Conflict<V>>()
-  for change in take changes {
+  for done, change in take changes {
+    invariant @has_only_added(merged, old self)
+    invariant if is_reflexive {
+      every key: K {
+        if all[..done].count(difference => difference.key == key) > 0 {
+          is_merged(
+            (old self).values_of(base, ours, theirs, key),
+            @value_of(merged, key),
+            conflicts.get(key),
+            is_same,
+          )
+        } else {
+          identical(@value_of(merged, key), (old self).value_of(ours, key))
+            and not conflicts.has(key)
+        }
+      }
+    }
+
+    prove all[..done].count(difference => difference.key == change.key)
+      < all.count(difference => difference.key == change.key)
     Difference { key, before, after } = take change
     match merge_rule.decide<V>(before, @get(ours, key), after, is_same) {
       :keep_ours => {}
@@ -186,6 +333,9 @@ pub fn ForkMap.merge_by(
 pub fn ForkMap.page_count(self) -> Int { @store.pool.page_count() }
 
 fn ForkMap.add_branch(edit self, take table: Table<K, V>) -> Branch {
+  proved require fits_among(table, @places, -1, @store)
+  claim @has_only_added(result, old self) and identical(table_in(@places, result), some(table))
+
   index = @vacant.pop() else {
     @places.push(Place { generation: 0, table: none })
     @places.size - 1
@@ -212,4 +362,122 @@ fn table_of<K: Hashed, V: Owned + Copy>(
 ) -> edit Table<K, V> {
   if branch.map_id != map_id { panic("this branch is another map's") }
   find_table(edit places, branch) else panic("this branch has been released")
+}
+
+// The claims above are written in these terms, which are never compiled.
+
+// A key's value in a branch, which is what `get` returns.
+pub spec fn ForkMap.value_of(self, branch: Branch, key: K) -> V? {
+  if table_in(@places, branch) is some(table) { table.lookup(form_of(key)) } else { none }
+}
+
+pub spec fn ForkMap.size_of(self, branch: Branch) -> Int { table_in(@places, branch)?.size else 0 }
+
+// The branch's place has moved on to a later generation, so `has_branch` is false.
+pub spec fn ForkMap.has_released(self, branch: Branch) -> Bool {
+  @places.get(branch.index) is some(place) and branch.generation < place.generation
+}
+
+// The branch has the entries that `was` had in an earlier map.
+pub spec fn ForkMap.has_entries_of(
+  self,
+  branch: Branch,
+  earlier: ForkMap<K, V>,
+  was: Branch,
+) -> Bool {
+  @has_branch(branch) and @size_of(branch) == earlier.size_of(was) and every key: K {
+    identical(@value_of(branch, key), earlier.value_of(was, key))
+  }
+}
+
+// Every other branch is as it was, and none that had been released has come back.
+pub spec fn ForkMap.has_only_changed(self, branch: Branch, earlier: ForkMap<K, V>) -> Bool {
+  @id == earlier.id
+    and branch.map_id == @id
+    and (every other: Branch { not earlier.has_released(other) or @has_released(other) })
+    and (every other: Branch {
+      other == branch or @has_branch(other) == earlier.has_branch(other)
+    })
+    and every other: Branch {
+      if other != branch and earlier.has_branch(other) { @has_entries_of(other, earlier, other) }
+    }
+}
+
+pub spec fn ForkMap.has_only_added(self, branch: Branch, earlier: ForkMap<K, V>) -> Bool {
+  @has_branch(branch) and not earlier.has_branch(branch) and @has_only_changed(branch, earlier)
+}
+
+// One key of one branch now has this value, or none, and nothing else has changed.
+pub spec fn ForkMap.has_only_set(
+  self,
+  branch: Branch,
+  key: K,
+  value: V?,
+  earlier: ForkMap<K, V>,
+) -> Bool {
+  earlier.has_branch(branch)
+    and @has_branch(branch)
+    and @has_only_changed(branch, earlier)
+    and @size_of(branch) - earlier.size_of(branch)
+      == Int(value is not none) - Int(earlier.value_of(branch, key) is not none)
+    and every other: K {
+      identical(
+        @value_of(branch, other),
+        if other == key { value } else { earlier.value_of(branch, other) },
+      )
+    }
+}
+
+// Each difference has its key's values in the two branches.
+pub spec fn ForkMap.has_values_in(
+  self,
+  differences: [Difference<K, V>],
+  before: Branch,
+  after: Branch,
+) -> Bool {
+  every difference in differences {
+    identical(difference.before, @value_of(before, difference.key))
+      and identical(difference.after, @value_of(after, difference.key))
+  }
+}
+
+pub spec fn ForkMap.values_of(
+  self,
+  base: Branch,
+  ours: Branch,
+  theirs: Branch,
+  key: K,
+) -> Conflict<V> {
+  Conflict {
+    base: @value_of(base, key),
+    ours: @value_of(ours, key),
+    theirs: @value_of(theirs, key),
+  }
+}
+
+pub spec fn made_by<K: Key, V>(merge: Merge<K, V>) -> Branch {
+  match merge {
+    :clean(branch) | :conflicted(branch, _) => branch
+  }
+}
+
+pub spec fn conflict_in<K: Key, V>(merge: Merge<K, V>, key: K) -> Conflict<V>? {
+  if merge is :conflicted(_, conflicts) { conflicts.get(key) } else { none }
+}
+
+// What a merge makes of a key that has these values in its three branches.
+pub spec fn is_merged<V: Owned>(
+  values: Conflict<V>,
+  outcome: V?,
+  conflict: Conflict<V>?,
+  is_same: fn(V, V) -> Bool,
+) -> Bool {
+  is_ours_changed = not are_alike(values.base, values.ours, is_same)
+  is_theirs_new = not are_alike(values.base, values.theirs, is_same)
+    and not are_alike(values.ours, values.theirs, is_same)
+  if is_ours_changed and is_theirs_new {
+    identical(conflict, some(values)) and identical(outcome, values.base)
+  } else {
+    conflict is none and identical(outcome, if is_theirs_new { values.theirs } else { values.ours })
+  }
 }

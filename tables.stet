@@ -10,7 +10,7 @@ part proofs/tables
 import ./directories { Directories, DirectoryId }
 import ./hashing { Hashed }
 import ./pages
-import ./proofs/cells { SlotCount }
+import ./cells { SlotCount }
 import ./slots { Cell, Slot, SlotKey }
 import ./tags { Lane, group_size }
 

@@ -1,8 +1,8 @@
 // An open-addressed array as a plain list of cells, with no pages. A table's claims are about this.
 
-import /hashing { Hashed }
-import /slots { Cell, Slot, SlotKey }
-import /tags { group_size }
+import ./hashing { Hashed }
+import ./slots { Cell, Slot, SlotKey }
+import ./tags { group_size }
 
 // The number of slots in an array.
 pub type SlotCount = Size where it >= group_size and it.is_power_of_two()
