@@ -123,7 +123,7 @@ inline fn add_groups<K: Hashed, V: Owned + Copy>(
   edit groups: List<Positions>,
 ) {
   spec start = pages.page_start(store.pool.page_bits, pair.index)
-  require (pair.index + 1) << store.pool.page_bits <= 1 << 56
+  require pair.index < store.pool.page_index(1 << 56)
   proved require pair.before == store.page(before, pair.index),
     pair.after == store.page(after, pair.index)
   proved require every group in groups { are_group(group, store, before, after) }
@@ -174,6 +174,7 @@ inline fn list_slots<K: Hashed, V: Owned + Copy>(
       or times_seen(slots, slot) == times_seen(groups, cells.group_at(slot))
   }
 
+  are_related = before.is_related_to(after)
   slots.clear()
   for done, group in groups {
     invariant every slot in slots { are_slot(slot, store, was, now) }
@@ -187,7 +188,7 @@ inline fn list_slots<K: Hashed, V: Owned + Copy>(
       directories.group_is_in_one_page(store, now, group.slot)
     }
 
-    for lane in may_differ(store, before, after, group) {
+    for lane in may_differ(store, before, after, group, are_related) {
       invariant every slot in slots { are_slot(slot, store, was, now) }
       invariant every slot: Size {
         is_unchanged(store, was, now, slot)
@@ -212,7 +213,9 @@ inline fn may_differ<K: Hashed, V: Owned + Copy>(
   before: Table<K, V>,
   after: Table<K, V>,
   group: Positions,
+  are_related: Bool,
 ) -> Lanes {
+  proved require are_related == before.is_related_to(after)
   proved require before.is_valid(store), after.is_valid(store), before.agrees_with(after)
   proved require are_group(group, store, before.directory, after.directory)
   claim every slot: Size {
@@ -224,13 +227,10 @@ inline fn may_differ<K: Hashed, V: Owned + Copy>(
     directories.group_is_in_one_page(store, after.directory, group.slot)
     tables.slot_has_its_entry(before, store, slot)
     tables.slot_has_its_entry(after, store, slot)
-    if before.lineage is not none and before.lineage == after.lineage {
-      tables.unmarked_slots_agree(before, after, store, slot)
-    }
+    if are_related { tables.unmarked_slots_agree(before, after, store, slot) }
   }
 
   (was, now) = (store.pool.tags_at(group.before), store.pool.tags_at(group.after))
-  are_related = before.lineage is not none and before.lineage == after.lineage
   if are_related { tags.marked(was, now) } else { tags.occupied_in_either(was, now) }
 }
 

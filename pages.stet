@@ -260,23 +260,25 @@ inline fn Pool.fill(edit self, page: PageId, original: PageId) {
   claim every id in 0..@references.size { id == page or @has_copy(id, old self, id) }
 
   (from, to) = (@start_of(original), @start_of(page))
-  for group in 0..@page_size() >> 3 {
+  for number in 0..@page_size() >> 3 {
     invariant @slots.size == old @slots.size and @tags.size == old @tags.size
-    invariant every at, word in @tags {
-      word == (old @tags)[if to / 8 <= at < to / 8 + group { at - to / 8 + from / 8 } else { at }]
+    invariant is_copied(@tags, old @tags, from / 8, to / 8, number)
+    invariant is_copied(
+      @slots,
+      old @slots,
+      from,
+      to,
+      if original == blank { 0 } else { 8 * number },
+    )
+
+    group = number * group_size
+    @tags[(to + group) >> 3] = @tags_at(from + group)
+    if original == blank { continue }
+    for at in group..group + group_size {
+      invariant @slots.size == old @slots.size and is_copied(@slots, old @slots, from, to, at)
+
+      @slots[to + at] = @slots[from + at]
     }
-
-    @tags[(to >> 3) + group] = @tags[(from >> 3) + group]
-  }
-
-  if original == blank { return }
-  for offset in 0..@page_size() {
-    invariant @slots.size == old @slots.size
-    invariant every at, slot in @slots {
-      identical(slot, (old @slots)[if to <= at < to + offset { at - to + from } else { at }])
-    }
-
-    @slots[to + offset] = @slots[from + offset]
   }
 }
 

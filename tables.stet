@@ -82,6 +82,11 @@ inline fn Table.start_lineage(edit self, edit store: Store<K, V>) {
   }
 }
 
+// Whether the two have the same entry, or none, in any slot that neither has marked.
+pub inline fn Table.is_related_to(self, other: Table<K, V>) -> Bool {
+  @lineage is not none and @lineage == other.lineage
+}
+
 internal inline fn Table.get(self, store: Store<K, V>, key: SlotKey<K>) -> read V? {
   from store
   proved require @is_valid(store)

@@ -101,3 +101,10 @@ pub spec fn page_index(page_bits: Int, slot: Int) -> Int {
 
   slot >> page_bits
 }
+
+// The first `count` items at `from` have been copied to `to`, and the others are as they were.
+spec fn is_copied<T: Exact>(items: [T], earlier: [T], from: Int, to: Int, count: Int) -> Bool {
+  every at, item in items {
+    identical(some(item), earlier.get(if to <= at < to + count { at - to + from } else { at }))
+  }
+}

@@ -207,11 +207,7 @@ pub proof fn unmarked_slots_agree<K: Hashed, V: Owned + Copy>(
   store: Store<K, V>,
   slot: Size,
 ) {
-  require a.is_valid(store),
-    b.is_valid(store),
-    a.agrees_with(b),
-    a.lineage is not none,
-    a.lineage == b.lineage
+  require a.is_valid(store), b.is_valid(store), a.agrees_with(b), a.is_related_to(b)
 
   spec (first, second) = (store.cell(a.directory, slot), store.cell(b.directory, slot))
   claim first.tag >= tags.mark or second.tag >= tags.mark or identical(first.slot, second.slot)
