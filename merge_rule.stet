@@ -9,6 +9,17 @@ pub fn decide<V: Owned>(
   theirs: read V?,
   is_same: fn(V, V) -> Bool,
 ) -> Decision {
+  spec is_ours_changed = not are_alike<V>(base, ours, is_same)
+  spec is_theirs_changed = not are_alike<V>(base, theirs, is_same)
+  spec are_outcomes_alike = are_alike<V>(ours, theirs, is_same)
+
+  // There's a conflict exactly when both sides changed the key to different outcomes.
+  claim (result == :conflict) == (is_ours_changed and is_theirs_changed and not are_outcomes_alike)
+
+  // The side that's passed over never has a change that would be lost.
+  claim (result == :keep_ours) == (not is_theirs_changed or are_outcomes_alike)
+  claim if result == :take_theirs { not is_ours_changed }
+
   if agree(base, theirs, is_same) or agree(ours, theirs, is_same) { return :keep_ours }
   if agree(base, ours, is_same) { :take_theirs } else { :conflict }
 }
