@@ -132,6 +132,16 @@ test "a fork of a full branch keeps sharing its pages if room was reserved" {
   expect map.page_count() <= pages_before + 3 and map.diff(base, trial).size == 3
 }
 
+test "a fork shares its pages until it's past three quarters full" {
+  var map = ForkMap<Int, Int>.new(16)
+  base = numbers(edit map, 767)  // That leaves room for one more in 1,024 slots, or 64 pages.
+  trial = map.fork(base)
+  map.put(trial, 767, 767)
+  expect map.page_count() == 64 + 1
+  map.put(trial, 768, 768)
+  expect map.page_count() == 64 + 128
+}
+
 test "reserved room takes no pages until it's written" {
   var map = ForkMap<Int, Int>.new()
   branch = numbers(edit map, 2)
