@@ -84,12 +84,27 @@ bench/main.stet times single calls, with a million Int keys and values.
 - Reads are fastest for the first large branch of a map and for its forks, since their pages lie in order. Give an unrelated set of facts a map of its own.
 
 ## What's proved and what's tested
-Proved:
-- The rule that a merge applies to one key, for Int values: it's a conflict exactly when both sides changed the key to different outcomes, and otherwise it never passes over a change. Finding the keys and applying the decisions is only tested.
-- The bit tricks that match and set a group's eight tags, and find those that are vacant or marked as written, agree with doing so a byte at a time. Stepping through the matches is only tested.
+Proved, for the calls that users make, on any branches of any map. The claims are in forkmap.stet, and those about several calls are in proved.stet.
+- **A branch gives back what was put in it.** `put`, `remove` and `set` change that one key, and the size to match. `get` and `has` find what they left. A fork starts with its parent's entries, and `reserve` changes none.
+- **Changing one branch never changes another,** and nor does forking, merging or releasing one.
+- **A diff lists each key whose values differ, once, with both values, and no other key.** So an entry that only moved isn't listed.
+- **A merge reports a conflict exactly when both sides changed a key to different outcomes.** The conflict has the three values. The new branch has the base's value for those keys, and every other change.
+- **A call only returns if its Branch has the map's id and hasn't been released,** apart from `has_branch`. A released one never comes back.
 
-Checked on every call, and not proved:
-- A write to a page that another branch can see stops the program. Each write checks that only one part of a directory holds the page, and that no other branch shares that part, or any above it. A change to the directory itself is checked in the same way. The checks rely on the counts of references, which are only tested.
-- A branch that's used is this map's, and hasn't been released.
+Those rest on proofs of all that lies below: searching, shifting and growth, the tags and their marks, the packing of short texts, the trees and their home bits, and the patches. It's also proved that each count of references equals the number of things that hold that page or node, that no page is freed while a branch can see it, and that the patches keep their chain rule. The terms and lemmas are in cells.stet and proofs/.
 
-Everything else is only tested, including that branches are independent, and that a diff lists exactly the keys that differ. tests/model.tests runs random histories beside plain Maps, also with keys that collide and wrap around the array and with branches that grow to unlike sizes, and compares every branch after each step. directories.tests checks after each step that the pages in use are exactly those that some branch can see, and compares directories of one to five levels. tables.tests takes out the copy before a write, and expects the write to be stopped. Other tests count the pages that are copied and the values that are compared, and test/large.stet and test/planner.stet try a million entries.
+Where the proofs stop:
+- They cover the calls that return. They don't show that a call ends, or that it doesn't panic.
+- They're for any types of key and value that have the built-in `==`, and they suppose that hashing a key returns. A type with its own test of equality isn't covered.
+- For `diff_by` and `merge_by`, your test has to have no effects, and say that each value is the same as itself.
+
+Checked on every call:
+- A write to a page that another branch can see stops the program, and so does a change to a shared part of a directory. The proof that branches are independent relies on these checks. It shows that they're enough, and not that they always pass.
+- A branch that's used is this map's, and hasn't been released. Two maps from `new` have the same id about once in 2^63 pairs.
+
+Only tested:
+- That valid calls return. tests/model.tests runs random histories beside plain Maps, also with keys that collide and wrap around the array and with branches that grow to unlike sizes. test/large.stet and test/planner.stet try a million entries.
+- `each`, `branch_count` and `page_count`.
+- That a page is freed as soon as no branch can see it. directories.tests checks after each step that the pages in use are exactly those that some branch can see.
+- The costs: that a fork copies no entries, a write copies only the pages that it changes, and a diff or a merge skips those that are shared. Tests count the pages that are copied and the values that are compared.
+- That hashes are well spread, and that another project can add the package and release it (test/importer.sh).
