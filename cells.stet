@@ -172,17 +172,6 @@ pub proof fn setting_a_slot<K: Hashed, V>(
     entry.held_key() else key_at(earlier, slot),
     entry.held_value(),
   )
-
-  prove every key: SlotKey<K> {
-    slot_of(cells, key)
-      == if entry.held_key() == key {
-        slot
-      } else if key_at(earlier, slot) == key {
-        none
-      } else {
-        slot_of(earlier, key)
-      }
-  }
 }
 
 // The slots from `start` to `end` are now blank, and the others are as they were.
@@ -237,15 +226,6 @@ pub proof fn clearing_slots<K: Hashed, V>(
       },
     )
   }
-
-  prove every key: SlotKey<K> {
-    slot_of(cells, key)
-      == if slot_of(earlier, key) is some(slot) and start <= slot < end {
-        none
-      } else {
-        slot_of(earlier, key)
-      }
-  }
 }
 
 // A search that has reached a group with a vacancy, and hasn't met its key, never will.
@@ -258,8 +238,6 @@ pub proof fn vacancy_ends_a_search<K: Hashed, V>(cells: [Cell<K, V>], key: SlotK
   }
 
   claim lookup(cells, key) is none
-
-  if slot_of(cells, key) is some(slot) { prove is_full_between(cells, home, group_at(slot)) }
 }
 
 // Shifting after a removal
@@ -361,15 +339,6 @@ pub proof fn shifting_moves_the_gap<K: Hashed, V>(
   prove every other in 0..cells.size {
     if passes(home_at(earlier, from), other, group_at(gap)) {
       passes(home_at(earlier, from), other, group) and other != from and other != gap
-    }
-  }
-
-  prove every slot in 0..cells.size, other in 0..cells.size {
-    if passes(home_at(cells, slot), other, group_at(slot)) and key_at(cells, other) is none {
-      other == from
-        and slot != gap
-        and slot != from
-        and passes(home_at(earlier, slot), from, group_at(slot))
     }
   }
 

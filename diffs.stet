@@ -53,7 +53,6 @@ internal fn between<K: Hashed, V: Owned + Copy>(
 
   var turn: Size = 0
   while turn < turn_count {
-    invariant have_right_values(found, before, after)
     invariant if is_reflexive {
       every key: SlotKey<K> {
         times_found(found, key) == Int(
@@ -102,7 +101,7 @@ inline fn list_groups<K: Hashed, V: Owned + Copy>(
 
   groups.clear()
   for turn in start..end {
-    invariant every group in groups { are_group(group, store, before, after) }
+    // The groups of the turns so far are listed, once each.
     invariant every slot: Size {
       times_seen(groups, cells.group_at(slot))
         == Int(start <= turn_of(pairs, turn_count, store.pool.index_of(slot)) < turn)
@@ -135,7 +134,6 @@ inline fn add_groups<K: Hashed, V: Owned + Copy>(
 
   pool = store.pool
   for number in 0..pool.page_size() / group_size {
-    invariant every group in groups { are_group(group, store, before, after) }
     invariant every slot: Size {
       times_seen(groups, cells.group_at(slot))
         == times_seen(old groups, cells.group_at(slot))
@@ -143,7 +141,6 @@ inline fn add_groups<K: Hashed, V: Owned + Copy>(
     }
 
     offset = number * group_size
-    prove pool.index_of(start + offset) == pair.index
     group = Positions {
       before: pool.start_of(pair.before) + offset,
       after: pool.start_of(pair.after) + offset,
@@ -177,7 +174,6 @@ inline fn list_slots<K: Hashed, V: Owned + Copy>(
   are_related = before.is_related_to(after)
   slots.clear()
   for done, group in groups {
-    invariant every slot in slots { are_slot(slot, store, was, now) }
     invariant every slot: Size {
       is_unchanged(store, was, now, slot)
         or times_seen(slots, slot) == times_seen(groups[..done], cells.group_at(slot))
@@ -256,17 +252,7 @@ inline fn compare_slots<K: Hashed, V: Owned + Copy>(
       }
   }
 
-  for done, slot in slots {
-    invariant have_right_values(found, before, after)
-    invariant every key: SlotKey<K> {
-      times_found(found, key) - times_found(old found, key)
-        == if are_alike(before.lookup(key), after.lookup(key), is_same) {
-          0
-        } else {
-          times_seen(slots[..done], compared_at(before, after, key))
-        }
-    }
-
+  for slot in slots {
     compare_slot(store, before, after, slot, is_same, edit found)
   }
 }

@@ -122,7 +122,6 @@ internal fn Directories.new_lineage(edit self) -> Size {
   claim result == @lineage_count and result > old @lineage_count
 
   @lineage_count += 1
-  proof same_pages_have_same_cells(self, old self)
   @lineage_count
 }
 
@@ -137,7 +136,6 @@ internal fn Directories.add(edit self) -> DirectoryId {
   proof {
     same_pages_have_same_cells(self, old self)
     trees.blank_tree_has_blank_pages(@forest, @all[id].tree)
-    blank_page_has_blank_cells(self, id)
   }
 
   id
@@ -181,14 +179,12 @@ internal fn Directories.fork_as_it_is(edit self, parent: DirectoryId) -> Directo
   for at in 0..@all[parent].patches.size {
     invariant @is_counted() and have_same_others(@all, shared.all, id)
     invariant @all[id].tree == @all[parent].tree and @all[id].patches == @all[parent].patches[..at]
-    invariant @pool.has_only_freed(shared.pool)
 
     proof patches_are_counted(self, parent)
     @share_patch(id, @all[parent].patches[at])
   }
 
   prove @all[id].patches == @all[parent].patches
-  prove @is_sound() and keep_chain_rule(@all, id, none) and @keeps_pages_of(shared, id)
   @insert_after(id, parent)
   @mend_chain(parent)
   proof same_pages_have_same_cells(self, old self)
@@ -253,7 +249,6 @@ inline fn Directories.release_tree(edit self, id: DirectoryId) {
   claim @is_counted() and have_same_others(@all, old @all, id) and @keeps_pages_of(old self, id)
   claim @pool.has_only_freed(old @pool) and @all[id].patches.is_empty() and @all[id].tree.is_blank()
 
-  proof others_have_their_trees(self, id)
   @forest.release(edit @pool, replace(edit @all[id].tree, Tree.new()))
 }
 
@@ -300,7 +295,6 @@ inline fn Directories.own_patched_page(edit self, id: DirectoryId, at: Int) -> P
   proof patches_are_counted(self, id)
   page = @pool.unshare(@all[id].patches[at].page)
   @all[id].set_patch(at, page)
-  prove @is_counted()
   proof copy_has_same_cells(self, old self, id, @all[id].patches[at].index)
   page
 }
@@ -337,7 +331,6 @@ inline fn Directories.own_page_in_tree(
 
   proof others_have_their_trees(self, id)
   page = @forest.own_page(edit @pool, edit @all[id].tree, index, wanted)
-  prove @is_counted()
   proof copy_has_same_cells(self, old self, id, index)
   page
 }
@@ -371,12 +364,8 @@ internal inline fn Directories.replace_slot(
       @cell(other, at),
       if other == id and at == slot { written } else { (old self).cell(other, at) },
     )
-  } by {
-    unfold @cell(other, at)
-    unfold (old self).cell(other, at)
   }
 
-  proof unfold (old self).cell(id, slot)
   previous
 }
 
@@ -443,10 +432,8 @@ internal fn Directories.drain_page(
   spec settled = self
   proof others_have_their_trees(self, id)
   taken = @forest.swap_page(edit @pool, edit @all[id].tree, index, pages.blank)
-  prove every page: PageId { patch_count(@all, page) >= 0 }
   @pool.drain(taken, edit drained)
   prove @is_counted() and @keeps_pages_of(settled, id)
-  prove @is_valid()
   proof {
     same_pages_have_same_cells(self, settled)
     blank_page_has_blank_cells(self, id)
@@ -460,8 +447,6 @@ internal fn Directories.drain_page(
     if @pool.index_of(slot) == index {
       identical(drained[slot - start], settled.cell(id, slot).slot)
     }
-  } by {
-    unfold settled.cell(id, slot)
   }
 }
 

@@ -215,13 +215,7 @@ pub fn ForkMap.diff_by(
     }
   }
 
-  found =
-    diffs.between(@store, table_of(@places, @id, before), table_of(@places, @id, after), is_same)
-  prove every key: K {
-    found.count(difference => difference.key == key) == diffs.times_found(found, form_of(key))
-  }
-
-  found
+  diffs.between(@store, table_of(@places, @id, before), table_of(@places, @id, after), is_same)
 }
 
 // Makes a branch with the changes that `ours` and `theirs` have each made to `base`, and leaves all

@@ -113,12 +113,7 @@ internal inline fn Pool.share(edit self, pages: [PageId]) {
     page == blank or @count(page) == (old self).count(page) + pages.count_of(page)
   }
 
-  for at, page in pages {
-    invariant @references.size == old @references.size and @references[0] == 0
-    invariant every id: PageId {
-      id == blank or @count(id) == (old self).count(id) + pages[..at].count_of(id)
-    }
-
+  for page in pages {
     if page != blank { @references[page] += 1 }
   }
 }
@@ -131,14 +126,7 @@ internal inline fn Pool.release(edit self, pages: [PageId]) {
     page == blank or @count(page) == (old self).count(page) - pages.count_of(page)
   }
 
-  for at, page in pages {
-    invariant @is_valid() and @has_only_freed(old self)
-    invariant every id: PageId {
-      id == blank or @count(id) == (old self).count(id) - pages[..at].count_of(id)
-    }
-
-    @release_page(page)
-  }
+  for page in pages { @release_page(page) }
 }
 
 inline fn Pool.release_page(edit self, page: PageId) {
@@ -261,7 +249,6 @@ inline fn Pool.fill(edit self, page: PageId, original: PageId) {
 
   (from, to) = (@start_of(original), @start_of(page))
   for number in 0..@page_size() >> 3 {
-    invariant @slots.size == old @slots.size and @tags.size == old @tags.size
     invariant is_copied(@tags, old @tags, from / 8, to / 8, number)
     invariant is_copied(
       @slots,
@@ -274,11 +261,7 @@ inline fn Pool.fill(edit self, page: PageId, original: PageId) {
     group = number * group_size
     @tags[(to + group) >> 3] = @tags_at(from + group)
     if original == blank { continue }
-    for at in group..group + group_size {
-      invariant @slots.size == old @slots.size and is_copied(@slots, old @slots, from, to, at)
-
-      @slots[to + at] = @slots[from + at]
-    }
+    for at in group..group + group_size { @slots[to + at] = @slots[from + at] }
   }
 }
 
@@ -297,13 +280,7 @@ fn Pool.extend_to(edit self, page: PageId) {
 
   claim every position: Size { identical(@cell_at(position), (old self).cell_at(position)) }
 
-  for id in @references.size..page {
-    invariant every other: Size {
-      @free.has(other) == ((old @free).has(other) or @references.size <= other < id)
-    }
-
-    @free.add(id)
-  }
+  for id in @references.size..page { @free.add(id) }
 
   end = @start_of(page) + @page_size()
   @tags.grow_to(end >> 3, 0)

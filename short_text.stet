@@ -35,9 +35,7 @@ pub proof fn holds_one_text(short: ShortText, a: Str, b: Str) {
 
   has_no_ff(a)
   has_no_ff(b)
-  prove every at in 0..max_size { (a.bytes.get(at) else 0xff) == (b.bytes.get(at) else 0xff) } by {
-    prove byte_of(short.words[at / 8], at % 8) == ~(a.bytes.get(at) else 0xff)
-  }
+  prove every at in 0..max_size { (a.bytes.get(at) else 0xff) == (b.bytes.get(at) else 0xff) }
 
   prove (a.bytes.get(min(a.size, b.size)) else 0xff) == 0xff
 }
@@ -122,19 +120,10 @@ pub fn ShortText.to_text(self) -> Text {
       if @holds(text) { count == (text.size - 8 * at).clamp(0, 8) }
     } by {
       has_no_ff(text)
-      prove is_word_of(word, text, 8 * at)
       prove byte_of(word, (text.size - 8 * at).clamp(0, 8) - 1) != 0 or text.size <= 8 * at
     }
 
     size += count
-  }
-
-  prove every text: Text {
-    every at in 0..text.size {
-      if @holds(text) { bytes[at] == text[at] }
-    }
-  } by {
-    prove is_word_of(@words[at / 8], text, at / 8 * 8)
   }
 
   bytes[..size].utf8() else panic("a short text isn't UTF-8")

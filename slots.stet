@@ -15,7 +15,6 @@ pub type SlotKey<K: Hashed> = whole(read K) | packed(K.PackedKey)
 pub inline fn SlotKey.of(key: K) -> SlotKey<K> {
   claim result == form_of(key)
 
-  proof unfold form_of(key)
   if K.pack_key(key) is some(packed) { :packed(packed) } else { :whole(key) }
 }
 
@@ -29,8 +28,6 @@ pub inline fn SlotKey.hash(self) -> u64 {
 pub inline fn SlotKey.to_key(self) -> K {
   claim every key: K {
     if form_of(key) == self { result == key }
-  } by {
-    unfold form_of(key)
   }
 
   claim if @is_well_formed() { form_of(result) == self }
@@ -44,7 +41,6 @@ pub inline fn SlotKey.to_key(self) -> K {
 pub inline fn Slot.of(take key: K, take value: V) -> Slot<K, V> {
   claim result.held_key() == form_of(key) and identical(result.held_value(), some(value))
 
-  proof unfold form_of(key)
   if K.pack_key(key) is some(packed) { :packed(packed, value) } else { :whole(key, value) }
 }
 

@@ -105,7 +105,6 @@ internal inline fn Table.get(self, store: Store<K, V>, key: SlotKey<K>) -> read 
     word = @tags_of(store, Spot { slot: home, position })
     if tags.matching(word, tags.of_hash(hash)).first() is some(lane) {
       slot = store.pool.slots[position + lane]
-      prove identical(slot, @cells[home + lane].slot)
       if slot.has_key(key) { return slot.value() }
     } else if not tags.vacant(word).is_empty() {
       proof cells.vacancy_ends_a_search(@cells, key, home)
@@ -183,7 +182,6 @@ fn Table.close_gap(edit self, edit store: Store<K, V>, first_gap: Int) {
 
   var gap = first_gap, group = group_of(first_gap)
   loop {
-    invariant @is_sound(store) and @follows(store, old self, old store)
     invariant cells.have_same_entries(@cells, old @cells) and @size == old @size
     invariant cells.is_group(group, @slot_count) and cells.have_gap(@cells, gap, group)
 
@@ -200,10 +198,7 @@ fn Table.close_gap(edit self, edit store: Store<K, V>, first_gap: Int) {
     }
 
     // No entry has passed a group that had a vacancy.
-    if not tags.vacant(word).is_empty() {
-      prove cells.has_vacancy(earlier, group)
-      return
-    }
+    if not tags.vacant(word).is_empty() { return }
   }
 }
 
@@ -391,7 +386,6 @@ inline fn Table.drain_page(
 
   store.drain_page(@directory, index, edit drained)
   @cells = proof_only(cells.cleared(@cells, @slot_count, start, end))
-  prove every offset, entry in drained { identical(entry, (old @cells)[start + offset].slot) }
   proof cells.clearing_slots(@cells, old @cells, start, end)
 }
 
@@ -414,9 +408,9 @@ inline fn Table.add_absent(edit self, edit store: Store<K, V>, hash: u64, take e
 
   var group = @spot_of(store, @home(hash))
   while tags.vacant(@tags_of(store, group)).is_empty() {
+    // Every group from the entry's home up to this one is full.
     invariant @is_reached(store, group, hash)
 
-    prove not cells.has_vacancy(@cells, group.slot)
     group = @spot_of(store, @next_group(group.slot))
   }
 
@@ -466,7 +460,6 @@ inline fn Table.search(self, store: Store<K, V>, key: SlotKey<K>, hash: u64) -> 
         _rest.has(other - slot) or cells.key_at(@cells, other) != key
       }
 
-      prove identical(store.pool.cell_at(group.position + lane), @cells[slot + lane])
       if store.pool.slots[group.position + lane].has_key(key) { return :found(group.plus(lane)) }
     }
 
@@ -475,7 +468,6 @@ inline fn Table.search(self, store: Store<K, V>, key: SlotKey<K>, hash: u64) -> 
       return :vacant(group)
     }
 
-    prove not cells.has_vacancy(@cells, slot)
     slot = @next_group(slot)
   }
 }
@@ -499,7 +491,6 @@ inline fn Table.tags_of(self, store: Store<K, V>, spot: Spot) -> u64 {
 inline fn hash_key<K: Hashed>(key: SlotKey<K>) -> u64 {
   claim result == cells.hash_of(key)
 
-  proof unfold cells.hash_of(key)
   key.hash()
 }
 
@@ -531,7 +522,6 @@ inline fn Table.spot_of(self, store: Store<K, V>, slot: Size) -> Spot {
 
   page = store.page_at(@directory, store.pool.page_index(slot))
   proof directories.group_is_in_one_page(store, @directory, cells.group_at(slot))
-  prove store.pool.index_of(slot) == store.pool.index_of(cells.group_at(slot))
   Spot { slot, position: store.pool.position_of(page, slot) }
 }
 
@@ -540,10 +530,7 @@ fn Spot.plus(self, lane: Lane) -> Spot { Spot { slot: @slot + lane, position: @p
 fn Table.home(self, hash: u64) -> Size {
   claim result == cells.home_of(hash, @slot_count) and cells.is_group(result, @slot_count)
 
-  proof {
-    unfold cells.home_of(hash, @slot_count)
-    low_bits_are_the_remainder(hash, @slot_count)
-  }
+  proof low_bits_are_the_remainder(hash, @slot_count)
 
   Int.wrap(hash) & (@slot_count - group_size)
 }

@@ -64,7 +64,6 @@ internal inline fn Forest.page_at(self, tree: Tree, index: Size) -> PageId {
   proved require @is_valid(), @has(tree)
   claim result == @page(tree, index)
 
-  proof unfold @page(tree, index)
   @page_in(@leaf_of(tree, index), index)
 }
 
@@ -82,7 +81,6 @@ internal inline fn Forest.private_page_at(self, tree: Tree, index: Size) -> Page
 
   leaf = try @private_leaf(tree, index)
   spec page = @page(tree, index)
-  proof unfold @page(tree, index)
   prove every other: Tree, at: Size {
     if page != pages.blank
         and @holders(true, page) == 1
@@ -110,7 +108,6 @@ internal inline fn Forest.is_at_home(self, tree: Tree, index: Size) -> Bool {
   proved require @is_valid(), @has(tree)
   claim if result { @page(tree, index) == index + 1 }
 
-  proof unfold @page(tree, index)
   (@at_home[@leaf_of(tree, index)] >> child_at(index, 0)) & 1 != 0
 }
 
@@ -147,9 +144,6 @@ fn Forest.descend(self, tree: Tree, index: Size, lowest: Int) -> NodeId {
 
   var node = tree.root, shift: Int = tree.shift
   while shift > lowest {
-    invariant lowest <= shift <= tree.shift and shift % node_bits == 0
-    invariant node == @node_at(tree, shift, number_at(shift, index))
-
     node = @nodes[node][child_at(index, shift)]
     shift -= node_bits
   }
@@ -203,7 +197,6 @@ fn child_at(index: Size, shift: Int) -> Int {
   proved require 0 <= shift < 60, shift % node_bits == 0
   claim result == number_at(shift - node_bits, index) % node_size
 
-  proof shifting_gives_the_number(shift - node_bits, index)
   (index >> shift) & (node_size - 1)
 }
 
@@ -256,7 +249,6 @@ internal fn Forest.release<K: Hashed, V: Owned + Copy>(
   claim pool.has_only_freed(old pool) and @has_same_spare_pages(pool, old self, old pool)
 
   @release_node(edit pool, tree.root, tree.shift)
-  proof copying_keeps_trees(old self, self, blank, blank)
 }
 
 // Gives up a reference to a node.
@@ -347,7 +339,6 @@ fn Forest.free_node<K: Hashed, V: Owned + Copy>(
         id == 0 or @spare(id) == (old self).spare(id) - children[..at].count_of(id)
       }
 
-      prove children[..at].count_of(child) < children.count_of(child)
       @release_node(edit pool, child, shift - node_bits)
     }
   }
@@ -366,15 +357,7 @@ internal fn Forest.widen(edit self, edit tree: Tree, page_count: Size) {
     page == pages.blank or @holders(true, page) == (old self).holders(true, page)
   }
 
-  while not tree.has_room_for(page_count - 1) {
-    invariant @is_valid() and @has_only_changed(tree, old self, old tree)
-    invariant @has_pages_of(tree, old self, old tree)
-    invariant every page: PageId {
-      page == pages.blank or @holders(true, page) == (old self).holders(true, page)
-    }
-
-    tree = @add_level(tree)
-  }
+  while not tree.has_room_for(page_count - 1) { tree = @add_level(tree) }
 }
 
 inline fn Forest.add_level(edit self, tree: Tree) -> Tree {
@@ -463,13 +446,10 @@ inline fn Forest.own_leaf<K: Hashed, V: Owned + Copy>(
   claim result == @node_at(tree, 0, index / node_size) and @is_private(tree, 0, index / node_size)
   claim @child(result, index % node_size) == @page(tree, index)
 
-  leaf = @private_leaf(tree, index) else {
+  @private_leaf(tree, index) else {
     @own_path(edit pool, edit tree, index)
     @private_leaf(tree, index) else panic("another branch could see this write")
   }
-
-  proof unfold @page(tree, index)
-  leaf
 }
 
 inline fn Forest.set_page(
@@ -741,6 +721,7 @@ fn Forest.compare(self, before: Tree, after: Tree, nodes: Nodes, edit pairs: Lis
   }
 
   for at in 0..node_size {
+    // The differences under the children before this one have been listed.
     invariant @lists_up_to(pairs, before, after, shift - node_bits, number * node_size + at)
 
     children = Nodes {
@@ -782,12 +763,7 @@ fn Forest.compare_children(
       @page(before, index) == @page(after, index)
     }
   } by {
-    if shift >= 0 {
-      same_node_has_same_page(self, before, after, shift, index)
-    } else {
-      unfold @page(before, index)
-      unfold @page(after, index)
-    }
+    if shift >= 0 { same_node_has_same_page(self, before, after, shift, index) }
   }
 
   var rest = differing
@@ -800,8 +776,8 @@ fn Forest.compare_children(
     at = masks.first_set_bit(rest)
     (was, now) = (@nodes[nodes.was][at], @nodes[nodes.now][at])
     if shift < 0 {
-      prove @page(before, first + at) == was by { unfold @page(before, first + at) }
-      prove @page(after, first + at) == now by { unfold @page(after, first + at) }
+      prove @page(before, first + at) == was
+      prove @page(after, first + at) == now
       pairs.push(PagePair { index: first + at, before: was, after: now })
     } else {
       @compare(before, after, Nodes { was, now, shift, number: first + at }, edit pairs)

@@ -73,17 +73,6 @@ spec fn turn_of(pairs: [PagePair], turn_count: Int, index: Int) -> Int {
   }
 }
 
-proof fn listed_once_is_found_there(pairs: [PagePair], at: Int) {
-  require 0 <= at < pairs.size, trees.times_listed(pairs, pairs[at].index) <= 1
-
-  spec index = pairs[at].index
-  claim pairs.find_where(pair => pair.index == index) == at
-
-  prove pairs == pairs[..at] + pairs[at..]
-  prove trees.times_listed(pairs[at..], index) >= 1
-  prove trees.times_listed(pairs[..at], index) == 0
-}
-
 // A turn comes to the one page that it's the turn of.
 proof fn turn_has_one_page(pairs: [PagePair], turn_count: Size, turn: Int) {
   require turn_count.is_power_of_two(), pairs.size <= turn_count, 0 <= turn < turn_count
@@ -93,8 +82,6 @@ proof fn turn_has_one_page(pairs: [PagePair], turn_count: Size, turn: Int) {
   claim every index: Size {
     (turn_of(pairs, turn_count, index) == turn) == (at < pairs.size and pairs[at].index == index)
   } by {
-    tables.turns_visit_each_once(turn, at, turn_count)
-    if at < pairs.size { listed_once_is_found_there(pairs, at) }
     if pairs.find_where(pair => pair.index == index) is some(other) {
       tables.turns_visit_each_once(turn, other, turn_count)
     }
@@ -134,8 +121,5 @@ proof fn shared_page_is_unchanged<K: Hashed, V: Owned + Copy>(
   claim every slot: Size {
     0 <= turn_of(pairs, turn_count, store.pool.index_of(slot)) < turn_count
       or is_unchanged(store, before, after, slot)
-  } by {
-    unfold store.cell(before, slot)
-    unfold store.cell(after, slot)
   }
 }

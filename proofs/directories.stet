@@ -233,8 +233,6 @@ proof fn others_have_their_trees<K: Hashed, V: Owned + Copy>(
   require store.is_counted(), id < store.all.size
   claim every other, directory in store.all {
     other == id or store.forest.has_beside(directory.tree, store.all[id].tree)
-  } by {
-    two_are_counted(store.all, id, other, directory.tree.root, 0)
   }
 }
 
@@ -243,11 +241,7 @@ proof fn patches_are_counted<K: Hashed, V: Owned + Copy>(
   id: DirectoryId,
 ) {
   require store.is_counted(), id < store.all.size
-  claim every patch in store.all[id].patches {
-    store.forest.spare_in(store.pool, patch.page) >= 1
-  } by {
-    two_are_counted(store.all, id, -1, 0, patch.page)
-  }
+  claim every patch in store.all[id].patches { store.forest.spare_in(store.pool, patch.page) >= 1 }
 }
 
 // No page is freed while a directory can see it.
@@ -260,7 +254,6 @@ proof fn seen_page_is_live<K: Hashed, V: Owned + Copy>(
   claim store.pool.is_live(store.page(id, index))
 
   if id < store.all.size {
-    patches_are_counted(store, id)
     trees.page_is_counted(store.forest, store.all[id].tree, index)
   }
 }
@@ -277,10 +270,7 @@ proof fn same_pages_have_same_cells<K: Hashed, V: Owned + Copy>(
       identical(now.cell(id, slot), was.cell(other, slot))
     }
   } by {
-    unfold now.cell(id, slot)
-    unfold was.cell(other, slot)
     seen_page_is_live(now, id, now.pool.index_of(slot))
-    seen_page_is_live(was, other, now.pool.index_of(slot))
   }
 }
 
@@ -300,8 +290,6 @@ proof fn copy_has_same_cells<K: Hashed, V: Owned + Copy>(
   claim every other: DirectoryId, slot: Size {
     identical(now.cell(other, slot), was.cell(other, slot))
   } by {
-    unfold now.cell(other, slot)
-    unfold was.cell(other, slot)
     seen_page_is_live(was, other, now.pool.index_of(slot))
   }
 }
@@ -325,7 +313,6 @@ proof fn patched_page_has_one_place<K: Hashed, V: Owned + Copy>(
 
   two_are_counted(store.all, id, if other == id { -1 } else { other }, 0, page)
   trees.page_is_counted(store.forest, store.all[other].tree, index)
-  prove patches_of(patches.with_item_at(at, Patch { ..patches[at], page: pages.blank }), page) == 0
 }
 
 // A group's slots lie side by side in the pool.
@@ -338,9 +325,6 @@ pub proof fn group_is_in_one_page<K: Hashed, V: Owned + Copy>(
   claim store.position(id, group) % 8 == 0 and store.position(id, group) >= 0
   claim every slot in group..group + 8 {
     identical(store.cell(id, slot), store.pool.cell_at(store.position(id, group) + slot - group))
-  } by {
-    unfold store.cell(id, slot)
-    prove store.pool.index_of(slot) == store.pool.index_of(group)
   }
 }
 
@@ -352,8 +336,5 @@ pub proof fn blank_page_has_blank_cells<K: Hashed, V: Owned + Copy>(
   require store.is_valid()
   claim every slot: Size {
     if store.page(id, store.pool.index_of(slot)) == pages.blank { store.cell(id, slot).is_blank() }
-  } by {
-    unfold store.is_valid()
-    unfold store.cell(id, slot)
   }
 }

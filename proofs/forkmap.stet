@@ -50,11 +50,6 @@ proof fn tables_stay_valid<K: Hashed, V: Owned + Copy>(
     if place.table is some(table) {
       earlier.is_used(table.directory) and (table.directory == changed or table.is_valid(store))
     }
-  } by {
-    if place.table is some(table) {
-      unfold table.is_valid(earlier)
-      if table.directory != changed { tables.others_stay_valid(table, store, earlier, changed) }
-    }
   }
 }
 

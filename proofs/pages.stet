@@ -26,10 +26,6 @@ proof fn pages_do_not_overlap(page_bits: Int, first: Int, second: Int) {
   claim if first < second {
     page_start(page_bits, first) + page_start(page_bits, 1) <= page_start(page_bits, second)
   }
-
-  unfold page_start(page_bits, first)
-  unfold page_start(page_bits, second)
-  unfold page_start(page_bits, 1)
 }
 
 pub spec fn Pool.cell_at(self, position: Int) -> Cell<K, V> {

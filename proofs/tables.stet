@@ -139,31 +139,9 @@ spec fn Table.is_growing(
     and @lineage is none
 }
 
-// A table stays valid while the store changes around it.
-pub proof fn others_stay_valid<K: Hashed, V: Owned + Copy>(
-  table: Table<K, V>,
-  store: Store<K, V>,
-  earlier: Store<K, V>,
-  changed: DirectoryId?,
-) {
-  require table.is_valid(earlier),
-    store.is_valid(),
-    store.keeps_others(earlier, changed),
-    table.directory != changed
-  claim table.is_valid(store)
-
-  unfold table.is_valid(earlier)
-  unfold table.is_valid(store)
-}
-
 proof fn slot_count_is_whole_pages(slot_count: SlotCount, page_bits: Int) {
   require 3 <= page_bits < 63, slot_count >= pages.page_start(page_bits, 1)
   claim pages.page_start(page_bits, pages.page_index(page_bits, slot_count)) == slot_count
-
-  unfold pages.page_start(page_bits, 1)
-  unfold pages.page_index(page_bits, slot_count)
-  unfold pages.page_start(page_bits, slot_count >> page_bits)
-  prove (slot_count >> page_bits) << page_bits == slot_count by bits
 }
 
 proof fn low_bits_are_the_remainder(hash: u64, slot_count: SlotCount) {
@@ -174,8 +152,6 @@ proof fn low_bits_are_the_remainder(hash: u64, slot_count: SlotCount) {
   prove low == hash % slot_count by {
     power_of_two_masks_u64_(hash, u64(slot_count), slot_count.trailing_zeros())
   }
-
-  prove Int.wrap(hash) & (slot_count - group_size) == low / 8 * 8 by bits
 }
 
 // Tables of one lineage began as one.
@@ -196,8 +172,6 @@ pub proof fn slot_has_its_entry<K: Hashed, V: Owned + Copy>(
   claim every key: SlotKey<K> {
     (cells.slot_of(table.cells, key) == slot) == (cell.slot.held_key() == key)
   }
-
-  unfold table.is_valid(store)
 }
 
 // This is what lets a diff skip the slots that neither table has marked.
@@ -213,7 +187,6 @@ pub proof fn unmarked_slots_agree<K: Hashed, V: Owned + Copy>(
   claim first.tag >= tags.mark or second.tag >= tags.mark or identical(first.slot, second.slot)
 
   unfold a.is_valid(store)
-  unfold b.is_valid(store)
 }
 
 // The order of visits
@@ -241,24 +214,18 @@ proof fn wrapping_keeps_the_remainder(turn: Size, count: Size) {
   require count.is_power_of_two()
   claim (turn *% stride) & (count - 1) == visited_on(turn, count)
 
-  unfold visited_on(turn, count)
   wrapped = u64.wrap(turn * stride)
   prove (turn *% stride) & (count - 1) == wrapped & u64(count - 1) by {
     same_low_bits(turn *% stride, wrapped, count)
   }
 
   power_of_two_masks_u64_(wrapped, u64(count), count.trailing_zeros())
-  prove wrapped % count == (turn * stride) % count by { cases count.trailing_zeros() }
+  prove wrapped % count == (turn * stride) % count
 }
 
 proof fn same_low_bits(signed: Int, unsigned: u64, count: Size) {
   require count > 0, unsigned == u64.wrap(signed)
   claim signed & (count - 1) == unsigned & u64(count - 1) by bits
-}
-
-proof fn multiples_are_ignored(n: Int, times: Int, count: Int) {
-  require 0 <= n < count
-  claim (n + times * count).floor_mod(count) == n
 }
 
 proof fn inverse_undoes(n: Int, factor: Int, inverse: Int, count: Size) {
@@ -267,23 +234,13 @@ proof fn inverse_undoes(n: Int, factor: Int, inverse: Int, count: Size) {
     or (factor == inverse_stride and inverse == stride)
   claim ((n * factor).floor_mod(count) * inverse).floor_mod(count) == n
 
-  prove (stride * inverse_stride - 1) % count == 0 by { cases count.trailing_zeros() }
-
-  excess = (stride * inverse_stride - 1) / count
-  laps = (n * factor).floor_div(count)
-  prove (n * factor).floor_mod(count) * inverse == n + (n * excess - laps * inverse) * count by {
-    cases factor == stride
-  }
-
-  multiples_are_ignored(n, n * excess - laps * inverse, count)
+  prove (stride * inverse_stride - 1) % count == 0
 }
 
 pub proof fn turns_visit_each_once(turn: Int, index: Int, count: Size) {
   require count.is_power_of_two(), 0 <= turn < count, 0 <= index < count
   claim (visited_on(turn, count) == index) == (turn_for(index, count) == turn)
 
-  unfold visited_on(turn, count)
-  unfold turn_for(index, count)
   inverse_undoes(turn, stride, inverse_stride, count)
   inverse_undoes(index, inverse_stride, stride, count)
 }

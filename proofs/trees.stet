@@ -279,10 +279,7 @@ proof fn held_below_differs_at(a: Forest, b: Forest, node: Int, end: Int, is_pag
   claim b.held_below(end, is_page, id) - a.held_below(end, is_page, id)
     == if node < end { b.held_by(node, is_page, id) - a.held_by(node, is_page, id) } else { 0 }
 
-  if end > 0 {
-    held_below_differs_at(a, b, node, end - 1, is_page, id)
-    prove end - 1 == node or b.has_same_node(a, u32(end - 1))
-  }
+  if end > 0 { held_below_differs_at(a, b, node, end - 1, is_page, id) }
 }
 
 proof fn nothing_is_held_past_the_end(forest: Forest, end: Int, is_page: Bool, id: u32) {
@@ -290,7 +287,6 @@ proof fn nothing_is_held_past_the_end(forest: Forest, end: Int, is_page: Bool, i
   decreases end
   claim forest.held_below(end, is_page, id) == forest.holders(is_page, id)
 
-  unfold forest.holders(is_page, id)
   if end > forest.references.size { nothing_is_held_past_the_end(forest, end - 1, is_page, id) }
 }
 
@@ -304,19 +300,8 @@ proof fn one_node_changed(a: Forest, b: Forest, node: NodeId) {
   } by {
     end = max(a.references.size, b.references.size)
     nothing_is_held_past_the_end(a, end, is_page, id)
-    nothing_is_held_past_the_end(b, end, is_page, id)
     held_below_differs_at(a, b, node, end, is_page, id)
   }
-}
-
-proof fn two_are_held_below(forest: Forest, a: Int, b: Int, end: Int, is_page: Bool, id: u32) {
-  require a != b
-  decreases end
-  claim forest.held_below(end, is_page, id)
-    >= (if a < end { forest.held_by(a, is_page, id) } else { 0 })
-      + (if b < end { forest.held_by(b, is_page, id) } else { 0 })
-
-  if end > 0 { two_are_held_below(forest, a, b, end - 1, is_page, id) }
 }
 
 // Each child of a node that's in use is counted.
@@ -328,7 +313,6 @@ proof fn child_is_counted(forest: Forest, node: NodeId, at: Int) {
   claim forest.holders(is_page, id) >= 1
 
   unfold forest.holders(is_page, id)
-  two_are_held_below(forest, node, -1, forest.references.size, is_page, id)
 }
 
 proof fn children_are_counted(forest: Forest) {
@@ -338,8 +322,6 @@ proof fn children_are_counted(forest: Forest) {
         forest.holders(forest.position(node).shift == 0, forest.child(node, at)) >= 1
       }
     }
-  } by {
-    child_is_counted(forest, node, at)
   }
 }
 
@@ -354,10 +336,6 @@ proof fn twice_held(forest: Forest, a: NodeId, a_at: Int, b: NodeId, b_at: Int) 
   claim forest.holders(is_page, id) >= 2
 
   unfold forest.holders(is_page, id)
-  two_are_held_below(forest, a, if a == b { -1 } else { b }, forest.references.size, is_page, id)
-  if a == b {
-    prove forest.children(a).with_item_at(a_at, ~id).count_of(id) >= 1
-  }
 }
 
 // Walking down a tree
@@ -367,12 +345,7 @@ proof fn shifting_gives_the_number(shift: Int, index: Size) {
   decreases shift + node_bits
   claim number_at(shift, index) == index >> (shift + node_bits)
 
-  if shift >= 0 {
-    shifting_gives_the_number(shift - node_bits, index)
-    prove index >> (shift + node_bits) == (index >> shift) / node_size by {
-      cases shift / node_bits
-    }
-  }
+  if shift >= 0 { shifting_gives_the_number(shift - node_bits, index) }
 }
 
 proof fn node_is_in_position(forest: Forest, tree: Tree, shift: Int, number: Int) {
@@ -397,12 +370,8 @@ proof fn same_node_has_same_page(forest: Forest, a: Tree, b: Tree, shift: Int, i
 
   claim forest.page(a, index) == forest.page(b, index)
 
-  if shift == 0 {
-    unfold forest.page(a, index)
-    unfold forest.page(b, index)
-  } else {
+  if shift > 0 {
     if shift <= a.shift { node_is_in_position(forest, a, shift, number) }
-    if shift <= b.shift { node_is_in_position(forest, b, shift, number) }
     same_node_has_same_page(forest, a, b, shift - node_bits, index)
   }
 }
@@ -415,7 +384,6 @@ proof fn blank_node_has_blank_page(forest: Forest, tree: Tree, shift: Int, index
   claim forest.node_at(tree, 0, index / node_size) == blank
   claim forest.page(tree, index) == pages.blank
 
-  unfold forest.page(tree, index)
   if shift > 0 {
     blank_node_has_blank_page(forest, tree, shift - node_bits, index)
   }
@@ -435,7 +403,6 @@ pub proof fn page_is_counted(forest: Forest, tree: Tree, index: Size) {
     or forest.holders(true, forest.page(tree, index)) >= 1
 
   leaf = forest.node_at(tree, 0, index / node_size)
-  unfold forest.page(tree, index)
   node_is_in_position(forest, tree, 0, index / node_size)
   if leaf != blank { child_is_counted(forest, leaf, index % node_size) }
 }
@@ -496,8 +463,6 @@ proof fn private_page_has_one_place(
   } by {
     leaf = forest.node_at(tree, 0, index / node_size)
     other_leaf = forest.node_at(other, 0, at / node_size)
-    unfold forest.page(tree, index)
-    unfold forest.page(other, at)
     node_is_in_position(forest, tree, 0, index / node_size)
     node_is_in_position(forest, other, 0, at / node_size)
     if leaf != other_leaf or index % node_size != at % node_size {
@@ -585,8 +550,6 @@ proof fn copying_keeps_pages(
   claim b.has_pages_of(now, a, was)
 
   prove every index: Size { b.page(now, index) == a.page(was, index) } by {
-    unfold b.page(now, index)
-    unfold a.page(was, index)
     copying_keeps_node(a, was, b, now, twin, original, 0, index / node_size)
     node_is_in_position(a, was, 0, index / node_size)
     node_is_in_position(b, now, 0, index / node_size)
@@ -648,13 +611,8 @@ proof fn writing_changes_one_page(
   claim a.count(tree.root) == 1
 
   unfold b.page(other, at)
-  unfold a.page(other, at)
   node_is_in_position(a, tree, 0, index / node_size)
   node_is_in_position(a, other, 0, at / node_size)
   private_node_has_one_root(a, tree, tree, 0, index / node_size)
   writing_keeps_node(a, b, leaf, index % node_size, other, 0, at / node_size)
-  if other.root == tree.root { prove other == tree }
-  if a.node_at(other, 0, at / node_size) == leaf {
-    private_node_has_one_root(a, tree, other, 0, index / node_size)
-  }
 }
