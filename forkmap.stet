@@ -105,6 +105,9 @@ pub fn ForkMap.release(edit self, branch: Branch) {
 
 // Whether a branch is this map's, and hasn't been released.
 pub fn ForkMap.has_branch(self, branch: Branch) -> Bool {
+  claim result == (branch.map_id == @id and table_in(@places, branch) is not none)
+  claim if @has_released(branch) { not result }
+
   branch.map_id == @id and find_table(@places, branch) is not none
 }
 
@@ -165,7 +168,8 @@ pub fn ForkMap.set(edit self, branch: Branch, take key: K, take value: V?) {
 // Makes room for `more` entries in a branch, and in the forks that are then made of it. A branch
 // that has to grow stops sharing its pages, so call this before forking one that will be added to.
 pub fn ForkMap.reserve(edit self, branch: Branch, more: Size) {
-  claim @has_only_changed(branch, old self) and @has_entries_of(branch, old self, branch)
+  claim (old self).has_branch(branch) and @has_only_changed(branch, old self)
+  claim @has_entries_of(branch, old self, branch)
 
   table_of(edit @places, @id, branch).reserve(edit @store, more)
   proof one_table_changed(@places, @store, old @places, old @store, branch.index)
