@@ -56,6 +56,7 @@ demo/main.stet is a longer example. Build it with `stet build demo/main.stet -o 
 - **A map keeps the room of its freed pages** for later ones, until it's dropped. What their keys and values owned is freed at once.
 - **A Branch belongs to one map.** Using another map's panics, as does using one that has been released. A `copy` of a map has the same id, so keep apart the branches that the two make afterward.
 - **Keys** can be integers, Bools, Chars, Text, and any list, array, tuple, variant or `data` record of those. For another type, see hashing.stet. The hash isn't secret, so if an attacker chooses your keys, give their type a keyed hash.
+- **Your first release may take a few minutes longer.** If your program has a claim or an `is Hashed` line, Stet proves this package again for your types. Commit the proofs/found/ that it writes.
 
 ## Speed
 These times are from one core of a shared x86-64 machine, where they vary by half from run to run.
@@ -107,4 +108,4 @@ Only tested:
 - `each`, `branch_count` and `page_count`.
 - That a page is freed as soon as no branch can see it. directories.tests checks after each step that the pages in use are exactly those that some branch can see.
 - The costs: that a fork copies no entries, a write copies only the pages that it changes, and a diff or a merge skips those that are shared. Tests count the pages that are copied and the values that are compared.
-- That hashes are well spread, and that another project can add the package and release it (test/importer.sh).
+- That hashes are well spread, and that another project can add the package and release it, with or without claims of its own (the importer scripts in test/ and slow/).

@@ -224,6 +224,8 @@ proof fn wrapping_keeps_the_remainder(turn: Size, count: Size) {
 }
 
 proof fn same_low_bits(signed: Int, unsigned: u64, count: Size) {
+  // A lemma's Int can be any size, and an importer can't prove this without the bound.
+  require Int.min_value() <= signed <= Int.max_value()
   require count > 0, unsigned == u64.wrap(signed)
   claim signed & (count - 1) == unsigned & u64(count - 1) by bits
 }
