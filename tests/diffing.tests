@@ -96,7 +96,7 @@ test "floats can be compared by their bits, and then a NaN in a copied page isn'
 
 // In the array's own order, putting the entries in another branch would take quadratic time.
 test "the first entries that a diff or each hands out come from all over the array" {
-  var map = ForkMap<Placed, Int>.new(8)
+  var map = ForkMap<Placed, Int>.new(each(8, 1024))
   empty = map.new_branch()
   full = map.new_branch()
   for group in 0..256 {
