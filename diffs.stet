@@ -2,6 +2,7 @@
 
 part proofs/diffs
 
+import splitmix
 import ./directories { DirectoryId }
 import ./hashing { Hashed }
 import ./merge_rule { are_alike }
@@ -70,7 +71,20 @@ internal fn between<K: Hashed, V: Owned + Copy>(
     turn = end
   }
 
+  // A page's differences are found together, so those of large pages have to be spread out.
+  if store.pool.page_size() > tables.max_run_size { shuffle(edit found) }
   found
+}
+
+// The package `random` has one, but importers would then have to ship its license.
+fn shuffle<T>(edit items: List<T>) {
+  claim is_permutation(items, old items)
+
+  for at in 1..items.size {
+    invariant is_permutation(items, old items)
+
+    items.swap(at, Int(splitmix.mix(u64(at)) % u64(at + 1)))
+  }
 }
 
 fn power_of_two_from(least: Size) -> Size {

@@ -92,8 +92,6 @@ internal fn Pool.home_position(self, slot: Int) -> Int { slot + @page_size() }
 // The tags of the group that the slot at this position belongs to.
 internal fn Pool.tags_at(self, position: Int) -> u64 { @tags[position >> 3] }
 
-internal fn Pool.slots_of(self, page: PageId) -> [Slot<K, V>] { @slots.chunk(page, @page_size()) }
-
 internal inline fn Pool.prefetch_tags(self, position: Int) { @tags.prefetch(position >> 3) }
 
 // Starts fetching the tags and all the slots of the group that begins at this position.

@@ -1,3 +1,5 @@
+fn Pool.slots_of(self, page: PageId) -> [Slot<K, V>] { @slots.chunk(page, @page_size()) }
+
 // Returns a page that has one entry, in its second group.
 fn Pool.page_with(edit self, take key: K, take value: V) -> PageId {
   page = @unshare(blank)

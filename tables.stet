@@ -246,18 +246,24 @@ internal fn Table.each<K: Hashed, V: Owned + Copy, E>(
 ) fails E {
   proved require store.is_valid()
 
-  // A large table is read in runs of up to 256 slots, since jumping for each small page is slow.
-  run_size = max(min(256 >> store.pool.page_bits, @page_count(store) >> 8), 1)
-  run_count = @page_count(store) / run_size
+  // A large table is read in the longest runs, since jumping for each group is slow.
+  run_size = (@slot_count >> 8).clamp(group_size, max_run_size)
+  run_count = @slot_count / run_size
+  step = min(run_size, store.pool.page_size())
   for turn in 0..run_count {
     first = scattered(turn, run_count) * run_size
-    for index in first..first + run_size {
-      page = store.page_at(@directory, index)
+    for start in first..first + run_size by step {
+      page = store.page_at(@directory, store.pool.page_index(start))
       if page == pages.blank { continue }
-      for slot in store.pool.slots_of(page) { slot.visit(visit) }
+      position = store.pool.position_of(page, start)
+      for slot in store.pool.slots[position..position + step] { slot.visit(visit) }
     }
   }
 }
+
+// The most slots in a row whose entries are handed out together. A run can overfill its part of a
+// smaller table, and putting each of its entries there then takes time in proportion to its size.
+pub const max_run_size = 256
 
 // The index of the page or run to visit on this turn, when entries are handed out. In the array's
 // own order, putting them in a smaller table would overfill one end of it, and take quadratic time.
