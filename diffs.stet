@@ -80,11 +80,7 @@ internal fn between<K: Hashed, V: Owned + Copy>(
 fn shuffle<T>(edit items: List<T>) {
   claim is_permutation(items, old items)
 
-  for at in 1..items.size {
-    invariant is_permutation(items, old items)
-
-    items.swap(at, Int(splitmix.mix(u64(at)) % u64(at + 1)))
-  }
+  for at in 1..items.size { items.swap(at, Int(splitmix.mix(u64(at)) % u64(at + 1))) }
 }
 
 fn power_of_two_from(least: Size) -> Size {
