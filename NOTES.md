@@ -1,6 +1,9 @@
 # Notes
 
 ## Open questions
+- Is it acceptable that one added key can make a fork copy everything? If the base is exactly three quarters full, each fork that adds a key grows by itself. Ten rounds of bench/planner.stet take 0.1 s and 13 MB on 97,000 facts, and 14 s and 2.3 GB on 98,304. A search that keeps adding facts reaches such a size sooner or later. Today the caller has to `reserve`. The other choice is to grow a nearly full parent once, as it's forked, but then a fork could copy entries, which SPEC.md rules out.
+- Should a map be impossible to copy? Stet copies one that's stored and then used again, without the word `copy`. The two then give out equal Branches, so a write through the wrong one changes an unrelated branch, and nothing stops it. Making ForkMap a `unique type` would rule that out, and break any program that copies a map on purpose.
+- Should the hash be seeded by the map's id? Anyone who chooses the keys can make them collide, and 100,000 such Ints take 50 s to put. A random seed would stop a list that's worked out in advance, but the order of a diff and `page_count` would then differ from run to run. Today the caller has to give the key's type a keyed hash.
 - Is it acceptable that `ForkMap.new` needs the grant `may use Random`? Without an id, two new maps are equal values, so nothing could tell their branches apart. A program that already imports the package has to add that line, or call `ForkMap.with_id`. The other choice is a `new` that needs no grant and doesn't catch a mix-up.
 
 ## Rules that must always hold

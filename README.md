@@ -51,10 +51,11 @@ demo/main.stet is a longer example. Build it with `stet build demo/main.stet -o 
 | `diff_by`, `merge_by` | The same, with your own test for equal values. Values that hold a float, a Map or a Set need these. |
 | `has_branch(branch)`, `branch_count()`, `page_count()` | Say what's in use. |
 
-- **Keep the base unchanged** until you've merged against it. To carry on changing it, fork it.
-- **A branch that grows stops sharing.** Past three quarters full, it moves to new pages, and a diff against it reads every entry. `reserve` room in the base before you fork it.
+- **Keep the base unchanged** until you've merged against it. To carry on changing it, fork it. A merge can't tell that it has changed, and may undo those changes.
+- **Your own test for equal values has to be an equivalence,** such as `(a, b) => a.bits() == b.bits()`. With `==` on floats, a NaN that nobody touched can show up as a difference or a conflict. With a tolerance, a merge can drop a change.
+- **A branch that grows stops sharing.** Past three quarters full, it moves to new pages, and a diff against it reads every entry. Each fork of a full base pays for that by itself, so `reserve` room in the base before you fork it, for all that the search will add.
 - **A map keeps the room of its freed pages** for later ones, until it's dropped. What their keys and values owned is freed at once.
-- **A Branch belongs to one map.** Using another map's panics, as does using one that has been released. A `copy` of a map has the same id, so keep apart the branches that the two make afterward.
+- **A Branch belongs to one map.** Using another map's panics, as does using one that has been released. A copy of a map has the same id, so keep apart the branches that the two make afterward. Storing a map that you go on using copies it too.
 - **Keys** can be integers, Bools, Chars, Text, and any list, array, tuple, variant or `data` record of those. For another type, see hashing.stet. The hash isn't secret, so if an attacker chooses your keys, give their type a keyed hash.
 - **Your first release may take a few minutes longer.** If your program has a claim or an `is Hashed` line, Stet proves this package again for your types. Commit the proofs/found/ that it writes.
 
@@ -81,6 +82,7 @@ bench/main.stet times single calls, with a million Int keys and values.
 
 - The design favors small variations. Work that rewrites most of a branch, or reads all of it, pays for the small pages.
 - A directory is a tree, and a fork shares all of it. A diff, a merge and a release take time in proportion to what differs, and not to the size of the branch.
+- `each` and growth take time in proportion to a branch's room, even where that's empty. So don't reserve far more than you need.
 - A slot holds a Text key of up to 40 bytes itself, so a search needn't follow a pointer. That takes 40 bytes of every slot, however short the keys are, and `each` has to build each such key again.
 - Reads are fastest for the first large branch of a map and for its forks, since their pages lie in order. Give an unrelated set of facts a map of its own.
 
@@ -96,8 +98,8 @@ Those rest on proofs of all that lies below: searching, shifting and growth, the
 
 Where the proofs stop:
 - They cover the calls that return. They don't show that a call ends, or that it doesn't panic.
-- They're for any types of key and value that have the built-in `==`, and they suppose that hashing a key returns. A type with its own test of equality isn't covered.
-- For `diff_by` and `merge_by`, your test has to have no effects, and say that each value is the same as itself.
+- They're for any types of key and value that have the built-in `==`, and they suppose that hashing a key returns. Values that hold a Map, a Set or another type with its own test of equality aren't covered.
+- For `diff_by` and `merge_by`, your test has to have no effects, and say that each value is the same as itself. "Differ" and "changed" then mean whatever that test says.
 
 Checked on every call:
 - A write to a page that another branch can see stops the program, and so does a change to a shared part of a directory. The proof that branches are independent relies on these checks. It shows that they're enough, and not that they always pass.
@@ -105,7 +107,8 @@ Checked on every call:
 
 Only tested:
 - That valid calls return. tests/model.tests runs random histories beside plain Maps, also with keys that collide and wrap around the array and with branches that grow to unlike sizes. test/large.stet and test/planner.stet try a million entries.
-- `each`, `branch_count` and `page_count`.
+- `each`, `branch_count` and `page_count`, the `size` of the branch that a merge makes, and that `reserve` makes room.
 - That a page is freed as soon as no branch can see it. directories.tests checks after each step that the pages in use are exactly those that some branch can see.
 - The costs: that a fork copies no entries, a write copies only the pages that it changes, and a diff or a merge skips those that are shared. Tests count the pages that are copied and the values that are compared.
+- That entries are handed out in an order that's cheap to put in another branch (tests/crowding.tests).
 - That hashes are well spread, and that another project can add the package and release it, with or without claims of its own (the importer scripts in test/ and slow/).
