@@ -55,7 +55,8 @@ demo/main.stet is a longer example. Build it with `stet build demo/main.stet -o 
 - **Your own test for equal values has to be an equivalence,** such as `(a, b) => a.bits() == b.bits()`. With `==` on floats, a NaN that nobody touched can show up as a difference or a conflict. With a tolerance, a merge can drop a change.
 - **A branch that grows stops sharing.** Past three quarters full, it moves to new pages, and a diff against it reads every entry. Each fork of a full base pays for that by itself, so `reserve` room in the base before you fork it, for all that the search will add.
 - **A map keeps the room of its freed pages** for later ones, until it's dropped. What their keys and values owned is freed at once.
-- **A Branch belongs to one map.** Using another map's panics, as does using one that has been released. A copy of a map has the same id, so keep apart the branches that the two make afterward. Storing a map that you go on using copies it too.
+- **A Branch belongs to one map.** Using another map's panics, as does using one that has been released.
+- **A map can't be copied,** and a program that would copy one doesn't build. Fork a branch instead. You can move a map into a list or a record, lend it and return it, and its Branches still work.
 - **Keys** can be integers, Bools, Chars, Text, and any list, array, tuple, variant or `data` record of those. For another type, see hashing.stet. The hash isn't secret, so if an attacker chooses your keys, give their type a keyed hash.
 - **Your first release may take a few minutes longer.** If your program has a claim or an `is Hashed` line, Stet proves this package again for your types. Commit the proofs/found/ that it writes.
 
@@ -100,6 +101,8 @@ Where the proofs stop:
 - They cover the calls that return. They don't show that a call ends, or that it doesn't panic.
 - They're for any types of key and value that have the built-in `==`, and they suppose that hashing a key returns. Values that hold a Map, a Set or another type with its own test of equality aren't covered.
 - For `diff_by` and `merge_by`, your test has to have no effects, and say that each value is the same as itself. "Differ" and "changed" then mean whatever that test says.
+
+Checked by the compiler: that a program never copies a map. test/no_copies.sh tries the ways that it might. Stet lets the code in a test copy one.
 
 Checked on every call:
 - A write to a page that another branch can see stops the program, and so does a change to a shared part of a directory. The proof that branches are independent relies on these checks. It shows that they're enough, and not that they always pass.

@@ -37,8 +37,8 @@ Branch is Equal
 type Place<K: Hashed, V: Owned + Copy> { generation: Size, table: Table<K, V>? }
 
 // Every call that takes a Branch, apart from `has_branch`, panics if it has been released or is
-// another map's.
-pub type ForkMap<K: Hashed, V: Owned + Copy> {
+// another map's. A map can't be copied, since the two would give out equal Branches.
+pub unique type ForkMap<K: Hashed, V: Owned + Copy> {
   id: Int,
   store: Store<K, V>,
   places: List<Place<K, V>>,

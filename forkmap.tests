@@ -69,7 +69,7 @@ test "a released branch isn't mistaken for the one that takes its place" {
   expect tasks.isolated(() => map.size(released)) fails tasks.StopReport { .. }
 }
 
-// Whether a call on a copy of the map is stopped.
+// Whether a call on a copy of the map is stopped. Only test code can make one.
 fn is_stopped(map: ForkMap<Int, Int>, call: Int, own: Branch, other: Branch) -> Bool {
   tasks.isolated(() => {
     var scratch = copy map
@@ -114,11 +114,10 @@ test "every call refuses a released branch" {
   expect is_stopped(map, each(0..13), later, released)
 }
 
-test "maps that are given their ids tell their branches apart, and a copy knows the original's" {
+test "maps that are given their ids tell their branches apart" {
   var first = ForkMap<Int, Int>.with_id(1), second = ForkMap<Int, Int>.with_id(2)
   (foreign, own) = (first.new_branch(), second.new_branch())
   expect second.has_branch(own) and not second.has_branch(foreign)
-  expect (copy first).has_branch(foreign)
 }
 
 test "a fork of a full branch keeps sharing its pages if room was reserved" {
