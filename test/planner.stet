@@ -11,4 +11,9 @@ fn main() {
   if planner.run<Text>(20, 1_000_000) != "checksum 230441313, 207 conflicts" {
     panic("the search on text has another checksum")
   }
+
+  // This base is exactly three quarters full.
+  if planner.run<Int>(10, 98_304) != "checksum 38023635522, 104 conflicts" {
+    panic("the search on a full base has another checksum")
+  }
 }
