@@ -131,7 +131,7 @@ test "a fork of a full branch keeps sharing its pages if room was reserved" {
   expect map.page_count() <= pages_before + 3 and map.diff(base, trial).size == 3
 }
 
-test "a fork shares its pages until it's past three quarters full" {
+test "a small fork shares its pages until it's past three quarters full" {
   var map = ForkMap<Int, Int>.new(16)
   base = numbers(edit map, 767)  // That leaves room for one more in 1,024 slots, or 64 pages.
   trial = map.fork(base)
@@ -139,6 +139,36 @@ test "a fork shares its pages until it's past three quarters full" {
   expect map.page_count() == 64 + 1
   map.put(trial, 768, 768)
   expect map.page_count() == 64 + 128
+}
+
+test "a large branch grows past three quarters full if it has never been forked" {
+  var map = ForkMap<Int, Int>.new(64)
+  base = numbers(edit map, 12_288)  // That's three quarters of 16,384 slots, or 256 pages.
+  expect map.page_count() == 256
+  map.put(base, -1, -1)
+  expect map.page_count() == 512
+}
+
+test "a large fork shares its pages until it's 25/32 full" {
+  var map = ForkMap<Int, Int>.new(64)
+  base = numbers(edit map, 12_288)
+  trial = map.fork(base)
+  for n in 12_288..12_799 { map.put(trial, n, n) }
+  expect map.page_count() < 256 + 256
+  for n in 12_799..12_801 { map.put(trial, n, n) }
+  expect map.page_count() == 256 + 512
+}
+
+test "a large fork has all the room that it reserves" {
+  var map = ForkMap<Int, Int>.new(64)
+  base = numbers(edit map, 12_288)
+  roomy = map.fork(base)
+  map.put(roomy, -1, -1)
+  more = each(0, 511, 512, 12_287, 12_288)
+  map.reserve(roomy, more)
+  trial = map.fork(roomy)
+  for n in 0..more { map.put(trial, -2 - n, n) }
+  expect table_of(map.places, map.id, trial).is_related_to(table_of(map.places, map.id, roomy))
 }
 
 test "reserved room takes no pages until it's written" {

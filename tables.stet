@@ -141,7 +141,7 @@ internal inline fn Table.put(edit self, edit store: Store<K, V>, take entry: Slo
   match @search(store, entry.key(), hash) {
     :found(spot) => @replace_slot(edit store, spot, tags.of_hash(hash), entry).into_value()
     :vacant(group) => {
-      if @size < max_size(@slot_count) {
+      if @size < max_size(@slot_count) + @slack() {
         @add_to_group(edit store, group, hash, entry)
       } else {
         @grow(edit store, @page_count(store) * 2)
@@ -279,7 +279,7 @@ pub fn scattered(turn: Size, page_count: Size) -> Int {
 // any size: divided by 2^n, for n up to 32, its continued fraction has no term above 14.
 const stride = 0x5131_5d93
 
-// Grows now, if that's needed for `more` entries to be added without growing.
+// Grows now, if that's needed for `more` entries to be added without growing or using any slack.
 internal fn Table.reserve(edit self, edit store: Store<K, V>, more: Size) {
   proved require @is_valid(store)
   claim @is_valid(store) and @follows(store, old self, old store)
@@ -293,8 +293,18 @@ internal fn Table.reserve(edit self, edit store: Store<K, V>, more: Size) {
 // Whether there's at least one entry for every 256 slots.
 fn Table.is_dense(self) -> Bool { @slot_count / 256 <= @size }
 
-// The most entries that this many slots may hold. Some stay vacant, so every search ends.
+// The most entries that this many slots may hold, apart from any slack. Some stay vacant even with
+// that, so every search ends.
 fn max_size(slot_count: Int) -> Int { slot_count / 4 * 3 }
+
+// How many entries past `max_size` a table may hold. A large one that has been forked puts off
+// growing, or each fork of a full base would copy it all to add one key.
+fn Table.slack(self) -> Int {
+  if @lineage is not none and @slot_count >= min_slots_for_slack { @slot_count / 32 } else { 0 }
+}
+
+// The array that 10,000 entries need. Smaller ones are cheap to grow.
+const min_slots_for_slack = 1 << 14
 
 // Lengthens the array, and moves the entries to their new homes one page at a time.
 //
