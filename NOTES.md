@@ -1,11 +1,11 @@
 # Notes
 
 ## Open questions
-- Is it acceptable that one added key can make a fork copy everything? If the base is exactly three quarters full, each fork that adds a key grows by itself. Ten rounds of bench/planner.stet take 0.1 s and 13 MB on 97,000 facts, and 14 s and 2.3 GB on 98,304. A search that keeps adding facts reaches such a size sooner or later. Today the caller has to `reserve`. The other choice is to grow a nearly full parent once, as it's forked, but then a fork could copy entries, which SPEC.md rules out.
+None.
 
 ## Rules that must always hold
 1. A branch gives back exactly what was put in it and not removed since.
-2. Changing, merging or releasing one branch never changes another. A write that another branch could see stops the program.
+2. Changing, merging or releasing one branch never changes another's entries. A write that another branch could see stops the program.
 3. A diff lists every key whose value differs, once, and nothing else. An entry that only moved to another slot isn't a difference.
 4. A merge reports a conflict exactly when both sides changed the same key to different outcomes, and loses no other change.
 5. Rules 3 and 4 hold for any branches of one map, in either order and in any role, whatever their sizes and however they came by them.
@@ -14,6 +14,9 @@
 8. A Branch that has been released, or that another map made, never reads or changes anything. Using it stops the program.
 9. A map can't be copied, so two maps only have one id if the caller gives that id twice.
 10. The same calls give the same order and the same `page_count` on every run. So the hash has no seed, and nothing but rule 8 depends on a map's id.
+11. A small trial on a large base is cheap, whatever the base's size. With no `reserve`, the default pages and well spread hashes:
+    - If a base of 10,000 entries or more was filled before its first fork, none of its forks, their forks or their merges grows while they all stay within 100 entries more than it has.
+    - If a search on 50,000 entries or more has 100 trials a round that add ten keys each, it never has more than twenty times the pages that its base would take alone, whichever trial it keeps.
 
 ## Other rules
 - The caller passes a merge its common starting point, and leaves that branch unchanged until then. The map records no ancestry.

@@ -53,12 +53,25 @@ demo/main.stet is a longer example. Build it with `stet build demo/main.stet -o 
 
 - **Keep the base unchanged** until you've merged against it. To carry on changing it, fork it. A merge can't tell that it has changed, and may undo those changes.
 - **Your own test for equal values has to be an equivalence,** such as `(a, b) => a.bits() == b.bits()`. With `==` on floats, a NaN that nobody touched can show up as a difference or a conflict. With a tolerance, a merge can drop a change.
-- **A branch that grows stops sharing.** Past three quarters full, it moves to new pages, and a diff against it reads every entry. Each fork of a full base pays for that by itself, so `reserve` room in the base before you fork it, for all that the search will add.
+- **A branch that grows stops sharing,** apart from with those that grow along with it. A diff against any other then reads every entry. [When a branch grows](#when-a-branch-grows) says what that costs.
 - **A map keeps the room of its freed pages** for later ones, until it's dropped. What their keys and values owned is freed at once.
 - **A Branch belongs to one map.** Using another map's panics, as does using one that has been released.
 - **A map can't be copied,** and a program that would copy one doesn't build. Fork a branch instead. You can move a map into a list or a record, lend it and return it, and its Branches still work.
 - **Keys** can be integers, Bools, Chars, Text, and any list, array, tuple, variant or `data` record of those. For another type, see hashing.stet. The hash isn't secret, so if an attacker chooses your keys, give their type a keyed hash.
 - **Your first release may take a few minutes longer.** If your program has a claim or an `is Hashed` line, Stet proves this package again for your types. Commit the proofs/found/ that it writes.
+
+## When a branch grows
+A branch's array doubles when it's past three quarters full, or when `reserve` asks for more room than that leaves. Two things keep each trial from paying for that.
+
+- **A large branch that's a fork, or has been forked, puts it off** until it's 25/32 full. Large means an array of 16,384 slots or more, which is over 6,144 entries. So if you fill a base before you fork it, its trials have room for at least another 4% of its size.
+- **When such a branch does grow, those that are close to it grow too, and go on sharing with it.** Close means that they differ from it in under a 32nd of the pages, and in size by fewer entries than that many pages. So a search that keeps learning facts pays once for each doubling, whichever trials it keeps. That one `put` or merge also looks at every branch of the map. The others keep their entries, but `each` and a diff give them in a new order. This never happens to a branch that's three quarters full or less.
+
+Every trial still pays for growing, if it passes the limit, in these cases:
+- **The base is small.** With 6,144 entries or fewer, a trial grows at three quarters, and copies at most that many.
+- **The trials aren't close to their base.** With the default pages, that takes about one changed or added key for every 200 entries, or 500 keys on 100,000 facts. It takes fewer with larger pages. Likewise, parents that are that far from each other each grow by themselves.
+- **Each trial calls `reserve`.** That goes by three quarters, and grows only the one branch.
+
+For the first two, `reserve` room in the base before you fork it.
 
 ## Speed
 These times are from one core of a shared x86-64 machine, where they vary by half from run to run.
@@ -90,7 +103,7 @@ bench/main.stet times single calls, with a million Int keys and values.
 ## What's proved and what's tested
 Proved, for the calls that users make, on any branches of any map. The claims are in forkmap.stet, and those about several calls are in proved.stet.
 - **A branch gives back what was put in it.** `put`, `remove` and `set` change that one key, and the size to match. `get` and `has` find what they left. A fork starts with its parent's entries, and `reserve` changes none.
-- **Changing one branch never changes another,** and nor does forking, merging or releasing one.
+- **Changing one branch never changes another,** and nor does forking, merging or releasing one. That's about its entries and its size, also when branches grow together, and not about their order.
 - **A diff lists each key whose values differ, once, with both values, and no other key.** So an entry that only moved isn't listed.
 - **A merge reports a conflict exactly when both sides changed a key to different outcomes.** The conflict has the three values. The new branch has the base's value for those keys, and every other change.
 - **A call only returns if its Branch has the map's id and hasn't been released,** apart from `has_branch`. A released one never comes back.
@@ -109,9 +122,11 @@ Checked on every call:
 - A branch that's used is this map's, and hasn't been released. Two maps from `new` have the same id about once in 2^63 pairs.
 
 Only tested:
-- That valid calls return. tests/model.tests runs random histories beside plain Maps, also with keys that collide and wrap around the array and with branches that grow to unlike sizes. test/large.stet and test/planner.stet try a million entries.
+- That valid calls return. tests/model.tests runs random histories beside plain Maps, also with keys that collide and wrap around the array and with branches that grow together or to unlike sizes. test/large.stet and test/planner.stet try a million entries.
 - `each`, `branch_count` and `page_count`, the `size` of the branch that a merge makes, and that `reserve` makes room.
 - That a page is freed as soon as no branch can see it. directories.tests checks after each step that the pages in use are exactly those that some branch can see.
 - The costs: that a fork copies no entries, a write copies only the pages that it changes, and a diff or a merge skips those that are shared. Tests count the pages that are copied and the values that are compared.
+- When a branch grows, and which others grow with it. test/small_trials.stet and test/trial_costs.stet count the pages of small trials and of whole searches, over a range of sizes.
+- That the order of entries and `page_count` don't depend on a map's id.
 - That entries are handed out in an order that's cheap to put in another branch (tests/crowding.tests).
 - That hashes are well spread, and that another project can add the package and release it, with or without claims of its own (the importer scripts in test/ and slow/).

@@ -8,7 +8,7 @@ import ./hashing { Hashed }
 import ./merge_rule { are_alike }
 import ./pages
 import ./cells
-import ./slots { SlotKey, form_of }
+import ./slots { Slot, SlotKey, form_of }
 import ./tables { Store, Table }
 import ./tags { Lanes, group_size }
 import ./trees { PagePair }
@@ -34,8 +34,8 @@ internal fn between<K: Hashed, V: Owned + Copy>(
   spec is_reflexive = every value: V { is_same(value, value) }
   proved require before.is_valid(store), after.is_valid(store), before.agrees_with(after)
   claim have_right_values(result, before, after)
-  claim if is_reflexive {
-    every key: SlotKey<K> {
+  claim every key: SlotKey<K> {
+    if is_reflexive or not identical(before.lookup(key), after.lookup(key)) {
       times_found(result, key) == Int(not are_alike(before.lookup(key), after.lookup(key), is_same))
     }
   }
@@ -54,8 +54,8 @@ internal fn between<K: Hashed, V: Owned + Copy>(
 
   var turn: Size = 0
   while turn < turn_count {
-    invariant if is_reflexive {
-      every key: SlotKey<K> {
+    invariant every key: SlotKey<K> {
+      if is_reflexive or not identical(before.lookup(key), after.lookup(key)) {
         times_found(found, key) == Int(
           not are_alike(before.lookup(key), after.lookup(key), is_same)
             and turn_of(pairs, turn_count, store.pool.index_of(compared_at(before, after, key)))
@@ -314,5 +314,28 @@ inline fn compare_slot<K: Hashed, V: Owned + Copy>(
   // If the key is in both tables, it's compared when its old slot comes up.
   if now is not :vacant and before.get(store, now.key()) is none {
     found.push(Difference { key: now.key().to_key(), before: none, after: now.value() })
+  }
+}
+
+// Gives each key the value that it has after its difference.
+internal fn apply<K: Hashed, V: Owned + Copy>(
+  edit store: Store<K, V>,
+  edit table: Table<K, V>,
+  take changes: List<Difference<K, V>>,
+) {
+  proved require table.is_valid(store)
+  claim table.is_valid(store) and table.follows(store, old table, old store)
+  claim every key: SlotKey<K> { is_applied(changes, key, old table, table) }
+
+  spec all = changes
+  for done, change in take changes {
+    invariant table.is_valid(store) and table.follows(store, old table, old store)
+    invariant every key: SlotKey<K> { is_applied(all[..done], key, old table, table) }
+
+    Difference { key, after, .. } = take change
+    match take after {
+      some(value) => _ = table.put(edit store, Slot.of(key, value))
+      none => _ = table.remove(edit store, SlotKey.of(key))
+    }
   }
 }

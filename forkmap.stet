@@ -139,8 +139,11 @@ pub fn ForkMap.put(edit self, branch: Branch, take key: K, take value: V) -> ign
   claim @has_only_set(branch, key, some(value), old self)
   claim identical(result, (old self).value_of(branch, key))
 
-  previous = table_of(edit @places, @id, branch).put(edit @store, Slot.of(key, value))
+  edit table = table_of(edit @places, @id, branch)
+  previous = table.put(edit @store, Slot.of(key, value))
+  has_to_grow = table.has_used_its_slack()
   proof one_table_changed(@places, @store, old @places, old @store, branch.index)
+  if has_to_grow { @grow_with_relatives(branch) }
   previous
 }
 
@@ -166,7 +169,7 @@ pub fn ForkMap.set(edit self, branch: Branch, take key: K, take value: V?) {
 }
 
 // Makes room for `more` entries in a branch, and in the forks that are then made of it. A branch
-// that has to grow stops sharing its pages, so call this before forking one that will be added to.
+// that has to grow stops sharing its pages, so call this on a base, and not on each of its forks.
 pub fn ForkMap.reserve(edit self, branch: Branch, more: Size) {
   claim (old self).has_branch(branch) and @has_only_changed(branch, old self)
   claim @has_entries_of(branch, old self, branch)
@@ -175,7 +178,8 @@ pub fn ForkMap.reserve(edit self, branch: Branch, more: Size) {
   proof one_table_changed(@places, @store, old @places, old @store, branch.index)
 }
 
-// Calls `visit` with each entry of a branch, in no particular order, until a call fails.
+// Calls `visit` with each entry of a branch, in no particular order, until a call fails. The order
+// changes if the branch grows, which it may do along with another.
 pub fn ForkMap.each<K: Hashed, V: Owned + Copy, E>(self, branch: Branch, visit: fn(K, V) fails E)
     fails E {
   claim @has_branch(branch)
@@ -329,6 +333,64 @@ pub fn ForkMap.merge_by(
 
 // The number of pages that the branches have between them. A shared page counts once.
 pub fn ForkMap.page_count(self) -> Int { @store.pool.page_count() }
+
+// A branch that's close to another, and the changes that turn that one's entries into its own.
+type Relative<K, V> { branch: Branch, changes: List<Difference<K, V>> }
+
+// Grows a branch that has used up its slack. Those that are close to it are about to run out too,
+// and each would then copy everything. So they're remade as forks of it, and go on sharing.
+fn ForkMap.grow_with_relatives(edit self, branch: Branch) {
+  claim @has_branches_of(old self)
+
+  relatives = @close_relatives(branch)
+  @reserve(branch, 0)
+  for relative in take relatives {
+    invariant @has_branches_of(old self)
+
+    @remake_as_fork(branch, relative)
+  }
+}
+
+fn ForkMap.close_relatives(self, branch: Branch) -> List<Relative<K, V>> {
+  claim @has_branch(branch) and every relative in result { @leads_to(branch, relative) }
+
+  table = table_of(@places, @id, branch)
+  var relatives = List<Relative<K, V>>()
+  for index, place in @places {
+    invariant every relative in relatives { @leads_to(branch, relative) }
+
+    if index != branch.index and place.table is some(other) and table.is_close_to(@store, other) {
+      // Values may have no `==`, and it does no harm to set one that's the same.
+      changes = diffs.between(@store, table, other, (_, _) => false)
+      relatives.push(Relative {
+        branch: Branch { map_id: @id, index, generation: place.generation },
+        changes,
+      })
+    }
+  }
+
+  relatives
+}
+
+// Gives a relative the pages of `parent`, apart from those that its changes touch.
+fn ForkMap.remake_as_fork(edit self, parent: Branch, take relative: Relative<K, V>) {
+  proved require @leads_to(parent, relative)
+  claim @has_branches_of(old self)
+
+  Relative { branch, changes } = take relative
+  var twin = table_of(edit @places, @id, parent).fork(edit @store)
+  proof tables_stay_valid(old @places, @store, old @store, none)
+  spec (places, forked) = (@places, @store)
+  prove are_valid(places, forked) and fits_among(twin, places, -1, forked)
+
+  diffs.apply(edit @store, edit twin, changes)
+  proof tables_stay_valid(places, @store, forked, twin.directory)
+  spec applied = @store
+  prove are_valid(places, applied) and fits_among(twin, places, -1, applied)
+
+  table_of(edit @places, @id, branch).move_into(edit @store, twin)
+  proof tables_stay_valid(places, @store, applied, table_in(places, branch)?.directory)
+}
 
 fn ForkMap.add_branch(edit self, take table: Table<K, V>) -> Branch {
   proved require fits_among(table, @places, -1, @store)

@@ -306,6 +306,33 @@ fn Table.slack(self) -> Int {
 // The array that 10,000 entries need. Smaller ones are cheap to grow.
 const min_slots_for_slack = 1 << 14
 
+pub inline fn Table.has_used_its_slack(self) -> Bool {
+  @size > max_size(@slot_count) and @size >= max_size(@slot_count) + @slack()
+}
+
+// Whether the pages where two relatives differ have fewer slots than the slack. So if one has used
+// that up, the other is past `max_size` too.
+internal fn Table.is_close_to(self, store: Store<K, V>, other: Table<K, V>) -> Bool {
+  proved require store.is_valid()
+
+  // Their sizes rule out most, without a look at the pages.
+  limit = store.pool.page_index(@slack())
+  @is_related_to(other)
+    and (@size - other.size).abs() < limit
+    and store.differing_pages(@directory, other.directory).size < limit
+}
+
+// Ends this table's directory, and carries on with that of a table that has the same entries.
+internal fn Table.move_into(edit self, edit store: Store<K, V>, twin: Table<K, V>) {
+  proved require @is_valid(store), twin.is_valid(store), twin.directory != @directory
+  claim @is_valid(store) and store.keeps_others(old store, old @directory)
+  claim identical(self, Table { ..twin, size: old @size })
+  claim store.lineage_count == old store.lineage_count
+
+  store.release(@directory)
+  self = Table { ..twin, size: @size }
+}
+
 // Lengthens the array, and moves the entries to their new homes one page at a time.
 //
 // A group's entries can only go to groups that no other sends any to, so they all fit. Those that

@@ -19,6 +19,22 @@ pub spec fn have_right_values<K: Hashed, V: Owned + Copy>(
   }
 }
 
+// The key has the value that a change gives it, or if there's no such change, the one that it had.
+pub spec fn is_applied<K: Hashed, V: Owned + Copy>(
+  changes: [Difference<K, V>],
+  key: SlotKey<K>,
+  before: Table<K, V>,
+  after: Table<K, V>,
+) -> Bool {
+  if times_found(changes, key) == 0 {
+    identical(after.lookup(key), before.lookup(key))
+  } else {
+    any change in changes {
+      form_of(change.key) == key and identical(after.lookup(key), change.after)
+    }
+  }
+}
+
 // The slot at which a key is compared.
 spec fn compared_at<K: Hashed, V: Owned + Copy>(
   before: Table<K, V>,

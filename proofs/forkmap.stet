@@ -76,3 +76,26 @@ proof fn one_table_changed<K: Hashed, V: Owned + Copy>(
 
   tables_stay_valid(earlier_places, store, earlier, places[changed].table?.directory)
 }
+
+// Every branch is as it was, though it may be in other pages.
+spec fn ForkMap.has_branches_of(self, earlier: ForkMap<K, V>) -> Bool {
+  @id == earlier.id
+    and (every other: Branch { not earlier.has_released(other) or @has_released(other) })
+    and (every other: Branch { @has_branch(other) == earlier.has_branch(other) })
+    and every other: Branch {
+      if earlier.has_branch(other) { @has_entries_of(other, earlier, other) }
+    }
+}
+
+// Making the relative's changes to this branch's entries would give the relative's.
+spec fn ForkMap.leads_to(self, branch: Branch, relative: Relative<K, V>) -> Bool {
+  @has_branch(branch)
+    and @has_branch(relative.branch)
+    and (every change in relative.changes {
+      identical(change.after, @value_of(relative.branch, change.key))
+    })
+    and every key: K {
+      diffs.times_found(relative.changes, form_of(key)) > 0
+        or identical(@value_of(branch, key), @value_of(relative.branch, key))
+    }
+}

@@ -29,7 +29,8 @@ fn main() {
   saved[0].put(plan, "robot", "dock")
   check_plan(saved[0], base, plan)
 
-  world = World { facts: saved.remove(0), base }
-  check_plan(world.facts, world.base, plan)
+  var world = World { facts: saved.remove(0), base }
+  :clean(merged) = world.facts.merge(base, base, plan) else panic("expected no conflicts")
+  check_plan(world.facts, world.base, merged)
   if world.base != base or world.base == plan { panic("a copy of a Branch isn't equal to it") }
 }

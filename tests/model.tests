@@ -190,6 +190,35 @@ fn growth_history(seed: u64) -> List<Step> {
   steps
 }
 
+// A branch of 16,384 slots that has been forked grows at 12,800 entries. This starts a little short
+// of that, so a family of branches passes it as they're written and merged.
+fn run_past_slack<K: Hashed>(seed: u64, key_of: fn(Int) -> K) {
+  var rng = random.new(seed), world = World<K> { map: ForkMap.new() }
+  world.take_step(:fill(0, 40), key_of)
+  for id in 1000..13_750 {
+    if id == 13_000 { world.map.release(world.map.fork(world.twins[0].branch)) }
+    world.map.put(world.twins[0].branch, key_of(id), "0")
+    world.twins[0].entries[key_of(id)] = "0"
+  }
+
+  world.take_step(:fork(0), key_of)
+  while world.twins.all(twin => twin.entries.size < 12_805) {
+    (a, b, c) = (u8(rng.below(256)), u8(rng.below(256)), u8(rng.below(256)))
+    match rng.below(30) {
+      0..=2 if world.twins.size < 6 => world.take_step(:fork(a), key_of)
+      3 if world.twins.size < 6 => world.take_step(:merge(a, b, c), key_of)
+      4 if world.twins.size > 2 => world.take_step(:release(a), key_of)
+      5..=9 => world.take_step(:remove(a, b % 64), key_of)
+      else => world.take_step(:put(a, b, c), key_of)
+    }
+  }
+
+  world.expect_agreement()
+  for twin in world.twins { world.expect_diff(world.twins[0], twin) }
+  for twin in world.twins { world.map.release(twin.branch) }
+  expect world.map.page_count() == 0
+}
+
 // Keys crowd into the groups at both ends of the array, so runs are long and wrap around.
 fn crowded_key(id: Int) -> Placed { Placed { group: u8.wrap(id % 3 - 2), id: u8(id) } }
 
@@ -213,4 +242,13 @@ test "a long history with colliding keys agrees with the plain version" (seed: u
 
 test "branches that grow to unlike sizes agree with the plain version" (seed: u64) {
   run(8, growth_history(seed), id => id)
+}
+
+test "branches that grow together agree with the plain version" (seed: u64) {
+  set_time_limit(120s)
+  run_past_slack(seed, id => id)
+}
+
+test "branches with texts of 1 to 54 bytes that grow together agree with the plain version" {
+  run_past_slack<Text>(u64(each(0..10)), id => "{id}" + "-".repeat(id % 50))
 }
