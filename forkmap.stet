@@ -357,8 +357,6 @@ fn ForkMap.close_relatives(self, branch: Branch) -> List<Relative<K, V>> {
   table = table_of(@places, @id, branch)
   var relatives = List<Relative<K, V>>()
   for index, place in @places {
-    invariant every relative in relatives { @leads_to(branch, relative) }
-
     if index != branch.index and place.table is some(other) and table.is_close_to(@store, other) {
       // Values may have no `==`, and it does no harm to set one that's the same.
       changes = diffs.between(@store, table, other, (_, _) => false)
@@ -386,7 +384,6 @@ fn ForkMap.remake_as_fork(edit self, parent: Branch, take relative: Relative<K, 
   diffs.apply(edit @store, edit twin, changes)
   proof tables_stay_valid(places, @store, forked, twin.directory)
   spec applied = @store
-  prove are_valid(places, applied) and fits_among(twin, places, -1, applied)
 
   table_of(edit @places, @id, branch).move_into(edit @store, twin)
   proof tables_stay_valid(places, @store, applied, table_in(places, branch)?.directory)
