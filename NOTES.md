@@ -10,16 +10,27 @@ None.
 4. A merge reports a conflict exactly when both sides changed the same key to different outcomes, and loses no other change.
 5. Rules 3 and 4 hold for any branches of one map, in either order and in any role, whatever their sizes and however they came by them.
 6. A fork copies no entries, and a write copies only the shared pages that it changes, unless the branch has to grow. A diff or a merge doesn't read the pages that are shared.
-7. A page is freed when the last branch lets go of it, and never before.
+7. A page is freed when the last branch or remembered state lets go of it, and never before.
 8. A Branch that has been released, or that another map made, never reads or changes anything. Using it stops the program.
 9. A map can't be copied, so two maps only have one id if the caller gives that id twice.
 10. The same calls give the same order and the same `page_count` on every run. So the hash has no seed, and nothing but rule 8 depends on a map's id.
 11. A small trial on a large base is cheap, whatever the base's size. With no `reserve`, the default pages and well spread hashes:
     - If a base of 10,000 entries or more was filled before its first fork, none of its forks, their forks or their merges grows while they all stay within 100 entries more than it has.
     - If a search on 50,000 entries or more has 100 trials a round that add ten keys each, it never has more than twenty times the pages that its base would take alone, whichever trial it keeps.
+12. Rules 1 to 11 hold in a map that remembers. A map that doesn't keeps no past, and pays nothing for one.
+13. `auto_merge` and `starting_point` use the true starting point, with the entries that it had then, or refuse for the true reason. Nothing that's done to other branches changes their entries, conflicts or refusal.
+14. A refusal makes no branch and changes nothing.
+15. Remembering copies no entries. A remembered state isn't a branch: `branch_count` leaves it out, and no Branch reaches it.
+16. A long search doesn't pile up its past. While no two live branches are ambiguous, neither memory nor the time of a call grows with the number of rounds. With one branch left, only its own pages are in use, and with none, no pages are.
 
 ## Other rules
-- The caller passes a merge its common starting point, and leaves that branch unchanged until then. The map records no ancestry.
+- The caller passes `merge` its base, and leaves that branch unchanged until then. That's so in a map that remembers too.
+- In a map that remembers, each branch is in a state:
+  - A new empty branch starts in a new state that follows no other, and a fork starts in its parent's.
+  - Every `put`, `remove` or `set` moves its branch to a new state that follows its last, even if no value changes. Reserving room and growing don't.
+  - The result or draft of `auto_merge` starts in a new state that follows both sides'. That of `merge` follows only ours.
+- The starting point of two branches is the state in both pasts that follows every other state in both. If the pasts share no state they're unrelated, and if none of those that they share follows all the others they're ambiguous.
+- Asking a map that doesn't remember for a starting point, or for `auto_merge`, stops the program.
 - A merge with conflicts returns a draft that has every other change, and the base's value for each conflicting key.
 - A fork may copy less than its whole directory.
 - A change is judged by its outcome. A key that was changed and then put back isn't a difference, and can't conflict.
