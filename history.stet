@@ -4,6 +4,10 @@
 // A state is *held* by the branches that are in it, and by a *snapshot* for each state that
 // directly follows it. That's a table with the state's entries. Each child has its own, which
 // shares the pages that the child came from, since branches in one state may have grown apart.
+//
+// A state that no branch is in can only be a starting point if two states directly follow it. So
+// it's forgotten once it has one child, which then follows its parents instead. No state keeps a
+// parent that it also follows by way of another, or that would count as a second child.
 
 pub type PlaceId = Size
 
@@ -36,7 +40,8 @@ pub type History {
 
 pub fn History.new() -> History { History { states: Map(), holders: Map() } }
 
-// Moves a branch, which may be new, to a new state that follows no other yet.
+// Moves a branch to a new state that follows no other yet. This forgets nothing, so it's for a
+// branch that's new, or isn't alone.
 internal fn History.start(edit self, branch: PlaceId) {
   if @holders.has(branch) { _ = @remove_holder(branch) }
   @states[@state_count] = State { holders: Set(), parents: Set() }
@@ -59,6 +64,63 @@ internal fn History.follow(edit self, snapshot: PlaceId) {
 // Whether a branch's state is in no other branch's past.
 internal fn History.is_alone(self, branch: PlaceId) -> Bool {
   @states[@holders[branch].state].holders.size == 1
+}
+
+// Ends a branch, and forgets the states that only it needed. Returns the places that no longer hold
+// a state, which are the branch's and those of some snapshots.
+internal fn History.release(edit self, branch: PlaceId) -> List<PlaceId> {
+  var ended = List<PlaceId>(), loose: List<PlaceId> = [branch]
+  while loose.pop() is some(place) {
+    state = @remove_holder(place)
+    ended.push(place)
+    holders = @states[state].holders
+    if holders.is_empty() {
+      loose.append(@forget(state))
+    } else if holders.size == 1 and @holders[holders.key_at(0)].child is some(child) {
+      snapshot = holders.key_at(0)
+      redundant = @redundant_parents(snapshot, child)
+      @bypass(snapshot, child)
+      ended.push(snapshot)
+      for parent in redundant { @detach(parent, child) }
+      loose.append(redundant)
+    }
+  }
+
+  ended
+}
+
+// Forgets a state that nothing holds. Returns its parents, which no longer have a child.
+fn History.forget(edit self, state: StateId) -> List<PlaceId> {
+  State { parents, .. } = @states.swap_remove(state) else panic("the state has been forgotten")
+  for parent in parents { @holders[parent].child = none }
+  parents.into_list()
+}
+
+// Forgets a state that only this snapshot holds, and gives its parents to the snapshot's child.
+fn History.bypass(edit self, snapshot: PlaceId, child: StateId) {
+  state = @remove_holder(snapshot)
+  @states[child].parents.swap_remove(snapshot)
+  for parent in @forget(state) {
+    @states[child].parents.add(parent)
+    @holders[parent].child = child
+  }
+}
+
+// The parents of a snapshot's state that its child also follows by way of another parent.
+fn History.redundant_parents(self, snapshot: PlaceId, child: StateId) -> List<PlaceId> {
+  var walk = Walk.new(self, @states[child].parents.keys().filter(other => other != snapshot))
+  var redundant = List<PlaceId>()
+  parents = @states[@holders[snapshot].state].parents.keys()
+  for parent in parents.sorted_by(parent => -@holders[parent].state) {
+    if walk.reaches(self, @holders[parent].state) { redundant.push(parent) }
+  }
+
+  redundant
+}
+
+fn History.detach(edit self, parent: PlaceId, child: StateId) {
+  @states[child].parents.swap_remove(parent)
+  @holders[parent].child = none
 }
 
 fn History.add_holder(edit self, branch: PlaceId, state: StateId) {

@@ -36,6 +36,13 @@ fn Twins.move(edit self, branch: PlaceId, sides: [PlaceId]) {
   @pasts.push(past)
 }
 
+fn Twins.release(edit self, branch: PlaceId) {
+  held = @history.holders.keys()
+  ended = @history.release(branch)
+  @branches.swap_remove(branch)
+  expect ended.sorted() == held.filter(place => not @history.holders.has(place)).sorted()
+}
+
 fn Twins.shared_past(self, a: PlaceId, b: PlaceId) -> Set<StateId> {
   @pasts[@branches[a]].intersection(@pasts[@branches[b]])
 }
@@ -51,9 +58,16 @@ fn Twins.take_step(edit self, edit rng: random.Rng) {
     (@branches.key_at(rng.below(@branches.size)), @branches.key_at(rng.below(@branches.size)))
   match rng.below(10) {
     0..=1 if @branches.size < 8 => @fork(a)
-    2..=4 => if not @history.is_alone(a) { @move(a, [a]) }
+    2 if @branches.size > 2 => @release(a)
+    3 if @branches.size < 8 and @starting_point(a, b) is some(point) => {
+      branch = @new_place()
+      @history.join(branch, @history.starting_point(a, b))
+      @branches[branch] = point
+    }
+    4..=6 => if not @history.is_alone(a) { @move(a, [a]) }
     else => if @starting_point(a, b) is some(point) and point != @branches[a] {
-      @move(a, if point == @branches[b] { [a] } else { [a, b] })
+      @move(@new_place(), if point == @branches[b] { [a] } else { [a, b] })
+      if @branches.size > 6 { @release(a) }
     }
   }
 }
@@ -72,10 +86,53 @@ fn Twins.expect_starting_points(self) {
   }
 }
 
+// A call can only need the states that branches are in, their starting points, the starting points
+// of those, and so on. This is none if any two of them are ambiguous.
+fn Twins.needed_states(self) -> Set<StateId>? {
+  var needed = Set.of(@branches.values()), done = 0
+  while done < needed.size {
+    for other in 0..done {
+      shared = @pasts[needed.key_at(done)].intersection(@pasts[needed.key_at(other)])
+      if not shared.is_empty() {
+        needed.add(try shared.keys().first_where(state => @pasts[state].has_all(shared)))
+      }
+    }
+
+    done += 1
+  }
+
+  needed
+}
+
 test "starting points and refusals agree with the plain version" (seed: u64) {
   var rng = random.new(seed), twins = Twins {}
   for _ in 0..100 {
     twins.take_step(edit rng)
     twins.expect_starting_points()
   }
+}
+
+test "just the states that a call could need are kept, unless two branches are ambiguous" (
+  seed: u64,
+) {
+  var rng = random.new(seed), twins = Twins {}
+  for _ in 0..200 {
+    twins.take_step(edit rng)
+    branches = twins.branches.keys()
+    is_clear = branches.all(a => branches.all(b => {
+      twins.starting_point(a, b) is not none or twins.shared_past(a, b).is_empty()
+    }))
+
+    if is_clear {
+      expect twins.needed_states() == Set.of(twins.history.states.keys())
+    }
+
+    for branch, state in twins.branches {
+      expect twins.history.is_alone(branch)
+        == (twins.branches.count((_, other) => twins.pasts[other].has(state)) == 1)
+    }
+  }
+
+  for branch in twins.branches.keys() { twins.release(branch) }
+  expect twins.history.states.is_empty() and twins.history.holders.is_empty()
 }
