@@ -9,6 +9,7 @@ part proofs/forkmap
 import ./diffs
 import ./directories { DirectoryId }
 import ./hashing { Hashed }
+import ./history { History, PlaceId }
 import ./merge_rule { are_alike }
 import ./pages { Pool }
 import ./slots { Slot, SlotKey, form_of }
@@ -27,6 +28,10 @@ pub data Conflict<V> { base: V?, ours: V?, theirs: V? }
 // changes, where each conflicting key is as it was in the base. Settle those keys, or release it.
 pub type Merge<K: Key, V> = clean(Branch) | conflicted(Branch, Map<K, Conflict<V>>)
 
+// Why two branches have no starting point. They're `unrelated` if their pasts share no state, and
+// `ambiguous` if they share some, but none of those follows all the others.
+pub type Refusal = history.Refusal
+
 // Names one branch of a ForkMap. A copy of it names the same branch, so use `fork` to make another.
 pub type Branch { map_id: Int, index: Size, generation: Size }
 
@@ -34,7 +39,10 @@ Branch is Equal
 
 // The generation counts the branches that have been released from this place, so that an old Branch
 // can't reach the one that came after it.
-type Place<K: Hashed, V: Owned + Copy> { generation: Size, table: Table<K, V>? }
+type Place<K: Hashed, V: Owned + Copy> { generation: Size, tenant: Tenant<K, V> }
+
+// A snapshot has the entries of a remembered state. No Branch reaches it, and it's never written.
+type Tenant<K: Hashed, V: Owned + Copy> = nobody | branch(Table<K, V>) | snapshot(Table<K, V>)
 
 // Every call that takes a Branch, apart from `has_branch`, panics if it has been released or is
 // another map's. A map can't be copied, since the two would give out equal Branches.
@@ -42,22 +50,33 @@ pub unique type ForkMap<K: Hashed, V: Owned + Copy> {
   id: Int,
   store: Store<K, V>,
   places: List<Place<K, V>>,
-  vacant: List<Size>,
+  vacant: List<PlaceId>,
+  // None unless the map remembers.
+  history: History?,
+  snapshot_count: Size = 0,
 }
   claim are_valid(@places, @store) and are_vacant(@places, @vacant)
 
-// Makes a map with no branches yet. It draws a random id, by which it knows its own branches.
-pub fn ForkMap.new(page_size: PageSize = 8) -> ForkMap<K, V> uses Random.below {
+// Makes a map with no branches yet. It draws a random id, by which it knows its own branches. One
+// that `remembers` where its branches came from can find their starting points.
+pub fn ForkMap.new(page_size: PageSize = 8, remembers: Bool = false) -> ForkMap<K, V>
+    uses Random.below {
   claim every branch: Branch { not result.has_branch(branch) }
 
-  ForkMap.with_id(Random.below(Int.max_value()), page_size)
+  ForkMap.with_id(Random.below(Int.max_value()), page_size, remembers)
 }
 
 // Like `new`, for code that can't use Random. Give each map an id that no other has.
-pub fn ForkMap.with_id(id: Int, page_size: PageSize = 8) -> ForkMap<K, V> {
+pub fn ForkMap.with_id(id: Int, page_size: PageSize = 8, remembers: Bool = false) -> ForkMap<K, V> {
   claim every branch: Branch { not result.has_branch(branch) }
 
-  ForkMap { id, store: Store<K, V>.new(Pool.new(page_size)), places: [], vacant: [] }
+  ForkMap {
+    id,
+    store: Store<K, V>.new(Pool.new(page_size)),
+    places: [],
+    vacant: [],
+    history: if remembers { History.new() } else { none },
+  }
 }
 
 // Starts a branch that has no entries.
@@ -67,7 +86,7 @@ pub fn ForkMap.new_branch(edit self) -> Branch {
 
   table = Table.new(edit @store)
   proof tables_stay_valid(@places, @store, old @store, none)
-  @add_branch(table)
+  @add_branch(table, none)
 }
 
 // Starts a branch with the same entries as another. It shares their pages, and copies none.
@@ -77,30 +96,32 @@ pub fn ForkMap.fork(edit self, branch: Branch) -> Branch {
 
   table = table_of(edit @places, @id, branch).fork(edit @store)
   proof tables_stay_valid(old @places, @store, old @store, none)
-  @add_branch(table)
+  @add_branch(table, branch.index)
 }
 
-// Like `fork`, for a branch that isn't likely to be forked again.
-fn ForkMap.fork_once(edit self, branch: Branch) -> Branch {
-  claim (old self).has_branch(branch) and @has_only_added(result, old self)
-  claim @has_entries_of(result, old self, branch)
+// Like `fork`, for a branch or a snapshot that isn't likely to be forked again.
+fn ForkMap.fork_once(edit self, index: PlaceId) -> Branch {
+  claim @has_only_added(result, old self)
 
-  table = table_of(edit @places, @id, branch).fork_once(edit @store)
+  table = table_at(edit @places, index).fork_once(edit @store)
   proof tables_stay_valid(old @places, @store, old @store, none)
-  @add_branch(table)
+  @add_branch(table, index)
 }
 
-// Ends a branch, and frees the pages that no other branch has. Dropping the map ends them all.
+// Ends a branch, and frees the pages that nothing else needs. Dropping the map ends them all.
 pub fn ForkMap.release(edit self, branch: Branch) {
   claim (old self).has_branch(branch)
     and @has_released(branch)
     and @has_only_changed(branch, old self)
 
-  directory = table_of(@places, @id, branch).directory
-  @store.release(directory)
-  proof tables_stay_valid(@places, @store, old @store, directory)
-  @places[branch.index] = Place { generation: branch.generation + 1, table: none }
-  @vacant.push(branch.index)
+  index = @index_of(branch)
+  @vacate(index)
+  if edit @history is some(history) {
+    for snapshot in history.release(index) {
+      @vacate(snapshot)
+      @snapshot_count -= 1
+    }
+  }
 }
 
 // Whether a branch is this map's, and hasn't been released.
@@ -112,7 +133,7 @@ pub fn ForkMap.has_branch(self, branch: Branch) -> Bool {
 }
 
 // The number of branches that haven't been released.
-pub fn ForkMap.branch_count(self) -> Int { @places.size - @vacant.size }
+pub fn ForkMap.branch_count(self) -> Int { @places.size - @vacant.size - @snapshot_count }
 
 // The number of entries in a branch.
 pub fn ForkMap.size(self, branch: Branch) -> Size {
@@ -139,6 +160,7 @@ pub fn ForkMap.put(edit self, branch: Branch, take key: K, take value: V) -> ign
   claim @has_only_set(branch, key, some(value), old self)
   claim identical(result, (old self).value_of(branch, key))
 
+  if @history is not none { @move_on(branch) }
   edit table = table_of(edit @places, @id, branch)
   previous = table.put(edit @store, Slot.of(key, value))
   has_to_grow = table.has_used_its_slack()
@@ -152,6 +174,7 @@ pub fn ForkMap.remove(edit self, branch: Branch, key: K) -> ignorable V? {
   claim @has_only_set(branch, key, none, old self)
   claim identical(result, (old self).value_of(branch, key))
 
+  if @history is not none { @move_on(branch) }
   previous = table_of(edit @places, @id, branch).remove(edit @store, SlotKey.of(key))
   proof one_table_changed(@places, @store, old @places, old @store, branch.index)
   previous
@@ -295,7 +318,8 @@ pub fn ForkMap.merge_by(
   // we left it alone, since one of our entries may rely on that page being full.
   changes = @diff_by(base, theirs, is_same)
   spec all = changes
-  merged = @fork_once(ours)
+  merged = @fork_once(@index_of(ours))
+  if @history is not none { @move_on(merged) }
   var conflicts = Map<K, Conflict<V>>()
   for done, change in take changes {
     invariant @has_only_added(merged, old self)
@@ -331,11 +355,44 @@ pub fn ForkMap.merge_by(
   if conflicts.is_empty() { :clean(merged) } else { :conflicted(merged, conflicts) }
 }
 
-// The number of pages that the branches have between them. A shared page counts once.
+// Starts a branch in the state that two others started from, with the entries that it had then.
+// That's the state in both of their pasts that follows every other state in both. This panics
+// unless the map remembers.
+pub fn ForkMap.starting_point(edit self, ours: Branch, theirs: Branch) -> Branch fails Refusal {
+  history = @history else panic("this map doesn't remember where its branches came from")
+  @fork_once(history.starting_point(@index_of(ours), @index_of(theirs)))
+}
+
+// The number of pages that the branches and the remembered states have between them. A shared page
+// counts once.
 pub fn ForkMap.page_count(self) -> Int { @store.pool.page_count() }
 
-// A branch that's close to another, and the changes that turn that one's entries into its own.
-type Relative<K, V> { branch: Branch, changes: List<Difference<K, V>> }
+// Moves a branch that's about to change to a new state that follows its last. If no other branch
+// has that in its past, it would be forgotten at once, so the new state just takes its number.
+fn ForkMap.move_on(edit self, branch: Branch) {
+  index = @index_of(branch)
+  if @history is some(history) and not history.is_alone(index) {
+    last = @fork_once(index)
+    @start_state(branch)
+    @follow(last)
+  }
+}
+
+fn ForkMap.start_state(edit self, branch: Branch) {
+  if edit @history is some(history) { history.start(branch.index) }
+}
+
+// Ends a branch, and keeps its table as a snapshot of a state that the newest one follows.
+fn ForkMap.follow(edit self, branch: Branch) {
+  table = table_of(@places, @id, branch)
+  @places[branch.index] = Place { generation: branch.generation + 1, tenant: :snapshot(table) }
+  @snapshot_count += 1
+  if edit @history is some(history) { history.follow(branch.index) }
+}
+
+// A branch or a snapshot that's close to a branch, and the changes that turn that one's entries
+// into its own.
+type Relative<K, V> { index: PlaceId, changes: List<Difference<K, V>> }
 
 // Grows a branch that has used up its slack. Those that are close to it are about to run out too,
 // and each would then copy everything. So they're remade as forks of it, and go on sharing.
@@ -357,13 +414,10 @@ fn ForkMap.close_relatives(self, branch: Branch) -> List<Relative<K, V>> {
   table = table_of(@places, @id, branch)
   var relatives = List<Relative<K, V>>()
   for index, place in @places {
-    if index != branch.index and place.table is some(other) and table.is_close_to(@store, other) {
+    if index != branch.index and place.table() is some(other) and table.is_close_to(@store, other) {
       // Values may have no `==`, and it does no harm to set one that's the same.
       changes = diffs.between(@store, table, other, (_, _) => false)
-      relatives.push(Relative {
-        branch: Branch { map_id: @id, index, generation: place.generation },
-        changes,
-      })
+      relatives.push(Relative { index, changes })
     }
   }
 
@@ -375,7 +429,7 @@ fn ForkMap.remake_as_fork(edit self, parent: Branch, take relative: Relative<K, 
   proved require @leads_to(parent, relative)
   claim @has_branches_of(old self)
 
-  Relative { branch, changes } = take relative
+  Relative { index, changes } = take relative
   var twin = table_of(edit @places, @id, parent).fork(edit @store)
   proof tables_stay_valid(old @places, @store, old @store, none)
   spec (places, forked) = (@places, @store)
@@ -385,21 +439,48 @@ fn ForkMap.remake_as_fork(edit self, parent: Branch, take relative: Relative<K, 
   proof tables_stay_valid(places, @store, forked, twin.directory)
   spec applied = @store
 
-  table_of(edit @places, @id, branch).move_into(edit @store, twin)
-  proof tables_stay_valid(places, @store, applied, table_in(places, branch)?.directory)
+  table_at(edit @places, index).move_into(edit @store, twin)
+  proof tables_stay_valid(places, @store, applied, places[index].table()?.directory)
 }
 
-fn ForkMap.add_branch(edit self, take table: Table<K, V>) -> Branch {
+// The branch is in the state of the place that it was forked from, or else in a new one.
+fn ForkMap.add_branch(edit self, take table: Table<K, V>, parent: PlaceId?) -> Branch {
   proved require fits_among(table, @places, -1, @store)
   claim @has_only_added(result, old self) and identical(table_in(@places, result), some(table))
 
   index = @vacant.pop() else {
-    @places.push(Place { generation: 0, table: none })
+    @places.push(Place { generation: 0, tenant: :nobody })
     @places.size - 1
   }
 
-  @places[index].table = table
+  @places[index].tenant = :branch(table)
+  if edit @history is some(history) {
+    if parent is some(other) { history.join(index, other) } else { history.start(index) }
+  }
+
   Branch { map_id: @id, index, generation: @places[index].generation }
+}
+
+// Ends the branch or the snapshot in a place.
+fn ForkMap.vacate(edit self, index: PlaceId) {
+  directory = table_at(@places, index).directory
+  @store.release(directory)
+  proof tables_stay_valid(@places, @store, old @store, directory)
+  @places[index] = Place { generation: @places[index].generation + 1, tenant: :nobody }
+  @vacant.push(index)
+}
+
+// Panics as `table_of` does.
+fn ForkMap.index_of(self, branch: Branch) -> PlaceId {
+  _ = table_of(@places, @id, branch)
+  branch.index
+}
+
+fn Place.table(self) -> edit Table<K, V>? {
+  match edit @tenant {
+    :branch(table) | :snapshot(table) => table
+    :nobody => none
+  }
 }
 
 // These take the places and not the map, so that a caller can edit the store beside the result.
@@ -409,7 +490,15 @@ fn find_table<K: Hashed, V: Owned + Copy>(
   branch: Branch,
 ) -> edit Table<K, V>? {
   edit place = try places.get(branch.index)
-  if place.generation == branch.generation { try place.table } else { none }
+  if place.generation == branch.generation and edit place.tenant is :branch(table) {
+    table
+  } else {
+    none
+  }
+}
+
+fn table_at<K: Hashed, V: Owned + Copy>(places: [Place<K, V>], index: PlaceId) -> edit Table<K, V> {
+  places[index].table() else panic("the place is vacant")
 }
 
 fn table_of<K: Hashed, V: Owned + Copy>(

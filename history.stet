@@ -66,13 +66,12 @@ internal fn History.is_alone(self, branch: PlaceId) -> Bool {
   @states[@holders[branch].state].holders.size == 1
 }
 
-// Ends a branch, and forgets the states that only it needed. Returns the places that no longer hold
-// a state, which are the branch's and those of some snapshots.
+// Ends a branch, and forgets the states that only it needed. Returns their snapshots.
 internal fn History.release(edit self, branch: PlaceId) -> List<PlaceId> {
   var ended = List<PlaceId>(), loose: List<PlaceId> = [branch]
   while loose.pop() is some(place) {
     state = @remove_holder(place)
-    ended.push(place)
+    if place != branch { ended.push(place) }
     holders = @states[state].holders
     if holders.is_empty() {
       loose.append(@forget(state))

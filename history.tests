@@ -40,7 +40,8 @@ fn Twins.release(edit self, branch: PlaceId) {
   held = @history.holders.keys()
   ended = @history.release(branch)
   @branches.swap_remove(branch)
-  expect ended.sorted() == held.filter(place => not @history.holders.has(place)).sorted()
+  expect (ended + [branch]).sorted()
+    == held.filter(place => not @history.holders.has(place)).sorted()
 }
 
 fn Twins.shared_past(self, a: PlaceId, b: PlaceId) -> Set<StateId> {

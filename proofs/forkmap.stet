@@ -7,7 +7,11 @@ spec fn table_in<K: Hashed, V: Owned + Copy>(
   branch: Branch,
 ) -> Table<K, V>? {
   place = places.get(branch.index) else return none
-  if place.generation == branch.generation { place.table } else { none }
+  if place.generation == branch.generation and place.tenant is :branch(table) {
+    table
+  } else {
+    none
+  }
 }
 
 // The table can stand beside those in these places, apart from the one at `own`.
@@ -20,7 +24,7 @@ spec fn fits_among<K: Hashed, V: Owned + Copy>(
   table.is_valid(store)
     and (table.lineage else 0) <= store.lineage_count
     and every index, place in places {
-      if index != own and place.table is some(other) {
+      if index != own and place.table() is some(other) {
         table.directory != other.directory and table.agrees_with(other)
       }
     }
@@ -29,12 +33,12 @@ spec fn fits_among<K: Hashed, V: Owned + Copy>(
 // Each branch has a valid table, with a directory of its own.
 spec fn are_valid<K: Hashed, V: Owned + Copy>(places: [Place<K, V>], store: Store<K, V>) -> Bool {
   store.is_valid() and every index, place in places {
-    if place.table is some(table) { fits_among(table, places, index, store) }
+    if place.table() is some(table) { fits_among(table, places, index, store) }
   }
 }
 
 spec fn are_vacant<K: Hashed, V: Owned + Copy>(places: [Place<K, V>], vacant: [Size]) -> Bool {
-  (every index in vacant { index < places.size and places[index].table is none })
+  (every index in vacant { index < places.size and places[index].table() is none })
     and every j in 0..vacant.size, i in 0..j { vacant[i] != vacant[j] }
 }
 
@@ -47,7 +51,7 @@ proof fn tables_stay_valid<K: Hashed, V: Owned + Copy>(
 ) {
   require are_valid(places, earlier), store.is_valid(), store.keeps_others(earlier, changed)
   claim every place in places {
-    if place.table is some(table) {
+    if place.table() is some(table) {
       earlier.is_used(table.directory) and (table.directory == changed or table.is_valid(store))
     }
   }
@@ -68,13 +72,13 @@ proof fn one_table_changed<K: Hashed, V: Owned + Copy>(
     index == changed or identical(place, earlier_places[index])
   }
 
-  require places[changed].table is some(now)
-    and earlier_places[changed].table is some(was)
+  require places[changed].table() is some(now)
+    and earlier_places[changed].table() is some(was)
     and now.is_valid(store)
     and now.follows(store, was, earlier)
   claim are_valid(places, store)
 
-  tables_stay_valid(earlier_places, store, earlier, places[changed].table?.directory)
+  tables_stay_valid(earlier_places, store, earlier, places[changed].table()?.directory)
 }
 
 // Every branch is as it was, though it may be in other pages.
@@ -90,12 +94,12 @@ spec fn ForkMap.has_branches_of(self, earlier: ForkMap<K, V>) -> Bool {
 // Making the relative's changes to this branch's entries would give the relative's.
 spec fn ForkMap.leads_to(self, branch: Branch, relative: Relative<K, V>) -> Bool {
   @has_branch(branch)
-    and @has_branch(relative.branch)
+    and @places.get(relative.index)?.table() is some(table)
     and (every change in relative.changes {
-      identical(change.after, @value_of(relative.branch, change.key))
+      identical(change.after, table.lookup(form_of(change.key)))
     })
     and every key: K {
       diffs.times_found(relative.changes, form_of(key)) > 0
-        or identical(@value_of(branch, key), @value_of(relative.branch, key))
+        or identical(@value_of(branch, key), table.lookup(form_of(key)))
     }
 }
