@@ -253,6 +253,9 @@ pub fn ForkMap.diff_by(
 // three as they are. A key conflicts if both changed it to different outcomes, and removing a key
 // is one outcome. The work depends on what `theirs` changed, so pass the smaller change as that.
 //
+// In a map that remembers, the result follows only `ours`, since `base` may leave out some of what
+// `theirs` changed.
+//
 // As with `diff`, the values have to be a `Key`. For any others, use `merge_by`.
 pub fn ForkMap.merge<K: Hashed, V: Key + Owned + Copy>(
   edit self,
@@ -314,12 +317,75 @@ pub fn ForkMap.merge_by(
     }
   }
 
+  @merge_after([ours], base, ours, theirs, is_same)
+}
+
+// Like `merge`, with the starting point of the two branches as the base. The result follows both,
+// so a later merge doesn't make their changes or raise their conflicts again. This panics unless
+// the map remembers.
+pub fn ForkMap.auto_merge<K: Hashed, V: Key + Owned + Copy>(
+  edit self,
+  ours: Branch,
+  theirs: Branch,
+) -> Merge<K, V> fails Refusal {
+  @auto_merge_by(ours, theirs, (a, b) => a == b)
+}
+
+// Like `auto_merge`, with a test of whether two values are the same, as `diff_by` has.
+pub fn ForkMap.auto_merge_by(
+  edit self,
+  ours: Branch,
+  theirs: Branch,
+  is_same: fn(V, V) -> Bool,
+) -> Merge<K, V> fails Refusal {
+  base = @starting_point(ours, theirs)
+
+  // A side that's in the other's past mustn't be a parent too, or it would never be forgotten.
+  sides: List<Branch> = if @are_in_one_state(base, theirs) {
+    [ours]
+  } else if @are_in_one_state(base, ours) {
+    [theirs]
+  } else {
+    [ours, theirs]
+  }
+
+  merge = @merge_after(sides, base, ours, theirs, is_same)
+  @release(base)
+  merge
+}
+
+// If the map remembers, the result is in a new state that follows those of `sides`.
+fn ForkMap.merge_after(
+  edit self,
+  sides: [Branch],
+  base: Branch,
+  ours: Branch,
+  theirs: Branch,
+  is_same: fn(V, V) -> Bool,
+) -> Merge<K, V> {
+  spec is_reflexive = every value: V { is_same(value, value) }
+  claim @has_only_added(made_by(result), old self)
+  claim (old self).has_branch(base)
+    and (old self).has_branch(ours)
+    and (old self).has_branch(theirs)
+  claim if result is :conflicted(_, conflicts) { not conflicts.is_empty() }
+  claim if is_reflexive {
+    every key: K {
+      is_merged(
+        (old self).values_of(base, ours, theirs, key),
+        @value_of(made_by(result), key),
+        conflict_in(result, key),
+        is_same,
+      )
+    }
+  }
+
   // Their changes are made key by key. Taking one of their pages whole wouldn't be safe, even where
   // we left it alone, since one of our entries may rely on that page being full.
   changes = @diff_by(base, theirs, is_same)
   spec all = changes
   merged = @fork_once(@index_of(ours))
-  if @history is not none { @move_on(merged) }
+  if @history is not none { @start_after(merged, sides) }
   var conflicts = Map<K, Conflict<V>>()
   for done, change in take changes {
     invariant @has_only_added(merged, old self)
@@ -378,6 +444,12 @@ fn ForkMap.move_on(edit self, branch: Branch) {
   }
 }
 
+// Moves a new branch to a new state that follows those of `sides`.
+fn ForkMap.start_after(edit self, branch: Branch, sides: [Branch]) {
+  @start_state(branch)
+  for side in sides { @follow(@fork_once(@index_of(side))) }
+}
+
 fn ForkMap.start_state(edit self, branch: Branch) {
   if edit @history is some(history) { history.start(branch.index) }
 }
@@ -388,6 +460,10 @@ fn ForkMap.follow(edit self, branch: Branch) {
   @places[branch.index] = Place { generation: branch.generation + 1, tenant: :snapshot(table) }
   @snapshot_count += 1
   if edit @history is some(history) { history.follow(branch.index) }
+}
+
+fn ForkMap.are_in_one_state(self, a: Branch, b: Branch) -> Bool {
+  @history is some(history) and history.state_of(a.index) == history.state_of(b.index)
 }
 
 // A branch or a snapshot that's close to a branch, and the changes that turn that one's entries

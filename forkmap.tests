@@ -86,32 +86,61 @@ fn is_stopped(map: ForkMap<Int, Int>, call: Int, own: Branch, other: Branch) -> 
       9 => _ = scratch.diff(other, own)
       10 => _ = scratch.merge(other, own, own)
       11 => _ = scratch.merge(own, other, own)
-      else => _ = scratch.merge(own, own, other)
+      12 => _ = scratch.merge(own, own, other)
+      13 => _ = scratch.auto_merge(own, other)
+      14 => _ = scratch.auto_merge(other, own)
+      15 => _ = scratch.starting_point(own, other)
+      else => _ = scratch.starting_point(other, own)
     }
 
     false
-  }) catch _ {
+  }) catch tasks.StopReport(_) {
     true
   }
 }
 
+// The last four calls of `is_stopped` are only for a map that remembers.
+fn call_count(remembers: Bool) -> Int {
+  if remembers { 17 } else { 13 }
+}
+
 test "every call refuses another map's branch" {
-  var first = ForkMap<Int, Int>.new(), second = ForkMap<Int, Int>.new()
+  remembers = each(false, true)
+  var first = ForkMap<Int, Int>.new(8, remembers), second = ForkMap<Int, Int>.new(8, remembers)
   (foreign, own) = (first.new_branch(), second.new_branch())
   expect second.has_branch(own) and not second.has_branch(foreign) and own != foreign
 
-  call = each(0..13)
+  call = each(0..call_count(remembers))
   sim.allow_panics(1)
   expect is_stopped(second, call, own, foreign) and not is_stopped(second, call, own, own)
 }
 
 test "every call refuses a released branch" {
-  var map = ForkMap<Int, Int>.new()
+  remembers = each(false, true)
+  var map = ForkMap<Int, Int>.new(8, remembers)
   released = map.new_branch()
   map.release(released)
   later = map.new_branch()
   sim.allow_panics(1)
-  expect is_stopped(map, each(0..13), later, released)
+  expect is_stopped(map, each(0..call_count(remembers)), later, released)
+}
+
+test "a released branch stays released while its state is remembered, and its place is reused" {
+  var map = ForkMap<Int, Int>.new(remembers: true)
+  released = map.new_branch()
+  (ours, theirs) = (map.fork(released), map.fork(released))
+  map.release(released)
+  for branch in [ours, theirs] { map.put(branch, 1, 1) }
+  expect map.places[released.index].tenant is :snapshot(_) and not map.has_branch(released)
+  sim.allow_panics(1)
+  expect is_stopped(map, each(0..call_count(true)), ours, released)
+}
+
+test "a map that doesn't remember has no starting points to give" {
+  var map = ForkMap<Int, Int>.new()
+  branch = map.new_branch()
+  sim.allow_panics(1)
+  expect is_stopped(map, each(call_count(false)..call_count(true)), branch, branch)
 }
 
 test "maps that are given their ids tell their branches apart" {

@@ -51,7 +51,7 @@ internal fn History.start(edit self, branch: PlaceId) {
 
 // Puts a new branch in the state that another place is in.
 internal fn History.join(edit self, branch: PlaceId, other: PlaceId) {
-  @add_holder(branch, @holders[other].state)
+  @add_holder(branch, @state_of(other))
 }
 
 // Makes the newest state follow the one that a branch is in. That branch becomes its snapshot.
@@ -61,9 +61,11 @@ internal fn History.follow(edit self, snapshot: PlaceId) {
   @holders[snapshot].child = newest
 }
 
+internal fn History.state_of(self, place: PlaceId) -> StateId { @holders[place].state }
+
 // Whether a branch's state is in no other branch's past.
 internal fn History.is_alone(self, branch: PlaceId) -> Bool {
-  @states[@holders[branch].state].holders.size == 1
+  @states[@state_of(branch)].holders.size == 1
 }
 
 // Ends a branch, and forgets the states that only it needed. Returns their snapshots.
@@ -109,9 +111,9 @@ fn History.bypass(edit self, snapshot: PlaceId, child: StateId) {
 fn History.redundant_parents(self, snapshot: PlaceId, child: StateId) -> List<PlaceId> {
   var walk = Walk.new(self, @states[child].parents.keys().filter(other => other != snapshot))
   var redundant = List<PlaceId>()
-  parents = @states[@holders[snapshot].state].parents.keys()
-  for parent in parents.sorted_by(parent => -@holders[parent].state) {
-    if walk.reaches(self, @holders[parent].state) { redundant.push(parent) }
+  parents = @states[@state_of(snapshot)].parents.keys()
+  for parent in parents.sorted_by(parent => -@state_of(parent)) {
+    if walk.reaches(self, @state_of(parent)) { redundant.push(parent) }
   }
 
   redundant
@@ -181,7 +183,7 @@ fn Walk.new(history: History, places: [PlaceId]) -> Walk {
 }
 
 fn Walk.add(edit self, history: History, place: PlaceId) {
-  @next.push(Visit { state: history.holders[place].state, place }, is_newer)
+  @next.push(Visit { state: history.state_of(place), place }, is_newer)
 }
 
 // Leaves the newest state, which may have been reached by several ways, and not for its parents.

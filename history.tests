@@ -77,7 +77,7 @@ fn Twins.expect_starting_points(self) {
   for a, _ in @branches {
     for b, _ in @branches {
       if @starting_point(a, b) is some(point) {
-        expect @history.holders[@history.starting_point(a, b)].state == point
+        expect @history.state_of(@history.starting_point(a, b)) == point
       } else if @shared_past(a, b).is_empty() {
         expect @history.starting_point(a, b) fails :unrelated
       } else {
