@@ -1,6 +1,7 @@
-// Compares a ForkMap with the plain version: a list of Maps, where a fork copies every entry.
+// Compares a ForkMap with the plain version: a list of Maps, where a fork copies every entry,
+// and each branch has its whole past.
 
-import forkmap { Branch, Conflict, Difference, ForkMap }
+import forkmap { Branch, Conflict, Difference, ForkMap, Merge, Refusal }
 import random
 import /hashing { Hashed }
 import ./placed_keys { Placed }
@@ -22,44 +23,107 @@ type Step =
   | diff(u8, u8)
   | merge(u8, u8, u8)
 
-type Twin<K: Hashed> { branch: Branch, entries: Map<K, Text> }
-type World<K: Hashed> { map: ForkMap<K, Text>, twins: List<Twin<K>> = [] }
+// The steps that a map has if it remembers.
+type LaterStep = plain(Step) | auto_merge(u8, u8) | starting_point(u8, u8)
+
+// A past has a number for each state, and the branch is in the one that has the highest.
+type Twin<K: Hashed> { branch: Branch, entries: Map<K, Text>, past: Set<Int> }
+
+type World<K: Hashed> {
+  map: ForkMap<K, Text>,
+  twins: List<Twin<K>> = [],
+  state_count: Int = 0,
+  // Each branch as it was whenever it was forked or merged. No other state can be in two pasts.
+  saved: List<Twin<K>> = [],
+}
+
+// The past of a new state that follows these branches' states.
+fn World.past_after(edit self, sides: [Int]) -> Set<Int> {
+  @state_count += 1
+  var past = Set.of([@state_count])
+  for side in sides { past.add_all(@twins[side].past) }
+  past
+}
+
+fn World.move_on(edit self, number: u8) {
+  @state_count += 1
+  @twins[@pick(number)].past.add(@state_count)
+}
+
+fn World.add_empty(edit self) {
+  @twins.push(Twin { branch: @map.new_branch(), entries: Map(), past: @past_after([]) })
+}
 
 fn World.pick(self, number: u8) -> Int { Int(number) % @twins.size }
 
 fn World.take_step(edit self, step: Step, key_of: fn(Int) -> K) {
-  if @twins.is_empty() {
-    @twins.push(Twin { branch: @map.new_branch(), entries: Map() })
-  }
-
+  if @twins.is_empty() { @add_empty() }
   match step {
     :put(number, key, value) => {
+      @move_on(number)
       edit twin = @twins[@pick(number)]
       text = "{value % 3}"  // With few values, two branches often agree.
       expect @map.put(twin.branch, key_of(key), text) == twin.entries.get(key_of(key))
       twin.entries[key_of(key)] = text
     }
     :remove(number, key) => {
+      @move_on(number)
       edit twin = @twins[@pick(number)]
       expect @map.remove(twin.branch, key_of(key)) == twin.entries.swap_remove(key_of(key))
     }
     :fork(number) => {
       twin = @twins[@pick(number)]
-      @twins.push(Twin { branch: @map.fork(twin.branch), entries: twin.entries })
+      @saved.push(twin)
+      @twins.push(Twin { ..twin, branch: @map.fork(twin.branch) })
     }
     :release(number) => @map.release(@twins.swap_remove(@pick(number)).branch)
     :reserve(number, more) => @map.reserve(@twins[@pick(number)].branch, more)
     :fill(number, count) => {
+      if count > 0 { @move_on(number) }
       edit twin = @twins[@pick(number)]
       for key in 0..count {
         expect @map.put(twin.branch, key_of(key), "0") == twin.entries.get(key_of(key))
         twin.entries[key_of(key)] = "0"
       }
     }
-    :new_branch => @twins.push(Twin { branch: @map.new_branch(), entries: Map() })
+    :new_branch => @add_empty()
     :diff(before, after) => @expect_diff(@twins[@pick(before)], @twins[@pick(after)])
     :merge(base, ours, theirs) => @merge(@pick(base), @pick(ours), @pick(theirs))
   }
+}
+
+fn World.take_later_step(edit self, step: LaterStep, key_of: fn(Int) -> K) {
+  if @twins.is_empty() { @add_empty() }
+  match step {
+    :plain(plain) => @take_step(plain, key_of)
+    :auto_merge(a, b) | :starting_point(a, b) => {
+      (ours, theirs) = (@pick(a), @pick(b))
+      @saved.extend([@twins[ours], @twins[theirs]])
+      shared = @twins[ours].past.intersection(@twins[theirs].past)
+
+      // The starting point follows all that's shared, and all that it follows is shared.
+      start: Twin<K> = @saved.first_where(twin => twin.past == shared) else return @expect_refusal(
+        ours,
+        theirs,
+        if shared.is_empty() { :unrelated } else { :ambiguous },
+      )
+
+      if step is :auto_merge(_, _) {
+        merge = @map.auto_merge(@twins[ours].branch, @twins[theirs].branch)
+        @expect_merge(merge, start.entries, ours, theirs, @past_after([ours, theirs]))
+      } else {
+        branch = @map.starting_point(@twins[ours].branch, @twins[theirs].branch)
+        @twins.push(Twin { ..start, branch })
+      }
+    }
+  }
+}
+
+fn World.expect_refusal(edit self, ours: Int, theirs: Int, refusal: Refusal) {
+  (a, b, page_count) = (@twins[ours].branch, @twins[theirs].branch, @map.page_count())
+  expect @map.auto_merge(a, b) fails refusal
+  expect @map.starting_point(a, b) fails refusal
+  expect @map.page_count() == page_count
 }
 
 fn World.expect_diff(self, before: Twin<K>, after: Twin<K>) {
@@ -80,9 +144,23 @@ fn World.expect_diff(self, before: Twin<K>, after: Twin<K>) {
 
 // Any three branches will do, whether or not one is the others' ancestor.
 fn World.merge(edit self, base: Int, ours: Int, theirs: Int) {
+  @saved.push(@twins[ours])
+  merge = @map.merge(@twins[base].branch, @twins[ours].branch, @twins[theirs].branch)
+  past = @past_after([ours])
+  @expect_merge(merge, @twins[base].entries, ours, theirs, past)
+}
+
+fn World.expect_merge(
+  edit self,
+  merge: Merge<K, Text>,
+  base: Map<K, Text>,
+  ours: Int,
+  theirs: Int,
+  past: Set<Int>,
+) {
   var entries = Map<K, Text>(), conflicts = Map<K, Conflict<Text>>()
-  for key in [base, ours, theirs].flat_map(at => @twins[at].entries.keys()) {
-    start: Text? = @twins[base].entries.get(key)
+  for key in base.keys() + [ours, theirs].flat_map(at => @twins[at].entries.keys()) {
+    start: Text? = base.get(key)
     left: Text? = @twins[ours].entries.get(key)
     right: Text? = @twins[theirs].entries.get(key)
     changes = Set.of([left, right].filter(outcome => outcome != start)).keys()
@@ -94,13 +172,12 @@ fn World.merge(edit self, base: Int, ours: Int, theirs: Int) {
     if outcome is some(value) { entries[key] = value }
   }
 
-  merge = @map.merge(@twins[base].branch, @twins[ours].branch, @twins[theirs].branch)
   branch = match merge {
     :clean(made) | :conflicted(made, _) => made
   }
 
   expect merge == if conflicts.is_empty() { :clean(branch) } else { :conflicted(branch, conflicts) }
-  @twins.push(Twin { branch, entries })
+  @twins.push(Twin { branch, entries, past })
 }
 
 // This looks at every branch, and not only the one that changed.
@@ -127,6 +204,57 @@ fn run<K: Hashed>(page_size: forkmap.PageSize, steps: [Step], key_of: fn(Int) ->
 
   for twin in world.twins { world.map.release(twin.branch) }
   expect world.map.page_count() == 0
+}
+
+fn run_remembering<K: Hashed>(steps: [LaterStep], key_of: fn(Int) -> K) {
+  var world = World<K> { map: ForkMap.new(remembers: true) }
+  for step in steps {
+    world.take_later_step(step, key_of)
+    world.expect_agreement()
+  }
+
+  world.release_all()
+}
+
+// The last branch has only its own pages, so changing it copies none.
+fn World.release_all(edit self) {
+  while @twins.size > 1 { @map.release(@twins.swap_remove(0).branch) }
+  for twin in @twins {
+    page_count = @map.page_count()
+    for key, value in twin.entries { @map.put(twin.branch, key, value) }
+    expect @map.page_count() == page_count
+    @map.release(twin.branch)
+  }
+
+  expect @map.page_count() == 0 and @map.branch_count() == 0
+}
+
+// Most merges lose their base, and some diffs become starting points.
+fn without_bases(steps: [Step]) -> List<LaterStep> {
+  steps.map(step => match step {
+    :merge(base, ours, theirs) if base % 4 < 3 => LaterStep.auto_merge(ours, theirs)
+    :diff(before, after) if after % 4 == 0 => :starting_point(before, after)
+    else => :plain(step)
+  })
+}
+
+// A few branches with a few keys are merged so often that their pasts cross.
+fn tangled_history(seed: u64) -> List<LaterStep> {
+  var rng = random.new(seed), steps = List.filled(3 + rng.below(6), LaterStep.plain(:fork(0)))
+  for _ in 0..150 {
+    (a, b, c) = (u8(rng.below(256)), u8(rng.below(256)), u8(rng.below(256)))
+    match rng.below(20) {
+      0..=5 => steps.push(:plain(:put(a, b % 8, c)))
+      6..=7 => steps.push(:plain(:remove(a, b % 8)))
+      8 => steps.push(:plain(:reserve(a, Int(b))))
+      9..=11 => steps.extend([:plain(:fork(a)), :plain(:fork(b)), :plain(:release(c))])
+      12 => steps.extend([:plain(:merge(a, b, c)), :plain(:release(b))])
+      13..=14 => steps.extend([:starting_point(a, b), :plain(:release(c))])
+      else => steps.extend([:auto_merge(a, b), :plain(:release(c))])
+    }
+  }
+
+  steps
 }
 
 // Generated lists are short, so these make a long one that fills a few branches.
@@ -192,8 +320,8 @@ fn growth_history(seed: u64) -> List<Step> {
 
 // A branch of 16,384 slots that has been forked grows at 12,800 entries. This starts a little short
 // of that, so a family of branches passes it as they're written and merged.
-fn run_past_slack<K: Hashed>(seed: u64, key_of: fn(Int) -> K) {
-  var rng = random.new(seed), world = World<K> { map: ForkMap.new() }
+fn run_past_slack<K: Hashed>(seed: u64, key_of: fn(Int) -> K, remembers: Bool = false) {
+  var rng = random.new(seed), world = World<K> { map: ForkMap.new(8, remembers) }
   world.take_step(:fill(0, 40), key_of)
   for id in 1000..13_750 {
     if id == 13_000 { world.map.release(world.map.fork(world.twins[0].branch)) }
@@ -215,6 +343,15 @@ fn run_past_slack<K: Hashed>(seed: u64, key_of: fn(Int) -> K) {
 
   world.expect_agreement()
   for twin in world.twins { world.expect_diff(world.twins[0], twin) }
+  if remembers {
+    for number in 1..u8(world.twins.size) {
+      world.take_later_step(:starting_point(0, number), key_of)
+      world.take_later_step(:auto_merge(number - 1, number), key_of)
+    }
+
+    world.expect_agreement()
+  }
+
   for twin in world.twins { world.map.release(twin.branch) }
   expect world.map.page_count() == 0
 }
@@ -251,4 +388,24 @@ test "branches that grow together agree with the plain version" (seed: u64) {
 
 test "branches with texts of 1 to 54 bytes that grow together agree with the plain version" {
   run_past_slack<Text>(u64(each(0..10)), id => "{id}" + "-".repeat(id % 50))
+}
+
+test "any steps in a map that remembers agree with the plain version" (steps: List<LaterStep>) {
+  run_remembering(steps, id => u16(id))
+}
+
+test "tangled merges agree with the plain version" (seed: u64) {
+  run_remembering<Text>(tangled_history(seed), id => "key {id}")
+}
+
+test "remembered states with colliding keys agree with the plain version" (seed: u64) {
+  run_remembering(without_bases(long_history(seed)), crowded_key)
+}
+
+test "remembered states of unlike sizes agree with the plain version" (seed: u64) {
+  run_remembering(without_bases(growth_history(seed)), id => id)
+}
+
+test "remembered states that grow with their branches agree with the plain version" {
+  run_past_slack(u64(each(0..20)), id => id, remembers: true)
 }
