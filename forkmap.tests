@@ -225,3 +225,55 @@ test "a sparse branch beside a full one takes memory only for the pages that it 
   for n in 0..10 { map.put(sparse, n, n) }
   expect map.store.pool.slots.size <= slots_before + 10 * 8
 }
+
+// How the branches of a search are merged with each other in a round.
+type Habit = take_from_worker | take_turns | hub | ring | fold_trials | name_the_base
+
+// Replaces a branch with its merge with another.
+fn pull(edit map: ForkMap<Int, Int>, edit team: List<Branch>, ours: Int, theirs: Branch) {
+  :clean(merged) = map.auto_merge(team[ours], theirs) else panic("expected no conflicts")
+  map.release(replace(edit team[ours], merged))
+}
+
+fn run_round(edit map: ForkMap<Int, Int>, edit team: List<Branch>, habit: Habit, round: Int) {
+  for key, branch in team { map.put(branch, key, round) }
+  match habit {
+    :take_from_worker => pull(edit map, edit team, 0, team[1])
+    :take_turns => pull(edit map, edit team, round % 2, team[1 - round % 2])
+    :hub => {
+      for worker in 1..4 { pull(edit map, edit team, 0, team[worker]) }
+      pull(edit map, edit team, 1 + round % 3, team[0])
+    }
+    :ring => for at in 0..4 { pull(edit map, edit team, (at + 1) % 4, team[at]) }
+    :fold_trials => {
+      trials = List.filled_by(5, _ => map.fork(team[0]))
+      for key, trial in trials { map.put(trial, 10 + key, round) }
+      for trial in trials { pull(edit map, edit team, 0, trial) }
+      for trial in trials { map.release(trial) }
+    }
+    :name_the_base => {
+      :clean(merged) = map.merge(team[2], team[0], team[2]) else panic("expected no conflicts")
+      map.release(replace(edit team[0], merged))
+    }
+  }
+}
+
+// Each state that's kept has a place, so there are no more states than places.
+test "a search needs no more places or pages after its first rounds" {
+  habit = each(Habit.all)
+  var map = ForkMap<Int, Int>.new(remembers: true)
+  root = numbers(edit map, 100)
+  var team = List.filled_by(4, _ => map.fork(root))
+  map.release(root)
+  peaks = [(0, 30), (30, 600)].map(((first, end)) => {
+    var page_count = 0
+    for round in first..end {
+      run_round(edit map, edit team, habit, round)
+      page_count = max(page_count, map.page_count())
+    }
+
+    (map.places.size, page_count)
+  })
+
+  expect peaks[1] == peaks[0]
+}

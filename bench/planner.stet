@@ -1,8 +1,8 @@
 // Times a planner's search: a large base, and then rounds of forks, lookups, writes, diffs, merges
 // and releases. The checksum doesn't depend on the order of a diff, so builds can be compared by
-// it.
+// it. With `--remember`, the map remembers, and no merge names its base.
 
-import forkmap { Branch, ForkMap }
+import forkmap { Branch, ForkMap, Merge }
 import random
 import forkmap/hashing { Hashed }
 
@@ -22,7 +22,7 @@ const subjects: [Str] = [
 data Usage {}
 
 Usage is Shown {
-  fn text(self) -> LogLine { "usage: planner int|text [ROUNDS [FACTS]]" }
+  fn text(self) -> LogLine { "usage: planner int|text [ROUNDS [FACTS]] [--remember]" }
 }
 
 table Phase | label: Str {
@@ -57,6 +57,7 @@ type Search<T: Sample> {
   map: ForkMap<T, T>,
   rng: random.Rng,
   fact_count: Int,
+  remembers: Bool,
   checksum: Int = 0,
   conflict_count: Int = 0,
   times: List<Duration> = List.filled(Phase.all.size, 0s),
@@ -94,6 +95,11 @@ fn Search.add_diff(edit self, before: Branch, after: Branch) {
   }
 }
 
+fn Search.merge(edit self, base: Branch, ours: Branch, theirs: Branch) -> Merge<T, T> {
+  if not @remembers { return @map.merge(base, ours, theirs) }
+  @map.auto_merge(ours, theirs) catch _ { panic("two trials have no starting point") }
+}
+
 // Returns the branches to keep, and releases the others.
 fn Search.run_round(edit self, parents: [Branch]) -> List<Branch> {
   var trials = List<Branch>()
@@ -120,7 +126,7 @@ fn Search.run_round(edit self, parents: [Branch]) -> List<Branch> {
   for at, parent in parents {
     for pair in 0..merges_per_parent {
       first = at * trials_per_parent + 2 * pair
-      match @map.merge(parent, trials[first], trials[first + 1]) {
+      match @merge(parent, trials[first], trials[first + 1]) {
         :clean(merged) => trials.push(merged)
         :conflicted(draft, conflicts) => {
           @conflict_count += conflicts.size
@@ -139,9 +145,16 @@ fn Search.run_round(edit self, parents: [Branch]) -> List<Branch> {
 }
 
 // Logs the times, and returns the checksum.
-pub fn run<T: Sample>(round_count: Int, fact_count: Int) -> Text {
+pub fn run<T: Sample>(round_count: Int, fact_count: Int, remembers: Bool = false) -> Text {
   start = Clock.monotonic()
-  var search = Search<T> { map: ForkMap.new(), rng: random.new(1), fact_count, phase_start: start }
+  var search = Search<T> {
+    map: ForkMap.new(remembers: remembers),
+    rng: random.new(1),
+    fact_count,
+    remembers,
+    phase_start: start,
+  }
+
   base = search.map.new_branch()
   for n in 0..fact_count { search.map.put(base, T.key(n), T.value(n)) }
   var kept = List.filled_by(kept_count, _ => search.map.fork(base))
@@ -161,7 +174,7 @@ pub fn run<T: Sample>(round_count: Int, fact_count: Int) -> Text {
 }
 
 fn argument(index: Int, default: Int) -> Int {
-  args = Env.args()
+  args = Env.args().filter(arg => arg != "--remember")
   text = args.get(index) else return default
   text.to_int() else fail Usage {}
 }
@@ -171,10 +184,11 @@ fn main() {
   if fact_count < 1 { fail Usage {} }
   args = Env.args()
   kind = args.first() else fail Usage {}
+  remembers = args.any(arg => arg == "--remember")
   if kind == "int" {
-    Console.print(run<Int>(round_count, fact_count))
+    Console.print(run<Int>(round_count, fact_count, remembers))
   } else if kind == "text" {
-    Console.print(run<Text>(round_count, fact_count))
+    Console.print(run<Text>(round_count, fact_count, remembers))
   } else {
     fail Usage {}
   }

@@ -16,4 +16,8 @@ fn main() {
   if planner.run<Int>(10, 98_304) != "checksum 38023635522, 104 conflicts" {
     panic("the search on a full base has another checksum")
   }
+
+  if planner.run<Int>(300, 1_000_000, remembers: true) != "checksum 1754092601686, 3050 conflicts" {
+    panic("the whole search has another checksum when its merges name no base")
+  }
 }

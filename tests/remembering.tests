@@ -166,3 +166,72 @@ test "a merge can have its own test for equal values" {
   :conflicted(_, conflicts) = merge else panic("expected a conflict")
   expect conflicts.keys() == [0]
 }
+
+// Starts a branch with this many keys.
+fn large_root(edit map: Facts, count: Int) -> Branch {
+  root_with(edit map, List.filled_by(count, n => ("{n}", n)))
+}
+
+// How many pairs of values a merge compares.
+fn comparisons(edit map: Facts, ours: Branch, theirs: Branch) -> Int {
+  var count = 0
+  _ = map.auto_merge_by(ours, theirs, (a, b) => {
+    count += 1
+    a == b
+  })
+
+  count
+}
+
+test "remembering copies no entries" {
+  var map = Facts.new(remembers: true)
+  root = large_root(edit map, 1000)
+  pages_before = map.page_count()
+  (ours, theirs) = (trial_of(edit map, root, "1", -1), trial_of(edit map, root, "2", -1))
+  map.release(root)
+  _ = map.starting_point(ours, theirs)
+  expect map.page_count() == pages_before + 2
+  expect comparisons(edit map, ours, theirs) <= 4 and map.page_count() == pages_before + 3
+}
+
+test "a merge of trials is cheap after room was reserved in one of the branches in their state" {
+  var map = Facts.new(remembers: true)
+  root = large_root(edit map, 1000)
+  roomy = map.fork(root)
+  map.reserve(roomy, 10_000)
+  pairs = [root, roomy].map(parent => {
+    (trial_of(edit map, parent, "1", -1), trial_of(edit map, parent, "2", -1))
+  })
+
+  for parent in [root, roomy] { map.release(parent) }
+  for (ours, theirs) in pairs { expect comparisons(edit map, ours, theirs) <= 4 }
+}
+
+test "a remembered state grows along with its trials, and goes on sharing their pages" {
+  var map = Facts.new(remembers: true)
+  root = large_root(edit map, 12_288)
+  parent = map.fork(root)
+  map.release(root)
+  for n in 12_288..12_799 { map.put(parent, "{n}", n) }
+  (ours, theirs) = (trial_of(edit map, parent, "1", -1), trial_of(edit map, parent, "2", -1))
+  map.release(parent)
+  map.put(ours, "one more", 1)
+  expect 3900 < map.page_count() <= 4096 + 10
+
+  // The others were remade from ours by undoing its change, so that key is compared too.
+  expect comparisons(edit map, ours, theirs) <= 5
+}
+
+test "the order of entries and the count of pages don't depend on a map's id" {
+  runs = [1, 2].map(id => {
+    var map = Facts.with_id(id, remembers: true), keys = List<Text>()
+    var merged = large_root(edit map, 100)
+    trials = List.filled_by(20, n => trial_of(edit map, merged, "new {n}", n))
+    for trial in trials { merged = clean_merge(edit map, merged, trial) }
+    for trial in trials { map.release(trial) }
+    map.each(merged, (key, _) => keys.push(key))
+    (map.page_count(), keys)
+  })
+
+  expect runs[0] == runs[1]
+}
