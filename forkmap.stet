@@ -519,8 +519,10 @@ fn ForkMap.remake_as_fork(edit self, parent: Branch, take relative: Relative<K, 
   proof tables_stay_valid(places, @store, applied, places[index].table()?.directory)
 }
 
-// The branch is in the state of the place that it was forked from, or else in a new one.
-fn ForkMap.add_branch(edit self, take table: Table<K, V>, parent: PlaceId?) -> Branch {
+// The branch is in the state of the place that it was forked from, or else in a new one. This is
+// inline, and fills the place last, so that reads that follow a fork needn't check the Branch
+// again.
+inline fn ForkMap.add_branch(edit self, take table: Table<K, V>, parent: PlaceId?) -> Branch {
   proved require fits_among(table, @places, -1, @store)
   claim @has_only_added(result, old self) and identical(table_in(@places, result), some(table))
 
@@ -529,11 +531,11 @@ fn ForkMap.add_branch(edit self, take table: Table<K, V>, parent: PlaceId?) -> B
     @places.size - 1
   }
 
-  @places[index].tenant = :branch(table)
   if edit @history is some(history) {
     if parent is some(other) { history.join(index, other) } else { history.start(index) }
   }
 
+  @places[index].tenant = :branch(table)
   Branch { map_id: @id, index, generation: @places[index].generation }
 }
 
