@@ -6,13 +6,15 @@ pub module
 
 part proofs/forkmap
 
+import ./ancestry { Ancestry }
+import ./cells
 import ./diffs
 import ./directories { DirectoryId }
 import ./hashing { Hashed }
-import ./history { History, PlaceId }
+import ./history { History, PlaceId, StateId, past_is_inherited }
 import ./merge_rule { are_alike }
 import ./pages { Pool }
-import ./slots { Slot, SlotKey, form_of }
+import ./slots { Cell, Slot, SlotKey, form_of }
 import ./tables { Store, Table }
 
 // The number of slots in a page, which is a power of two from 8 up.
@@ -54,14 +56,18 @@ pub unique type ForkMap<K: Hashed, V: Owned + Copy> {
   // None unless the map remembers.
   history: History?,
   snapshot_count: Size = 0,
+  // The entries of every state that there has been.
+  states: ProofOnly<List<List<Cell<K, V>>>> = proof_only([]),
 }
   claim are_valid(@places, @store) and are_vacant(@places, @vacant)
+  claim if @history is some(history) { are_remembered(@places, history, @states) }
 
 // Makes a map with no branches yet. It draws a random id, by which it knows its own branches. One
 // that `remembers` where its branches came from can find their starting points.
 pub fn ForkMap.new(page_size: PageSize = 8, remembers: Bool = false) -> ForkMap<K, V>
     uses Random.below {
   claim every branch: Branch { not result.has_branch(branch) }
+  claim result.remembers() == remembers
 
   ForkMap.with_id(Random.below(Int.max_value()), page_size, remembers)
 }
@@ -69,6 +75,7 @@ pub fn ForkMap.new(page_size: PageSize = 8, remembers: Bool = false) -> ForkMap<
 // Like `new`, for code that can't use Random. Give each map an id that no other has.
 pub fn ForkMap.with_id(id: Int, page_size: PageSize = 8, remembers: Bool = false) -> ForkMap<K, V> {
   claim every branch: Branch { not result.has_branch(branch) }
+  claim result.remembers() == remembers
 
   ForkMap {
     id,
@@ -83,6 +90,7 @@ pub fn ForkMap.with_id(id: Int, page_size: PageSize = 8, remembers: Bool = false
 pub fn ForkMap.new_branch(edit self) -> Branch {
   claim @has_only_added(result, old self)
   claim @size_of(result) == 0 and every key: K { @value_of(result, key) is none }
+  claim @has_started(result, [], old self)
 
   table = Table.new(edit @store)
   proof tables_stay_valid(@places, @store, old @store, none)
@@ -93,6 +101,8 @@ pub fn ForkMap.new_branch(edit self) -> Branch {
 pub fn ForkMap.fork(edit self, branch: Branch) -> Branch {
   claim (old self).has_branch(branch) and @has_only_added(result, old self)
   claim @has_entries_of(result, old self, branch)
+  claim @has_only_moved(result, old self) and @has_states_of(old self)
+  claim @state_of(result) == (old self).state_of(branch)
 
   table = table_of(edit @places, @id, branch).fork(edit @store)
   proof tables_stay_valid(old @places, @store, old @store, none)
@@ -102,6 +112,13 @@ pub fn ForkMap.fork(edit self, branch: Branch) -> Branch {
 // Like `fork`, for a branch or a snapshot that isn't likely to be forked again.
 fn ForkMap.fork_once(edit self, index: PlaceId) -> Branch {
   claim @has_only_added(result, old self)
+    and @has_only_moved(result, old self)
+    and @has_states_of(old self)
+  claim table_on(old @places, index) is some(parent) and every key: K {
+    identical(@value_of(result, key), parent.lookup(form_of(key)))
+  }
+
+  claim if (old @history) is some(history) { history.held(index) == @state_of(result) }
 
   table = table_at(edit @places, index).fork_once(edit @store)
   proof tables_stay_valid(old @places, @store, old @store, none)
@@ -113,14 +130,13 @@ pub fn ForkMap.release(edit self, branch: Branch) {
   claim (old self).has_branch(branch)
     and @has_released(branch)
     and @has_only_changed(branch, old self)
+  claim @has_only_moved(branch, old self) and @has_states_of(old self)
 
   index = @index_of(branch)
-  @vacate(index)
+  vacate(edit @places, edit @vacant, edit @store, index)
   if edit @history is some(history) {
-    for snapshot in history.release(index) {
-      @vacate(snapshot)
-      @snapshot_count -= 1
-    }
+    snapshots = history.release(index)
+    @drop_snapshots(snapshots)
   }
 }
 
@@ -159,12 +175,15 @@ pub fn ForkMap.has(self, branch: Branch, key: K) -> Bool {
 pub fn ForkMap.put(edit self, branch: Branch, take key: K, take value: V) -> ignorable V? {
   claim @has_only_set(branch, key, some(value), old self)
   claim identical(result, (old self).value_of(branch, key))
+  claim @has_moved_on(branch, old self)
 
   if @history is not none { @move_on(branch) }
+  spec moved = self
   edit table = table_of(edit @places, @id, branch)
   previous = table.put(edit @store, Slot.of(key, value))
   has_to_grow = table.has_used_its_slack()
-  proof one_table_changed(@places, @store, old @places, old @store, branch.index)
+  @states = proof_only(states_after_write(@places, @history, @states, branch))
+  proof one_table_changed(@places, @store, moved.places, moved.store, branch.index)
   if has_to_grow { @grow_with_relatives(branch) }
   previous
 }
@@ -173,17 +192,20 @@ pub fn ForkMap.put(edit self, branch: Branch, take key: K, take value: V) -> ign
 pub fn ForkMap.remove(edit self, branch: Branch, key: K) -> ignorable V? {
   claim @has_only_set(branch, key, none, old self)
   claim identical(result, (old self).value_of(branch, key))
+  claim @has_moved_on(branch, old self)
 
   if @history is not none { @move_on(branch) }
+  spec moved = self
   previous = table_of(edit @places, @id, branch).remove(edit @store, SlotKey.of(key))
-  proof one_table_changed(@places, @store, old @places, old @store, branch.index)
+  @states = proof_only(states_after_write(@places, @history, @states, branch))
+  proof one_table_changed(@places, @store, moved.places, moved.store, branch.index)
   previous
 }
 
 // Puts the value, or removes the key if it's none. That applies a Difference, or settles a
 // Conflict.
 pub fn ForkMap.set(edit self, branch: Branch, take key: K, take value: V?) {
-  claim @has_only_set(branch, key, value, old self)
+  claim @has_only_set(branch, key, value, old self) and @has_moved_on(branch, old self)
 
   match take value {
     some(new_value) => @put(branch, key, new_value)
@@ -196,6 +218,7 @@ pub fn ForkMap.set(edit self, branch: Branch, take key: K, take value: V?) {
 pub fn ForkMap.reserve(edit self, branch: Branch, more: Size) {
   claim (old self).has_branch(branch) and @has_only_changed(branch, old self)
   claim @has_entries_of(branch, old self, branch)
+  claim @has_tables_of(old self)
 
   table_of(edit @places, @id, branch).reserve(edit @store, more)
   proof one_table_changed(@places, @store, old @places, old @store, branch.index)
@@ -289,6 +312,8 @@ pub fn ForkMap.merge<K: Hashed, V: Key + Owned + Copy>(
     }
   }
 
+  claim @has_started(made_by(result), [ours], old self)
+
   @merge_by(base, ours, theirs, (a, b) => a == b)
 }
 
@@ -317,6 +342,8 @@ pub fn ForkMap.merge_by(
     }
   }
 
+  claim @has_started(made_by(result), [ours], old self)
+
   @merge_after([ours], base, ours, theirs, is_same)
 }
 
@@ -328,6 +355,15 @@ pub fn ForkMap.auto_merge<K: Hashed, V: Key + Owned + Copy>(
   ours: Branch,
   theirs: Branch,
 ) -> Merge<K, V> fails Refusal {
+  claim (old self).has_branch(ours) and (old self).has_branch(theirs)
+  claim if fails Refusal(refusal) {
+    identical(self, old self) and @is_refused(ours, theirs, refusal)
+  }
+
+  claim if succeeds {
+    @has_auto_merged(result, ours, theirs, old self, (a, b) => a == b)
+  }
+
   @auto_merge_by(ours, theirs, (a, b) => a == b)
 }
 
@@ -338,7 +374,19 @@ pub fn ForkMap.auto_merge_by(
   theirs: Branch,
   is_same: fn(V, V) -> Bool,
 ) -> Merge<K, V> fails Refusal {
+  spec is_reflexive = every value: V { is_same(value, value) }
+  claim (old self).has_branch(ours) and (old self).has_branch(theirs)
+  claim if fails Refusal(refusal) {
+    identical(self, old self) and @is_refused(ours, theirs, refusal)
+  }
+
+  claim if succeeds and is_reflexive { @has_auto_merged(result, ours, theirs, old self, is_same) }
+
   base = @starting_point(ours, theirs)
+  proof if @history is some(history) {
+    past_is_inherited(history, @state_of(ours), @state_of(theirs))
+    past_is_inherited(history, @state_of(theirs), @state_of(ours))
+  }
 
   // A side that's in the other's past mustn't be a parent too, or it would never be forgotten.
   sides: List<Branch> = if @are_in_one_state(base, theirs) {
@@ -350,6 +398,7 @@ pub fn ForkMap.auto_merge_by(
   }
 
   merge = @merge_after(sides, base, ours, theirs, is_same)
+  prove @has_started(made_by(merge), [ours, theirs], old self)
   @release(base)
   merge
 }
@@ -364,6 +413,7 @@ fn ForkMap.merge_after(
   is_same: fn(V, V) -> Bool,
 ) -> Merge<K, V> {
   spec is_reflexive = every value: V { is_same(value, value) }
+  proved require every side in sides { side == ours or side == theirs }
   claim @has_only_added(made_by(result), old self)
   claim (old self).has_branch(base)
     and (old self).has_branch(ours)
@@ -380,6 +430,8 @@ fn ForkMap.merge_after(
     }
   }
 
+  claim @has_started(made_by(result), sides, old self)
+
   // Their changes are made key by key. Taking one of their pages whole wouldn't be safe, even where
   // we left it alone, since one of our entries may rely on that page being full.
   changes = @diff_by(base, theirs, is_same)
@@ -388,7 +440,7 @@ fn ForkMap.merge_after(
   if @history is not none { @start_after(merged, sides) }
   var conflicts = Map<K, Conflict<V>>()
   for done, change in take changes {
-    invariant @has_only_added(merged, old self)
+    invariant @has_only_added(merged, old self) and @has_started(merged, sides, old self)
     invariant if is_reflexive {
       every key: K {
         if all[..done].count(difference => difference.key == key) > 0 {
@@ -407,6 +459,7 @@ fn ForkMap.merge_after(
 
     prove all[..done].count(difference => difference.key == change.key)
       < all.count(difference => difference.key == change.key)
+    spec earlier = self
     Difference { key, before, after } = take change
     match merge_rule.decide<V>(before, @get(ours, key), after, is_same) {
       :keep_ours => {}
@@ -416,6 +469,8 @@ fn ForkMap.merge_after(
         @set(merged, key, before)
       }
     }
+
+    proof moving_on_keeps_the_start(self, earlier, old self, merged, sides)
   }
 
   if conflicts.is_empty() { :clean(merged) } else { :conflicted(merged, conflicts) }
@@ -425,6 +480,21 @@ fn ForkMap.merge_after(
 // That's the state in both of their pasts that follows every other state in both. This panics
 // unless the map remembers.
 pub fn ForkMap.starting_point(edit self, ours: Branch, theirs: Branch) -> Branch fails Refusal {
+  claim (old self).has_branch(ours) and (old self).has_branch(theirs)
+  claim if fails Refusal(refusal) {
+    identical(self, old self) and @is_refused(ours, theirs, refusal)
+  }
+
+  claim if succeeds {
+    @has_only_added(result, old self)
+      and @has_only_moved(result, old self)
+      and @has_states_of(old self)
+      and (old self).is_starting_point(@state_of(result), ours, theirs)
+      and every key: K {
+        identical(@value_of(result, key), (old self).value_in(@state_of(result), key))
+      }
+  }
+
   history = @history else panic("this map doesn't remember where its branches came from")
   @fork_once(history.starting_point(@index_of(ours), @index_of(theirs)))
 }
@@ -436,6 +506,9 @@ pub fn ForkMap.page_count(self) -> Int { @store.pool.page_count() }
 // Moves a branch that's about to change to a new state that follows its last. If no other branch
 // has that in its past, it would be forgotten at once, so the new state just takes its number.
 fn ForkMap.move_on(edit self, branch: Branch) {
+  claim (old self).has_branch(branch) and @has_branches_of(old self)
+  claim @keeps_pasts(branch, old self) and @has_moved_on(branch, old self)
+
   index = @index_of(branch)
   if @history is some(history) and not history.is_alone(index) {
     last = @fork_once(index)
@@ -446,20 +519,79 @@ fn ForkMap.move_on(edit self, branch: Branch) {
 
 // Moves a new branch to a new state that follows those of `sides`.
 fn ForkMap.start_after(edit self, branch: Branch, sides: [Branch]) {
+  proved require @has_branch(branch), every side in sides { side != branch and @has_branch(side) }
+  claim @has_branches_of(old self) and @has_started(branch, sides, old self)
+
   @start_state(branch)
-  for side in sides { @follow(@fork_once(@index_of(side))) }
+  for done, side in sides {
+    invariant @has_branches_of(old self) and @has_started(branch, sides[..done], old self)
+    invariant not @remembers() or @state_of(branch) == @ancestry().state_count() - 1
+
+    spec before = self
+    proof branch_is_in_its_state(old self, side)
+    @follow(@fork_once(@index_of(side)))
+    prove @has_branches_of(old self) and @keeps_pasts(branch, old self)
+    prove every state: StateId {
+      if @remembers() and state < (old self).ancestry().state_count() {
+        @is_in_past(state, branch)
+          == (before.is_in_past(state, branch) or (old self).is_in_past(state, side))
+      }
+    }
+
+    proof one_more_side(old self, sides, done)
+  }
 }
 
 fn ForkMap.start_state(edit self, branch: Branch) {
-  if edit @history is some(history) { history.start(branch.index) }
+  proved require @has_branch(branch)
+  claim @has_branches_of(old self) and @has_started(branch, [], old self) and @is_alone(branch)
+  claim not @remembers() or @state_of(branch) == @ancestry().state_count() - 1
+
+  if edit @history is some(history) {
+    history.start(branch.index)
+    @states = proof_only(@states + [cells_in(@places, branch.index)])
+  }
 }
 
 // Ends a branch, and keeps its table as a snapshot of a state that the newest one follows.
 fn ForkMap.follow(edit self, branch: Branch) {
+  spec newest = (old self).ancestry().state_count() - 1
+  claim (old self).has_branch(branch)
+    and @has_released(branch)
+    and @has_only_changed(branch, old self)
+  claim @has_only_moved(branch, old self) and identical(@states, old @states)
+  claim @ancestry().state_count() == newest + 1
+  claim every index: PlaceId { @history?.held(index) == (old @history)?.held(index) }
+  claim if @remembers() {
+    (old self).state_of(branch) < newest and every a: StateId, b: StateId {
+      @ancestry().follows(a, b)
+        == ((old self).ancestry().follows(a, b)
+          or (a == newest and (old self).is_in_past(b, branch)))
+    }
+  }
+
   table = table_of(@places, @id, branch)
   @places[branch.index] = Place { generation: branch.generation + 1, tenant: :snapshot(table) }
   @snapshot_count += 1
   if edit @history is some(history) { history.follow(branch.index) }
+}
+
+fn ForkMap.drop_snapshots(edit self, snapshots: [PlaceId]) {
+  proved require @history is some(history)
+    and every index in snapshots { history.held(index) is none }
+  claim @has_branches_of(old self)
+    and identical(@history, old @history)
+    and identical(@states, old @states)
+
+  for index in snapshots {
+    invariant @has_branches_of(old self)
+    invariant are_valid(@places, @store) and are_vacant(@places, @vacant)
+    invariant if @history is some(history) { are_remembered(@places, history, @states) }
+
+    vacate(edit @places, edit @vacant, edit @store, index)
+  }
+
+  @snapshot_count -= snapshots.size
 }
 
 fn ForkMap.are_in_one_state(self, a: Branch, b: Branch) -> Bool {
@@ -473,12 +605,12 @@ type Relative<K, V> { index: PlaceId, changes: List<Difference<K, V>> }
 // Grows a branch that has used up its slack. Those that are close to it are about to run out too,
 // and each would then copy everything. So they're remade as forks of it, and go on sharing.
 fn ForkMap.grow_with_relatives(edit self, branch: Branch) {
-  claim @has_branches_of(old self)
+  claim @has_tables_of(old self)
 
   relatives = @close_relatives(branch)
   @reserve(branch, 0)
   for relative in take relatives {
-    invariant @has_branches_of(old self)
+    invariant @has_tables_of(old self)
 
     @remake_as_fork(branch, relative)
   }
@@ -503,7 +635,7 @@ fn ForkMap.close_relatives(self, branch: Branch) -> List<Relative<K, V>> {
 // Gives a relative the pages of `parent`, apart from those that its changes touch.
 fn ForkMap.remake_as_fork(edit self, parent: Branch, take relative: Relative<K, V>) {
   proved require @leads_to(parent, relative)
-  claim @has_branches_of(old self)
+  claim @has_tables_of(old self)
 
   Relative { index, changes } = take relative
   var twin = table_of(edit @places, @id, parent).fork(edit @store)
@@ -514,9 +646,12 @@ fn ForkMap.remake_as_fork(edit self, parent: Branch, take relative: Relative<K, 
   diffs.apply(edit @store, edit twin, changes)
   proof tables_stay_valid(places, @store, forked, twin.directory)
   spec applied = @store
+  prove have_same_values<K, V>(twin.cells, cells_in(old @places, index))
 
   table_at(edit @places, index).move_into(edit @store, twin)
   proof tables_stay_valid(places, @store, applied, places[index].table()?.directory)
+  prove have_same_tables(@places, old @places)
+  proof same_tables_stay_remembered(@places, old @places, @history, @states)
 }
 
 // The branch is in the state of the place that it was forked from, or else in a new one. This is
@@ -524,7 +659,18 @@ fn ForkMap.remake_as_fork(edit self, parent: Branch, take relative: Relative<K, 
 // again.
 inline fn ForkMap.add_branch(edit self, take table: Table<K, V>, parent: PlaceId?) -> Branch {
   proved require fits_among(table, @places, -1, @store)
+  proved require if parent is some(other) {
+    table_on(@places, other) is some(forked) and identical(forked.cells, table.cells)
+  }
+
   claim @has_only_added(result, old self) and identical(table_in(@places, result), some(table))
+  claim if parent is some(other) {
+    @has_only_moved(result, old self)
+      and @has_states_of(old self)
+      and if (old @history) is some(history) { history.held(other) == @state_of(result) }
+  } else {
+    @has_started(result, [], old self)
+  }
 
   index = @vacant.pop() else {
     @places.push(Place { generation: 0, tenant: :nobody })
@@ -532,24 +678,22 @@ inline fn ForkMap.add_branch(edit self, take table: Table<K, V>, parent: PlaceId
   }
 
   if edit @history is some(history) {
-    if parent is some(other) { history.join(index, other) } else { history.start(index) }
+    if parent is some(other) {
+      history.join(index, other)
+    } else {
+      history.start(index)
+      @states = proof_only(@states + [table.cells])
+    }
   }
 
   @places[index].tenant = :branch(table)
   Branch { map_id: @id, index, generation: @places[index].generation }
 }
 
-// Ends the branch or the snapshot in a place.
-fn ForkMap.vacate(edit self, index: PlaceId) {
-  directory = table_at(@places, index).directory
-  @store.release(directory)
-  proof tables_stay_valid(@places, @store, old @store, directory)
-  @places[index] = Place { generation: @places[index].generation + 1, tenant: :nobody }
-  @vacant.push(index)
-}
-
 // Panics as `table_of` does.
 fn ForkMap.index_of(self, branch: Branch) -> PlaceId {
+  claim @has_branch(branch) and result == branch.index
+
   _ = table_of(@places, @id, branch)
   branch.index
 }
@@ -562,6 +706,27 @@ fn Place.table(self) -> edit Table<K, V>? {
 }
 
 // These take the places and not the map, so that a caller can edit the store beside the result.
+
+// Ends the branch or the snapshot in a place.
+inline fn vacate<K: Hashed, V: Owned + Copy>(
+  edit places: List<Place<K, V>>,
+  edit vacant: List<PlaceId>,
+  edit store: Store<K, V>,
+  index: PlaceId,
+) {
+  proved require are_valid(places, store), are_vacant(places, vacant)
+  claim are_valid(places, store) and are_vacant(places, vacant)
+  claim index < places.size and places.size == (old places).size
+  claim places[index].tenant is :nobody
+    and places[index].generation > (old places)[index].generation
+  claim every other, place in places { other == index or identical(place, (old places)[other]) }
+
+  directory = table_at(places, index).directory
+  store.release(directory)
+  proof tables_stay_valid(places, store, old store, directory)
+  places[index] = Place { generation: places[index].generation + 1, tenant: :nobody }
+  vacant.push(index)
+}
 
 fn find_table<K: Hashed, V: Owned + Copy>(
   places: [Place<K, V>],
@@ -704,4 +869,162 @@ pub spec fn is_merged<V: Owned>(
   } else {
     conflict is none and identical(outcome, if is_theirs_new { values.theirs } else { values.ours })
   }
+}
+
+// These are for a map that remembers. One that doesn't has no states.
+
+pub spec fn ForkMap.remembers(self) -> Bool { @history is not none }
+
+// Every state that the map has had, including those that it has forgotten.
+spec fn ForkMap.ancestry(self) -> Ancestry {
+  if @history is some(history) { history.ancestry } else { Ancestry.new() }
+}
+
+pub spec fn ForkMap.state_of(self, branch: Branch) -> StateId {
+  if @history is some(history) { history.held(branch.index) else 0 } else { 0 }
+}
+
+// Whether `earlier` is `later`, or a state that it follows, directly or not.
+pub spec fn ForkMap.follows(self, later: StateId, earlier: StateId) -> Bool {
+  @ancestry().follows(later, earlier)
+}
+
+pub spec fn ForkMap.is_in_past(self, state: StateId, branch: Branch) -> Bool {
+  @follows(@state_of(branch), state)
+}
+
+// A key's value in a state. The type's claim says that it's the same in each branch that's in it.
+pub spec fn ForkMap.value_in(self, state: StateId, key: K) -> V? {
+  if @states.get(state) is some(entries) { cells.lookup(entries, form_of(key)) } else { none }
+}
+
+pub spec fn ForkMap.is_in_any_past(self, state: StateId, branches: [Branch]) -> Bool {
+  opaque
+
+  any branch in branches { @is_in_past(state, branch) }
+}
+
+pub spec fn ForkMap.is_starting_point(self, state: StateId, ours: Branch, theirs: Branch) -> Bool {
+  @remembers() and @ancestry().is_starting_point(state, @state_of(ours), @state_of(theirs))
+}
+
+pub spec fn ForkMap.is_refused(self, ours: Branch, theirs: Branch, refusal: Refusal) -> Bool {
+  match refusal {
+    :unrelated => @ancestry().are_unrelated(@state_of(ours), @state_of(theirs))
+    :ambiguous => @ancestry().are_ambiguous(@state_of(ours), @state_of(theirs))
+  }
+}
+
+// No state has been added or changed.
+pub spec fn ForkMap.has_states_of(self, earlier: ForkMap<K, V>) -> Bool {
+  identical(@ancestry(), earlier.ancestry()) and identical(@states, earlier.states)
+}
+
+// Every other branch is in the state that it was in.
+pub spec fn ForkMap.has_only_moved(self, branch: Branch, earlier: ForkMap<K, V>) -> Bool {
+  @remembers() == earlier.remembers() and every other: Branch {
+    other == branch or not earlier.has_branch(other) or @state_of(other) == earlier.state_of(other)
+  }
+}
+
+// Nor has any state's past changed, or its entries.
+pub spec fn ForkMap.keeps_pasts(self, branch: Branch, earlier: ForkMap<K, V>) -> Bool {
+  @keeps_pasts_but(branch, earlier, none)
+}
+
+// The same, but a state whose number has been `reused` may have other entries.
+pub spec fn ForkMap.keeps_pasts_but(
+  self,
+  branch: Branch,
+  earlier: ForkMap<K, V>,
+  reused: StateId?,
+) -> Bool {
+  @has_only_moved(branch, earlier)
+    and if @remembers() {
+      @ancestry().extends(earlier.ancestry())
+        and every state in 0..earlier.ancestry().state_count() {
+          state == reused or identical(@states.get(state), earlier.states.get(state))
+        }
+    }
+}
+
+// Of the states that there were, the branch's past has just those that these branches had in
+// theirs.
+pub spec fn ForkMap.comes_after(
+  self,
+  branch: Branch,
+  sides: [Branch],
+  earlier: ForkMap<K, V>,
+) -> Bool {
+  every state: StateId {
+    state >= earlier.ancestry().state_count()
+      or @is_in_past(state, branch) == earlier.is_in_any_past(state, sides)
+  }
+}
+
+// The branch is in a new state, which follows those of `sides`.
+pub spec fn ForkMap.has_started(
+  self,
+  branch: Branch,
+  sides: [Branch],
+  earlier: ForkMap<K, V>,
+) -> Bool {
+  opaque
+
+  @keeps_pasts(branch, earlier)
+    and if @remembers() {
+      @state_of(branch) >= earlier.ancestry().state_count() and @comes_after(branch, sides, earlier)
+    }
+}
+
+// The branch's state is in the past of no other branch, and of no snapshot.
+pub spec fn ForkMap.is_alone(self, branch: Branch) -> Bool {
+  if @history is some(history) {
+    every other: PlaceId {
+      other == branch.index or not history.leads_to(other, @state_of(branch))
+    }
+  }
+}
+
+// The branch is in a state that follows its last, and is in no other branch's past. That's a new
+// one, or takes the number of the last.
+pub spec fn ForkMap.has_moved_on(self, branch: Branch, earlier: ForkMap<K, V>) -> Bool {
+  opaque
+
+  state = @state_of(branch)
+  @keeps_pasts_but(branch, earlier, state)
+    and @is_alone(branch)
+    and if @remembers() {
+      (state == earlier.state_of(branch) or state >= earlier.ancestry().state_count())
+        and @comes_after(branch, [branch], earlier)
+    }
+}
+
+// The merge is what `merge_by` would make of the two, with their starting point's entries as the
+// base.
+pub spec fn ForkMap.has_auto_merged(
+  self,
+  merge: Merge<K, V>,
+  ours: Branch,
+  theirs: Branch,
+  earlier: ForkMap<K, V>,
+  is_same: fn(V, V) -> Bool,
+) -> Bool {
+  @has_only_added(made_by(merge), earlier)
+    and @has_started(made_by(merge), [ours, theirs], earlier)
+    and (if merge is :conflicted(_, conflicts) { not conflicts.is_empty() })
+    and any point: StateId {
+      earlier.is_starting_point(point, ours, theirs) and every key: K {
+        is_merged(
+          Conflict {
+            base: earlier.value_in(point, key),
+            ours: earlier.value_of(ours, key),
+            theirs: earlier.value_of(theirs, key),
+          },
+          @value_of(made_by(merge), key),
+          conflict_in(merge, key),
+          is_same,
+        )
+      }
+    }
 }

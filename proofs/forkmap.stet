@@ -14,6 +14,60 @@ spec fn table_in<K: Hashed, V: Owned + Copy>(
   }
 }
 
+// The table of the branch or the snapshot in a place.
+spec fn table_on<K: Hashed, V: Owned + Copy>(places: [Place<K, V>], index: Int) -> Table<K, V>? {
+  place = places.get(index) else return none
+  place.table()
+}
+
+spec fn cells_in<K: Hashed, V: Owned + Copy>(places: [Place<K, V>], index: Int) -> [Cell<K, V>] {
+  if table_on(places, index) is some(table) { table.cells } else { [] }
+}
+
+spec fn have_same_values<K: Hashed, V: Owned + Copy>(a: [Cell<K, V>], b: [Cell<K, V>]) -> Bool {
+  every key: K {
+    identical(cells.lookup(a, form_of(key)), cells.lookup(b, form_of(key)))
+  }
+}
+
+spec fn is_branch<K: Hashed, V: Owned + Copy>(places: [Place<K, V>], index: Int) -> Bool {
+  places.get(index) is some(place) and place.tenant is :branch(_)
+}
+
+// Each branch holds a state, and each place that holds one has its entries.
+spec fn are_remembered<K: Hashed, V: Owned + Copy>(
+  places: [Place<K, V>],
+  history: History,
+  states: [List<Cell<K, V>>],
+) -> Bool {
+  opaque
+
+  history.is_valid() and states.size == history.ancestry.state_count() and every index: PlaceId {
+    if history.held(index) is some(state) {
+      table_on(places, index) is some(table)
+        and states.get(state) is some(entries)
+        and have_same_values<K, V>(table.cells, entries)
+        and (history.child_of(index) is none or not is_branch(places, index))
+    } else {
+      not is_branch(places, index)
+    }
+  }
+}
+
+// The state of a branch that has been written has what the branch now has.
+spec fn states_after_write<K: Hashed, V: Owned + Copy>(
+  places: [Place<K, V>],
+  history: History?,
+  states: [List<Cell<K, V>>],
+  branch: Branch,
+) -> [List<Cell<K, V>>] {
+  if history is some(known) and known.held(branch.index) is some(state) and state < states.size {
+    states.with_item_at(state, cells_in(places, branch.index))
+  } else {
+    states
+  }
+}
+
 // The table can stand beside those in these places, apart from the one at `own`.
 spec fn fits_among<K: Hashed, V: Owned + Copy>(
   table: Table<K, V>,
@@ -91,10 +145,45 @@ spec fn ForkMap.has_branches_of(self, earlier: ForkMap<K, V>) -> Bool {
     }
 }
 
+// So is every snapshot, and all that the map remembers.
+spec fn ForkMap.has_tables_of(self, earlier: ForkMap<K, V>) -> Bool {
+  @has_branches_of(earlier)
+    and identical(@history, earlier.history)
+    and identical(@states, earlier.states)
+    and have_same_tables(@places, earlier.places)
+}
+
+spec fn have_same_tables<K: Hashed, V: Owned + Copy>(
+  places: [Place<K, V>],
+  earlier: [Place<K, V>],
+) -> Bool {
+  places.size == earlier.size and every index in 0..places.size {
+    places[index].generation == earlier[index].generation
+      and is_branch(places, index) == is_branch(earlier, index)
+      and if table_on(earlier, index) is some(was) {
+        table_on(places, index) is some(now)
+          and now.size == was.size
+          and have_same_values<K, V>(now.cells, was.cells)
+      }
+  }
+}
+
+proof fn same_tables_stay_remembered<K: Hashed, V: Owned + Copy>(
+  places: [Place<K, V>],
+  earlier: [Place<K, V>],
+  history: History?,
+  states: [List<Cell<K, V>>],
+) {
+  require have_same_tables(places, earlier)
+  claim if history is some(known) and are_remembered(earlier, known, states) {
+    are_remembered(places, known, states)
+  }
+}
+
 // Making the relative's changes to this branch's entries would give the relative's.
 spec fn ForkMap.leads_to(self, branch: Branch, relative: Relative<K, V>) -> Bool {
   @has_branch(branch)
-    and @places.get(relative.index)?.table() is some(table)
+    and table_on(@places, relative.index) is some(table)
     and (every change in relative.changes {
       identical(change.after, table.lookup(form_of(change.key)))
     })
@@ -102,4 +191,49 @@ spec fn ForkMap.leads_to(self, branch: Branch, relative: Relative<K, V>) -> Bool
       diffs.times_found(relative.changes, form_of(key)) > 0
         or identical(@value_of(branch, key), table.lookup(form_of(key)))
     }
+}
+
+// A branch has its state's entries, and its past has only states that there have been.
+pub proof fn branch_is_in_its_state<K: Hashed, V: Owned + Copy>(
+  map: ForkMap<K, V>,
+  branch: Branch,
+) {
+  claim if map.remembers() and map.has_branch(branch) {
+    map.is_in_past(map.state_of(branch), branch)
+      and (every key: K {
+        identical(map.value_of(branch, key), map.value_in(map.state_of(branch), key))
+      })
+      and (every state: StateId {
+        not map.is_in_past(state, branch) or state < map.ancestry().state_count()
+      })
+      and every other: Branch {
+        if other != branch and map.has_branch(other) and map.is_alone(other) {
+          not map.is_in_past(map.state_of(other), branch)
+        }
+      }
+  }
+}
+
+proof fn one_more_side<K: Hashed, V: Owned + Copy>(map: ForkMap<K, V>, sides: [Branch], done: Int) {
+  require 0 <= done < sides.size
+  claim every state: StateId {
+    map.is_in_any_past(state, sides[..done + 1])
+      == (map.is_in_any_past(state, sides[..done]) or map.is_in_past(state, sides[done]))
+  }
+}
+
+// A new branch that's written is still in a new state, and still follows the same older ones.
+proof fn moving_on_keeps_the_start<K: Hashed, V: Owned + Copy>(
+  map: ForkMap<K, V>,
+  before: ForkMap<K, V>,
+  first: ForkMap<K, V>,
+  branch: Branch,
+  sides: [Branch],
+) {
+  require before.has_started(branch, sides, first)
+  require every other: Branch { not first.has_branch(other) or before.has_branch(other) }
+  claim if map.has_moved_on(branch, before) { map.has_started(branch, sides, first) }
+
+  unfold before.has_started(branch, sides, first)
+  unfold map.has_moved_on(branch, before)
 }
