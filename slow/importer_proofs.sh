@@ -47,6 +47,22 @@ fn try_calls<K: Hashed>(key: K) -> Bool {
     and not map.has_branch(ours)
 }
 
+fn try_remembering<K: Hashed>(key: K) -> Bool {
+  claim if succeeds { result }
+
+  var map = ForkMap<K, Int>.with_id(1, remembers: true)
+  base = map.new_branch()
+  trial = map.fork(base)
+  map.put(base, key, 1)
+  start = map.starting_point(base, trial)
+  merged = match map.auto_merge(trial, base) {
+    :clean(branch) | :conflicted(branch, _) => branch
+  }
+
+  map.release(start)
+  map.has_branch(merged) and map.get(base, key) == 1 and not map.has(trial, key)
+}
+
 // A Set has its own test of equality, so the proofs for other types don't carry over to it.
 fn try_sets() -> Bool {
   var map = ForkMap<Int, Set<Int>>.with_id(1)
@@ -62,6 +78,9 @@ fn main() {
     and try_calls(Cell { x: 1, y: 2 })
     and try_calls(Account { id: 1 })
     and try_calls(Room { name: "hall" })
+    and try_remembering<Text>("hall")
+    and try_remembering(Cell { x: 1, y: 2 })
+    and try_remembering(Account { id: 1 })
     and try_sets()
   Console.print("{is_right}")
 }

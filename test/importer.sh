@@ -17,7 +17,7 @@ import local/forkmap { ForkMap }
 data Cell { x: i16, y: i16 }
 
 fn main() {
-  var costs = ForkMap<Cell, F64>.with_id(1), other = ForkMap<Cell, F64>.with_id(2)
+  var costs = ForkMap<Cell, F64>.with_id(1), other = ForkMap<Cell, F64>.with_id(2, remembers: true)
   base = costs.new_branch()
   costs.put(base, Cell { x: 1, y: 2 }, 1.5)
   (ours, theirs) = (costs.fork(base), costs.fork(base))
@@ -26,7 +26,8 @@ fn main() {
   merge = costs.merge_by(base, ours, theirs, (a, b) => a.bits() == b.bits())
   :clean(merged) = merge else panic("expected no conflicts")
   changes = costs.diff_by(base, merged, (a, b) => a.bits() == b.bits())
-  _ = other.new_branch()
+  root = other.new_branch()
+  _ = other.auto_merge_by(root, root, (a, b) => a.bits() == b.bits())
   Console.print("{changes.size} changes, {other.has_branch(base)}")
 }
 END
@@ -36,7 +37,7 @@ stet release
 test "$(out/main)" = "2 changes, false"
 
 # One that draws its id needs the grant that the README names.
-sed 's/with_id([12])/new()/g' src/main.stet > main.new
+sed 's/with_id(1)/new()/; s/with_id(2, /new(/' src/main.stet > main.new
 mv main.new src/main.stet
 echo "  may use Random" >> package.stet
 test "$(stet run src/main.stet)" = "2 changes, false"
