@@ -12,16 +12,16 @@ fn Search.add(edit self, branch: Branch, count: Int) {
   @next_key += count
 }
 
-fn start(count: Int) -> (Search, Branch) {
-  var search = Search { map: ForkMap.new(), rng: random.new(u64(count)) }
+fn start(count: Int, remembers: Bool) -> (Search, Branch) {
+  var search = Search { map: ForkMap.new(remembers: remembers), rng: random.new(u64(count)) }
   base = search.map.new_branch()
   search.add(base, count)
   (search, base)
 }
 
 // Forks and merges at random, up to 100 entries past the base. Each new key takes a page at most.
-fn try_family(count: Int) {
-  var (search, base) = start(count)
+fn try_family(count: Int, remembers: Bool) {
+  var (search, base) = start(count, remembers)
   var family: List<Branch> = [base], allowed = search.map.page_count()
   for _ in 0..60 {
     (ours, theirs) = (family[search.rng.below(family.size)], family[search.rng.below(family.size)])
@@ -77,8 +77,8 @@ fn Search.run_trials(edit self, base: Branch, habits: Habits) -> List<(Branch, I
 }
 
 // Doubles the base, which takes it through every degree of fullness.
-fn try_search(habits: Habits) {
-  var (search, base) = start(55_000)
+fn try_search(habits: Habits, remembers: Bool) {
+  var (search, base) = start(55_000, remembers)
   while search.map.size(base) < 110_000 {
     trials = search.run_trials(base, habits)
     next = match habits.way {
@@ -87,7 +87,13 @@ fn try_search(habits: Habits) {
       :random_trial => trials[search.rng.below(100)].0
       :cheapest_trial => (trials.min_by(trial => trial.1) else panic("no trials")).0
       :merge_of_trials => {
-        merge = search.map.merge(base, trials[0].0, trials[1].0)
+        (ours, theirs) = (trials[0].0, trials[1].0)
+        merge = if remembers {
+          search.map.auto_merge(ours, theirs)
+        } else {
+          search.map.merge(base, ours, theirs)
+        }
+
         :clean(merged) = merge else panic("expected no conflicts")
         merged
       }
@@ -105,20 +111,27 @@ fn try_search(habits: Habits) {
   }
 }
 
-fn main() {
-  try_family(10_000)
+fn try_all(remembers: Bool) {
+  try_family(10_000, remembers)
   for bits in 14..=18 {
     for sixteenths in 8..16 {
       for fewer in [0, 1, 50, 99, 100] {
         count = (sixteenths << (bits - 4)) - fewer
-        if count >= 10_000 { try_family(count) }
+        if count >= 10_000 { try_family(count, remembers) }
       }
     }
   }
 
   for number, way in Way.all {
     for are_keys_same in [false, true] {
-      try_search(Habits { way, are_keys_same, forks_first: are_keys_same == (number % 2 == 0) })
+      try_search(
+        Habits { way, are_keys_same, forks_first: are_keys_same == (number % 2 == 0) },
+        remembers,
+      )
     }
   }
+}
+
+fn main() {
+  for remembers in [false, true] { try_all(remembers) }
 }
