@@ -383,24 +383,31 @@ pub fn ForkMap.auto_merge_by(
   claim if succeeds and is_reflexive { @has_auto_merged(result, ours, theirs, old self, is_same) }
 
   base = @starting_point(ours, theirs)
-  proof if @history is some(history) {
+  sides = @sides_to_follow(base, ours, theirs)
+  spec based = self
+  merge = @merge_after(sides, base, ours, theirs, is_same)
+  spec merged = self
+  @release(base)
+  proof base_leaves_no_trace(self, merged, based, old self, made_by(merge), base, sides, [ours, theirs])
+  prove (old self).is_starting_point(based.state_of(base), ours, theirs)
+  merge
+}
+
+// A side that's in the other's past mustn't be a parent too, or it would never be forgotten.
+fn ForkMap.sides_to_follow(self, base: Branch, ours: Branch, theirs: Branch) -> List<Branch> {
+  proved require @is_starting_point(@state_of(base), ours, theirs)
+  claim every side in result { side == ours or side == theirs }
+  claim every state: StateId { @is_in_any_past(state, result) == @is_in_any_past(state, [ours, theirs]) }
+
+  history = @history else panic("this map doesn't remember")
+  proof {
     past_is_inherited(history, @state_of(ours), @state_of(theirs))
     past_is_inherited(history, @state_of(theirs), @state_of(ours))
   }
 
-  // A side that's in the other's past mustn't be a parent too, or it would never be forgotten.
-  sides: List<Branch> = if @are_in_one_state(base, theirs) {
-    [ours]
-  } else if @are_in_one_state(base, ours) {
-    [theirs]
-  } else {
-    [ours, theirs]
-  }
-
-  merge = @merge_after(sides, base, ours, theirs, is_same)
-  prove @has_started(made_by(merge), [ours, theirs], old self)
-  @release(base)
-  merge
+  point = history.state_of(base.index)
+  if point == history.state_of(theirs.index) { return [ours] }
+  if point == history.state_of(ours.index) { [theirs] } else { [ours, theirs] }
 }
 
 // If the map remembers, the result is in a new state that follows those of `sides`.
@@ -592,10 +599,6 @@ fn ForkMap.drop_snapshots(edit self, snapshots: [PlaceId]) {
   }
 
   @snapshot_count -= snapshots.size
-}
-
-fn ForkMap.are_in_one_state(self, a: Branch, b: Branch) -> Bool {
-  @history is some(history) and history.state_of(a.index) == history.state_of(b.index)
 }
 
 // A branch or a snapshot that's close to a branch, and the changes that turn that one's entries
