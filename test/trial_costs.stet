@@ -111,7 +111,7 @@ fn try_search(habits: Habits, remembers: Bool) {
   }
 }
 
-fn try_all(remembers: Bool) {
+pub fn try_all(remembers: Bool) {
   try_family(10_000, remembers)
   for bits in 14..=18 {
     for sixteenths in 8..16 {
@@ -132,6 +132,4 @@ fn try_all(remembers: Bool) {
   }
 }
 
-fn main() {
-  for remembers in [false, true] { try_all(remembers) }
-}
+fn main() { try_all(remembers: false) }
