@@ -25,12 +25,6 @@ None.
 
 ## Other rules
 - The caller passes `merge` its base, and leaves that branch unchanged until then. That's so in a map that remembers too.
-- In a map that remembers, each branch is in a state:
-  - A new empty branch starts in a new state that follows no other, and a fork starts in its parent's.
-  - Every `put`, `remove` or `set` moves its branch to a new state that follows its last, even if no value changes. Reserving room and growing don't.
-  - The result or draft of `auto_merge` starts in a new state that follows both sides'. That of `merge` follows only ours.
-- The starting point of two branches is the state in both pasts that follows every other state in both. If the pasts share no state they're unrelated, and if none of those that they share follows all the others they're ambiguous.
-- Asking a map that doesn't remember for a starting point, or for `auto_merge`, stops the program.
 - A merge with conflicts returns a draft that has every other change, and the base's value for each conflicting key.
 - A fork may copy less than its whole directory.
 - A change is judged by its outcome. A key that was changed and then put back isn't a difference, and can't conflict.

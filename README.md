@@ -38,8 +38,8 @@ demo/main.stet is a longer example. Build it with `stet build demo/main.stet -o 
 
 | Call | What it does |
 |-|-|
-| `ForkMap<K, V>.new(page_size = 8)` | Makes a map with no branches. Larger pages make the directory smaller, and a first write dearer. |
-| `ForkMap<K, V>.with_id(id, page_size = 8)` | The same, with an id of your own in place of a random one, so it needs no grant. Give each map a different id. |
+| `ForkMap<K, V>.new(page_size = 8, remembers = false)` | Makes a map with no branches. Larger pages make the directory smaller, and a first write dearer. One that `remembers` can [merge without a base](#merging-without-a-base). |
+| `ForkMap<K, V>.with_id(id, page_size = 8, remembers = false)` | The same, with an id of your own in place of a random one, so it needs no grant. Give each map a different id. |
 | `new_branch()`, `fork(branch)` | Starts a branch that's empty, or has the same entries as another. |
 | `release(branch)` | Ends a branch. Until then, or until the map is dropped, it keeps its pages. |
 | `get(branch, key)`, `has(branch, key)`, `size(branch)`, `each(branch, visit)` | Read a branch. |
@@ -48,10 +48,12 @@ demo/main.stet is a longer example. Build it with `stet build demo/main.stet -o 
 | `reserve(branch, more)` | Makes room, in a branch and its later forks. |
 | `diff(before, after)` | Lists each key that differs, with its value `before` and `after`. |
 | `merge(base, ours, theirs)` | Returns `:clean(branch)`, or `:conflicted(draft, conflicts)` with each conflicting key's `base`, `ours` and `theirs`. The draft has every other change, and the base's value for those keys. |
-| `diff_by`, `merge_by` | The same, with your own test for equal values. Values that hold a float, a Map or a Set need these. |
-| `has_branch(branch)`, `branch_count()`, `page_count()` | Say what's in use. |
+| `auto_merge(ours, theirs)` | In a map that remembers, merges with the two branches' starting point as the base. It fails with `:unrelated` or `:ambiguous` if they have none. |
+| `starting_point(ours, theirs)` | In a map that remembers, starts a branch in that state, or fails in the same way. |
+| `diff_by`, `merge_by`, `auto_merge_by` | A diff or a merge with your own test for equal values. Values that hold a float, a Map or a Set need these. |
+| `has_branch(branch)`, `branch_count()`, `page_count()` | Say what's in use. A remembered state's pages count, but it isn't a branch. |
 
-- **Keep the base unchanged** until you've merged against it. To carry on changing it, fork it. A merge can't tell that it has changed, and may undo those changes.
+- **Keep the base unchanged** until you've merged against it. To carry on changing it, fork it. `merge` can't tell that it has changed, and may undo those changes. `auto_merge` has no such trap.
 - **Your own test for equal values has to be an equivalence,** such as `(a, b) => a.bits() == b.bits()`. With `==` on floats, a NaN that nobody touched can show up as a difference or a conflict. With a tolerance, a merge can drop a change.
 - **A branch that grows stops sharing,** apart from with those that grow along with it. A diff against any other then reads every entry. [When a branch grows](#when-a-branch-grows) says what that costs.
 - **A map keeps the room of its freed pages** for later ones, until it's dropped. What their keys and values owned is freed at once.
@@ -59,6 +61,60 @@ demo/main.stet is a longer example. Build it with `stet build demo/main.stet -o 
 - **A map can't be copied,** and a program that would copy one doesn't build. Fork a branch instead. You can move a map into a list or a record, lend it and return it, and its Branches still work.
 - **Keys** can be integers, Bools, Chars, Text, and any list, array, tuple, variant or `data` record of those. For another type, see hashing.stet. The hash isn't secret, so if an attacker chooses your keys, give their type a keyed hash.
 - **Your first release may take a few minutes longer.** If your program has a claim or an `is Hashed` line, Stet proves this package again for your types. Commit the proofs/found/ that it writes.
+
+## Merging without a base
+A map that remembers where its branches came from finds the base for you, even if the branch that you forked has since been changed or released.
+
+```stet
+import local/forkmap { ForkMap }
+
+fn main() {
+  var facts = ForkMap<Text, Text>.new(remembers: true)
+  base = facts.new_branch()
+  facts.put(base, "robot", "hall")
+
+  trial = facts.fork(base)
+  facts.put(trial, "door", "open")
+  facts.put(base, "robot", "dock")
+
+  merge = facts.auto_merge(base, trial) catch refusal {
+    match refusal {
+      :unrelated => Console.print("they have no past in common")
+      :ambiguous => Console.print("they have no single starting point")
+    }
+
+    return
+  }
+
+  match merge {
+    :clean(merged) => {  // The door is open, and the robot is still at the dock.
+      Console.print("robot: {facts.get(merged, "robot") else "gone"}")
+      facts.release(merged)
+    }
+    :conflicted(draft, _) => facts.release(draft)
+  }
+}
+```
+
+Each branch is in a *state*. Its *past* is that state and all that it follows, directly or not.
+- A new empty branch starts in a new state that follows no other, and a fork starts in its parent's.
+- Every `put`, `remove` or `set` moves its branch to a new state that follows its last, even if no value changes. Reserving room and growing don't.
+- The result or draft of `auto_merge` starts in a new state that follows both sides'. So a conflict that you've settled isn't raised again. Nor is one that you left in the draft, where the base's value then counts as your choice.
+- The result of `merge` follows only ours, since your base may leave out some of what theirs changed.
+
+The *starting point* of two branches is the state in both pasts that follows every other state in both. If there's none, `auto_merge` and `starting_point` fail with a `Refusal`, make no branch and change nothing.
+
+| Refusal | When | What to do |
+|-|-|-|
+| `:unrelated` | The pasts share no state, because the two come from different calls of `new_branch`. | Name a base with `merge`. With an empty one, you get both sides' keys, and a conflict wherever their values differ. To avoid it, fork all your branches from one. |
+| `:ambiguous` | They share some states, but none follows all the others. That happens when two branches each merge in the same two changes separately, as X with Y and Y with X do. | Name a base with `merge`, such as a fork that you kept of one of those merges. To avoid it, merge once and fork the result. |
+
+A merge whose base you name doesn't join the two pasts, so its result is still refused with theirs. To carry on, release both sides, and use forks of the result. In a map that doesn't remember, both calls panic.
+
+**What it costs.** Remembering copies no entries. A remembered state keeps its pages, as a base that you kept would, and grows along with the branches that are close to it.
+- **Each `release` lets go of the past that no call could need.** While no two live branches are ambiguous, the map keeps only the states that branches are in, their starting points, the starting points of those, and so on. So a search doesn't pile up its past, and the last branch has only its own pages.
+- **Two ambiguous branches keep the states that they share,** until you release one. Those pile up if you go on merging the same changes into both.
+- **A merge also takes time for each state that's kept in the two pasts since their starting point.** That's usually a few. But if you merge many trials into one branch, release each as you go. With all of them kept, a merge takes about 0.2 ms for 1,000 trials, and 2 ms for 10,000.
 
 ## When a branch grows
 A branch's array doubles when it's past three quarters full, or when `reserve` asks for more room than that leaves. Two things keep each trial from paying for that.
@@ -81,6 +137,7 @@ bench/planner.stet is a planner's search on a million facts. Each of its 300 rou
 | | Time | Memory |
 |-|-:|-:|
 | Int keys and values | 4 s | 53 MB |
+| The same in a map that remembers, with `auto_merge` | 5 s | 55 MB |
 | Text keys of 20 to 40 bytes, and short Text values | 17 s | 175 MB |
 
 bench/main.stet times single calls, with a million Int keys and values.
@@ -101,19 +158,22 @@ bench/main.stet times single calls, with a million Int keys and values.
 - Reads are fastest for the first large branch of a map and for its forks, since their pages lie in order. Give an unrelated set of facts a map of its own.
 
 ## What's proved and what's tested
-Proved, for the calls that users make, on any branches of any map. The claims are in forkmap.stet, and those about several calls are in proved.stet.
+Proved, for the calls that users make, on any branches of any map, whether or not it remembers. The claims are in forkmap.stet, and those about several calls are in proved.stet.
 - **A branch gives back what was put in it.** `put`, `remove` and `set` change that one key, and the size to match. `get` and `has` find what they left. A fork starts with its parent's entries, and `reserve` changes none.
 - **Changing one branch never changes another,** and nor does forking, merging or releasing one. That's about its entries and its size, also when branches grow together, and not about their order.
 - **A diff lists each key whose values differ, once, with both values, and no other key.** So an entry that only moved isn't listed.
 - **A merge reports a conflict exactly when both sides changed a key to different outcomes.** The conflict has the three values. The new branch has the base's value for those keys, and every other change.
 - **A call only returns if its Branch has the map's id and hasn't been released,** apart from `has_branch`. A released one never comes back.
+- **`starting_point` gives the true starting point, with the entries that it had then, or refuses for the true reason.** That's judged against every state that the map has had, including those that it has let go of (ancestry.stet). Each call is proved to move its branch between states by the rules above. Where a branch's last state is in no other's past, the claims let its next one take that state's place.
+- **`auto_merge` follows the same rule as `merge`, with those entries as the base,** and refuses in the same cases. A refusal changes nothing.
+- **Two branches keep their starting point and its entries, or their reason for having none,** whatever is done to them or to any other. So a branch and its fork are never refused, and their starting point has what the branch had when it was forked.
 
-Those rest on proofs of all that lies below: searching, shifting and growth, the tags and their marks, the packing of short texts, the trees and their home bits, and the patches. It's also proved that each count of references equals the number of things that hold that page or node, that no page is freed while a branch can see it, and that the patches keep their chain rule. The terms and lemmas are in cells.stet and proofs/.
+Those rest on proofs of all that lies below: searching, shifting and growth, the tags and their marks, the packing of short texts, the trees and their home bits, the patches, and the search and pruning of the past. It's also proved that each count of references equals the number of things that hold that page or node, that no page is freed while a branch can see it, and that the patches keep their chain rule. The terms and lemmas are in cells.stet and proofs/.
 
 Where the proofs stop:
 - They cover the calls that return. They don't show that a call ends, or that it doesn't panic.
 - They're for any types of key and value that have the built-in `==`, and they suppose that hashing a key returns. Values that hold a Map, a Set or another type with its own test of equality aren't covered.
-- For `diff_by` and `merge_by`, your test has to have no effects, and say that each value is the same as itself. "Differ" and "changed" then mean whatever that test says.
+- For `diff_by`, `merge_by` and `auto_merge_by`, your test has to have no effects, and say that each value is the same as itself. "Differ" and "changed" then mean whatever that test says.
 
 Checked by the compiler: that a program never copies a map. test/no_copies.sh tries the ways that it might. Stet lets the code in a test copy one.
 
@@ -122,9 +182,10 @@ Checked on every call:
 - A branch that's used is this map's, and hasn't been released. Two maps from `new` have the same id about once in 2^63 pairs.
 
 Only tested:
-- That valid calls return. tests/model.tests runs random histories beside plain Maps, also with keys that collide and wrap around the array and with branches that grow together or to unlike sizes. test/large.stet and test/planner.stet try a million entries.
-- `each`, `branch_count` and `page_count`, the `size` of the branch that a merge makes, and that `reserve` makes room.
-- That a page is freed as soon as no branch can see it. directories.tests checks after each step that the pages in use are exactly those that some branch can see.
+- That valid calls return. tests/model.tests runs random histories beside plain Maps, also with keys that collide and wrap around the array and with branches that grow together or to unlike sizes. For a map that remembers, the plain version keeps every past. test/large.stet and test/planner.stet try a million entries.
+- `each`, `branch_count` and `page_count`, the `size` of the branch that a merge or `starting_point` makes, and that `reserve` makes room.
+- That the past is let go of. history.tests checks after each step that just the states that a call could need are kept, unless two branches are ambiguous. forkmap.tests and test/long_searches.stet count the pages of long searches. Times and memory were measured by hand.
+- That a page is freed as soon as no branch or remembered state can see it. directories.tests checks after each step that the pages in use are exactly those that some branch can see.
 - The costs: that a fork copies no entries, a write copies only the pages that it changes, and a diff or a merge skips those that are shared. Tests count the pages that are copied and the values that are compared.
 - When a branch grows, and which others grow with it. test/small_trials.stet and test/trial_costs.stet count the pages of small trials and of whole searches, over a range of sizes.
 - That the order of entries and `page_count` don't depend on a map's id.

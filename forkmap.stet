@@ -388,7 +388,10 @@ pub fn ForkMap.auto_merge_by(
   merge = @merge_after(sides, base, ours, theirs, is_same)
   spec merged = self
   @release(base)
-  proof base_leaves_no_trace(self, merged, based, old self, made_by(merge), base, sides, [ours, theirs])
+  proof base_leaves_no_trace(self, merged, based, old self, made_by(merge), base, sides, [
+    ours,
+    theirs,
+  ])
   prove (old self).is_starting_point(based.state_of(base), ours, theirs)
   merge
 }
@@ -397,7 +400,9 @@ pub fn ForkMap.auto_merge_by(
 fn ForkMap.sides_to_follow(self, base: Branch, ours: Branch, theirs: Branch) -> List<Branch> {
   proved require @is_starting_point(@state_of(base), ours, theirs)
   claim every side in result { side == ours or side == theirs }
-  claim every state: StateId { @is_in_any_past(state, result) == @is_in_any_past(state, [ours, theirs]) }
+  claim every state: StateId {
+    @is_in_any_past(state, result) == @is_in_any_past(state, [ours, theirs])
+  }
 
   history = @history else panic("this map doesn't remember")
   proof {

@@ -238,7 +238,8 @@ proof fn moving_on_keeps_the_start<K: Hashed, V: Owned + Copy>(
   unfold map.has_moved_on(branch, before)
 }
 
-// Making a base for a merge, and releasing it afterward, changes nothing about where the result starts.
+// Making a base for a merge, and releasing it afterward, changes nothing about where the result
+// starts.
 proof fn base_leaves_no_trace<K: Hashed, V: Owned + Copy>(
   map: ForkMap<K, V>,
   merged: ForkMap<K, V>,
@@ -250,13 +251,22 @@ proof fn base_leaves_no_trace<K: Hashed, V: Owned + Copy>(
   both: [Branch],
 ) {
   require based.has_only_moved(base, first), based.has_states_of(first)
-  require every other: Branch { not first.has_branch(other) or (other != base and based.has_branch(other) and merged.has_branch(other)) }
+  require every other: Branch {
+    not first.has_branch(other)
+      or (other != base and based.has_branch(other) and merged.has_branch(other))
+  }
+
   require merged.has_started(branch, sides, based), merged.has_branch(branch), branch != base
   require map.has_only_moved(base, merged), map.has_states_of(merged)
   require every side in both { first.has_branch(side) }
-  require every state: StateId { based.is_in_any_past(state, sides) == based.is_in_any_past(state, both) }
+  require every state: StateId {
+    based.is_in_any_past(state, sides) == based.is_in_any_past(state, both)
+  }
+
   claim map.has_started(branch, both, first)
 
   unfold merged.has_started(branch, sides, based)
-  prove every state: StateId { based.is_in_any_past(state, both) == first.is_in_any_past(state, both) }
+  prove every state: StateId {
+    based.is_in_any_past(state, both) == first.is_in_any_past(state, both)
+  }
 }
