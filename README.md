@@ -113,7 +113,7 @@ A merge whose base you name doesn't join the two pasts, so its result is still r
 
 **What it costs.** Remembering copies no entries. A remembered state keeps its pages, as a base that you kept would, and grows along with the branches that are close to it.
 - **Each `release` lets go of the past that no call could need.** While no two live branches are ambiguous, the map keeps only the states that branches are in, their starting points, the starting points of those, and so on. So a search doesn't pile up its past, and the last branch has only its own pages.
-- **Two ambiguous branches keep the states that they share,** until you release one. Those pile up if you go on merging the same changes into both.
+- **Two ambiguous branches keep the newest states that they share,** until you release one. Those pile up if you go on merging the same changes into both.
 - **A merge also takes time for each state that's kept in the two pasts since their starting point.** That's usually a few. But if you merge many trials into one branch, release each as you go. With all of them kept, a merge takes about 0.2 ms for 1,000 trials, and 2 ms for 10,000.
 
 ## When a branch grows

@@ -554,6 +554,7 @@ fn ForkMap.start_after(edit self, branch: Branch, sides: [Branch]) {
   }
 }
 
+// Moves a branch to a new state that follows no other yet.
 fn ForkMap.start_state(edit self, branch: Branch) {
   proved require @has_branch(branch)
   claim @has_branches_of(old self) and @has_started(branch, [], old self) and @is_alone(branch)
@@ -588,6 +589,7 @@ fn ForkMap.follow(edit self, branch: Branch) {
   if edit @history is some(history) { history.follow(branch.index) }
 }
 
+// Ends the snapshots of states that have been forgotten.
 fn ForkMap.drop_snapshots(edit self, snapshots: [PlaceId]) {
   proved require @history is some(history)
     and every index in snapshots { history.held(index) is none }
@@ -596,8 +598,6 @@ fn ForkMap.drop_snapshots(edit self, snapshots: [PlaceId]) {
     and identical(@states, old @states)
 
   for index in snapshots {
-    invariant @has_branches_of(old self)
-    invariant are_valid(@places, @store) and are_vacant(@places, @vacant)
     invariant if @history is some(history) { are_remembered(@places, history, @states) }
 
     vacate(edit @places, edit @vacant, edit @store, index)

@@ -341,6 +341,7 @@ fn History.redundant_parents(self, snapshot: PlaceId, child: StateId) -> List<Pl
   redundant
 }
 
+// Takes a redundant parent from its child. It holds its own state until it's removed.
 fn History.detach(edit self, parent: PlaceId, child: StateId) {
   proved require @is_valid(), @child_of(parent) is none or @child_of(parent) == child
   proved require @held(parent) is some(state) and any other: PlaceId {
@@ -473,18 +474,7 @@ fn Walk.new(history: History, places: [PlaceId]) -> Walk {
   }
 
   var walk = Walk { next: Heap() }
-  for done, place in places {
-    invariant walk.is_valid(history)
-      and every added in places[..done] { history.held(added) is not none }
-    invariant every state: StateId {
-      walk.has(history, state)
-        == (history.is_kept(state)
-          and any added in places[..done] { history.leads_to(added, state) })
-    }
-
-    walk.add(history, place)
-  }
-
+  for place in places { walk.add(history, place) }
   walk
 }
 
@@ -509,15 +499,9 @@ fn Walk.skip(edit self, newest: StateId) {
 
   while @next.peek()?.state == newest {
     invariant is_heap(@next.items(), is_newer)
-    invariant every visit in @next.items() { (old self).next.items().has(visit) }
-    invariant every visit in (old self).next.items() {
-      visit.state == newest or @next.items().has(visit)
-    }
 
     @next.pop(is_newer)
   }
-
-  proof first_is_newest(self)
 }
 
 // Leaves the newest state for its parents.
@@ -563,7 +547,6 @@ fn Walk.reaches(edit self, history: History, state: StateId) -> Bool {
   }
 
   while @next.peek()?.state is some(newest) and newest > state {
-    invariant @is_valid(history)
     invariant every other: StateId {
       if @has(history, other) {
         (old self).has(history, other)
@@ -572,7 +555,6 @@ fn Walk.reaches(edit self, history: History, state: StateId) -> Bool {
       }
     }
 
-    proof first_is_newest(self)
     @pass(history, newest)
   }
 

@@ -210,19 +210,11 @@ pub fn return_to_the_fork<K: Hashed, V: Key + Owned + Copy>(
   spec point = map.state_of(base)
   proof forkmap.branch_is_in_its_state(map, base)
   prove map.is_starting_point(point, base, trial)
-  prove every key: K { map.value_in(point, key) == (old map).value_of(base, key) }
   prove every state: StateId {
     not map.is_starting_point(state, base, trial) or state == point
   }
 
   keep_starting_point(edit map, base, trial, calls)
-  prove every state: StateId {
-    if map.has_branch(base)
-        and map.has_branch(trial)
-        and map.is_starting_point(state, base, trial) {
-      state == point
-    }
-  }
 
   map.starting_point(base, trial)
 }

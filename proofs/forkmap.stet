@@ -265,7 +265,6 @@ proof fn base_leaves_no_trace<K: Hashed, V: Owned + Copy>(
 
   claim map.has_started(branch, both, first)
 
-  unfold merged.has_started(branch, sides, based)
   prove every state: StateId {
     based.is_in_any_past(state, both) == first.is_in_any_past(state, both)
   }

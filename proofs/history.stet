@@ -168,19 +168,12 @@ proof fn following_keeps_it_valid(
 
   claim history.is_connected() and history.has_heirs()
 
-  unfold earlier.has_heirs()
   prove every later: StateId, other: StateId {
     if history.is_kept(later)
         and history.is_kept(other)
         and later != other
         and history.ancestry.follows(later, other) {
       history.has_parent_toward(later, other)
-    }
-  } by {
-    if earlier.ancestry.follows(later, other) {
-      prove earlier.has_parent_toward(later, other)
-    } else {
-      prove history.leads_to(snapshot, other)
     }
   }
 }
@@ -199,17 +192,6 @@ proof fn detaching_keeps_it_connected(
   }
 
   claim history.is_connected()
-
-  prove every later: StateId, other: StateId {
-    if history.is_kept(later)
-        and history.is_kept(other)
-        and later != other
-        and history.ancestry.follows(later, other) {
-      history.has_parent_toward(later, other)
-    }
-  } by {
-    prove earlier.has_parent_toward(later, other)
-  }
 }
 
 // `state` has been forgotten, and its parents are now those of `child`.
@@ -255,11 +237,6 @@ proof fn bypass_keeps_it_connected(
         and history.ancestry.follows(later, other) {
       history.has_parent_toward(later, other)
     }
-  } by {
-    prove earlier.has_parent_toward(later, other)
-    if later == child and history.ancestry.follows(state, other) {
-      prove earlier.has_parent_toward(state, other)
-    }
   }
 }
 
@@ -269,8 +246,6 @@ proof fn bypass_keeps_heirs(history: History, earlier: History, state: StateId, 
     history.has_bypassed(earlier, state, child)
   require history.heirs == earlier.heirs.map(heir => if heir == state { child } else { heir })
   claim history.has_heirs()
-
-  unfold earlier.has_heirs()
 }
 
 // What's true of the shared states that are kept is true of them all.
@@ -323,6 +298,4 @@ spec fn History.both_have(self, our_walk: Walk, their_walk: Walk, state: StateId
 proof fn first_is_newest(walk: Walk) {
   require is_heap(walk.next.items(), is_newer)
   claim every visit in walk.next.items() { visit.state <= walk.next.items()[0].state }
-
-  heap_root_is_minimum(walk.next.items(), is_newer)
 }
