@@ -598,6 +598,11 @@ fn ForkMap.drop_snapshots(edit self, snapshots: [PlaceId]) {
     and identical(@states, old @states)
 
   for index in snapshots {
+    // No branch is touched. An importer's proof needs this, though ours doesn't.
+    invariant @has_branches_of(old self)
+
+    // Nor does the loop break the type's claims.
+    invariant are_valid(@places, @store) and are_vacant(@places, @vacant)
     invariant if @history is some(history) { are_remembered(@places, history, @states) }
 
     vacate(edit @places, edit @vacant, edit @store, index)
