@@ -167,6 +167,33 @@ test "a merge can have its own test for equal values" {
   expect conflicts.keys() == [0]
 }
 
+test "a conflict's sides are as they were named, whichever of them has changed more" {
+  var map = Facts.new(remembers: true)
+  root = root_with(edit map, [("a", 1)])
+  map.reserve(root, each(0, 2000))
+  (x, y) = (trial_of(edit map, root, "a", 2), trial_of(edit map, root, "a", 3))
+  for n in 0..1000 { map.put(y, "{n}", n) }
+  drafts = [
+    draft_of(edit map, x, y, Conflict { base: 1, ours: 2, theirs: 3 }),
+    draft_of(edit map, y, x, Conflict { base: 1, ours: 3, theirs: 2 }),
+  ]
+
+  for draft in drafts { expect map.get(draft, "a") == 1 and map.size(draft) == 1001 }
+}
+
+test "a merge keeps our value where its own test says that theirs is the same" {
+  var map = ForkMap<Text, Text>.new(remembers: true)
+  root = map.new_branch()
+  for (key, value) in [("a", "x"), ("b", "y")] { map.put(root, key, value) }
+  trial = map.fork(root)
+  for (key, value) in [("a", "X"), ("b", "z")] { map.put(trial, key, value) }
+  for (ours, theirs, kept) in [(root, trial, "x"), (trial, root, "X")] {
+    merge = map.auto_merge_by(ours, theirs, (a, b) => a.lower_ascii() == b.lower_ascii())
+    :clean(merged) = merge else panic("expected no conflicts")
+    expect map.get(merged, "a") == kept and map.get(merged, "b") == "z"
+  }
+}
+
 // Starts a branch with this many keys.
 fn large_root(edit map: Facts, count: Int) -> Branch {
   root_with(edit map, List.filled_by(count, n => ("{n}", n)))
@@ -205,6 +232,22 @@ test "a merge of trials is cheap after room was reserved in one of the branches 
 
   for parent in [root, roomy] { map.release(parent) }
   for (ours, theirs) in pairs { expect comparisons(edit map, ours, theirs) <= 4 }
+}
+
+test "a merge has the room that was reserved in ours, though theirs has changed more" {
+  var map = Facts.new(remembers: true)
+  ours = large_root(edit map, 1000)
+  theirs = map.fork(ours)
+  for n in 0..100 { map.put(theirs, "{n}", -1) }
+  map.reserve(ours, 5000)
+
+  // This has none of that room, though the starting point that it remembers does.
+  further = clean_merge(edit map, theirs, trial_of(edit map, ours, "a", 1))
+  merged = clean_merge(edit map, ours, further)
+  trial = map.fork(merged)
+  page_count = map.page_count()
+  map.reserve(trial, 4000)
+  expect map.page_count() == page_count
 }
 
 test "a remembered state grows along with its trials, and goes on sharing their pages" {
