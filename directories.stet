@@ -527,6 +527,25 @@ internal fn Directories.differing_pages(
   pairs
 }
 
+// Counts the pages where two directories of one size differ, up to `limit`. This takes time for
+// about that many, however far apart they are.
+internal fn Directories.count_differing(
+  self,
+  before: DirectoryId,
+  after: DirectoryId,
+  limit: Size,
+) -> Size {
+  proved require @is_valid()
+
+  was = @all[before]
+  now = @all[after]
+
+  // Each patch may hide one of the trees' differences.
+  tree_limit = limit + was.patches.size + now.patches.size
+  if @forest.count_differing(was.tree, now.tree, tree_limit) >= tree_limit { return limit }
+  min(@differing_pages(before, after).size, limit)
+}
+
 // Drops the pairs whose index either directory patches.
 inline fn drop_patched(edit pairs: List<PagePair>, was: Directory, now: Directory) {
   claim every pair in pairs {

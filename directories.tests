@@ -49,6 +49,10 @@ test "the pages in use are exactly those that some directory can see" (seed: u64
     expected = pairs.filter(pair => pair.before != pair.after)
     found = directories.differing_pages(twins[before].id, twins[after].id)
     expect found.size == expected.size and Set.of(found) == Set.of(expected)
+    for limit in [0, 1, 2, 5, 65, page_count] {
+      expect directories.count_differing(twins[before].id, twins[after].id, limit)
+        == min(expected.size, limit)
+    }
   }
 
   for twin in twins { directories.release(twin.id) }

@@ -788,6 +788,26 @@ fn Forest.compare_children(
   }
 }
 
+// Counts the indexes where two trees of one height differ, but stops once it has reached `limit`.
+internal fn Forest.count_differing(self, before: Tree, after: Tree, limit: Int) -> Int {
+  require before.shift == after.shift
+
+  @count_below(before.root, after.root, before.shift, limit)
+}
+
+// allow(may-not-terminate): each call goes down a level, and a tree has at most ten.
+fn Forest.count_below(self, was: NodeId, now: NodeId, shift: Int, limit: Int) -> Int {
+  var rest = differing_children(@nodes[was], @nodes[now]), count = 0
+  if shift == 0 { return rest.count_ones() }
+  while rest != 0 and count < limit {
+    at = masks.first_set_bit(rest)
+    count += @count_below(@nodes[was][at], @nodes[now][at], shift - node_bits, limit - count)
+    rest = masks.clear_first_set_bit(rest)
+  }
+
+  count
+}
+
 inline fn each_bit(mask: u64, visit: fn(Int)) {
   var rest = mask
   while rest != 0 {

@@ -39,6 +39,16 @@ test "a widened tree keeps its pages, and can be compared with a lower one" {
     == [PagePair { index: page_count - 1, before: last, after: pages.blank }]
 }
 
+test "a count of differing pages stops once it has reached its limit" {
+  var forest = Forest.new(), pool = Pool<Int, Int>.new(8), tree = Tree.new()
+  forest.widen(edit tree, 1 << 18)
+  var other = forest.share(tree)
+  for n in 0..200 { _ = forest.write(edit pool, edit other, 1000 * n) }
+  limit = each(0, 1, 7, 199, 200, 201)
+  expect forest.count_differing(tree, other, limit) == min(limit, 200)
+  expect forest.count_differing(other, other, limit) == 0
+}
+
 test "a page is private only while no node above it is shared, at any level" {
   level = each(0..5)
   (page_count, far) = (1 << 30, 1 << (node_bits * level))
