@@ -344,7 +344,7 @@ pub fn ForkMap.merge_by(
 
   claim @has_started(made_by(result), [ours], old self)
 
-  @merge_after([ours], base, ours, theirs, is_same)
+  @merge_after([ours], base, ours, theirs, is_same, forks_theirs: false)
 }
 
 // Like `merge`, with the starting point of the two branches as the base. The result follows both,
@@ -364,7 +364,7 @@ pub fn ForkMap.auto_merge<K: Hashed, V: Key + Owned + Copy>(
     @has_auto_merged(result, ours, theirs, old self, (a, b) => a == b)
   }
 
-  @auto_merge_by(ours, theirs, (a, b) => a == b)
+  @merge_from_starting_point(ours, theirs, (a, b) => a == b, is_exact: true)
 }
 
 // Like `auto_merge`, with a test of whether two values are the same, as `diff_by` has.
@@ -382,10 +382,36 @@ pub fn ForkMap.auto_merge_by(
 
   claim if succeeds and is_reflexive { @has_auto_merged(result, ours, theirs, old self, is_same) }
 
+  @merge_from_starting_point(ours, theirs, is_same, is_exact: false)
+}
+
+// If the test `is_exact`, it only passes identical values. Then the entries don't depend on which
+// side the result is forked from. With any other, a value of ours has to outlast one of theirs that
+// passes for it, and there's no telling which those are.
+fn ForkMap.merge_from_starting_point(
+  edit self,
+  ours: Branch,
+  theirs: Branch,
+  is_same: fn(V, V) -> Bool,
+  is_exact: Bool,
+) -> Merge<K, V> fails Refusal {
+  spec is_reflexive = every value: V { is_same(value, value) }
+  proved require if is_exact {
+    every a: V, b: V { is_same(a, b) == identical(a, b) }
+  }
+
+  claim (old self).has_branch(ours) and (old self).has_branch(theirs)
+  claim if fails Refusal(refusal) {
+    identical(self, old self) and @is_refused(ours, theirs, refusal)
+  }
+
+  claim if succeeds and is_reflexive { @has_auto_merged(result, ours, theirs, old self, is_same) }
+
   base = @starting_point(ours, theirs)
   sides = @sides_to_follow(base, ours, theirs)
+  forks_theirs = is_exact and @should_fork_theirs(base, ours, theirs)
   spec based = self
-  merge = @merge_after(sides, base, ours, theirs, is_same)
+  merge = @merge_after(sides, base, ours, theirs, is_same, forks_theirs)
   spec merged = self
   @release(base)
   proof base_leaves_no_trace(self, merged, based, old self, made_by(merge), base, sides, [
@@ -394,6 +420,16 @@ pub fn ForkMap.auto_merge_by(
   ])
   prove (old self).is_starting_point(based.state_of(base), ours, theirs)
   merge
+}
+
+// A merge forks one side, and makes the other's changes in copies of its pages. If each of two
+// branches always kept its own pages, they'd share fewer with every round, even with equal entries.
+// So it forks the side that has strayed further from the base, unless ours would lose room by that.
+fn ForkMap.should_fork_theirs(self, base: Branch, ours: Branch, theirs: Branch) -> Bool {
+  our_table = table_of(@places, @id, ours)
+  their_table = table_of(@places, @id, theirs)
+  their_table.has_room_of(our_table)
+    and our_table.is_nearer_to(@store, table_of(@places, @id, base), their_table)
 }
 
 // A side that's in the other's past mustn't be a parent too, or it would never be forgotten.
@@ -415,7 +451,8 @@ fn ForkMap.sides_to_follow(self, base: Branch, ours: Branch, theirs: Branch) -> 
   if point == history.state_of(ours.index) { [theirs] } else { [ours, theirs] }
 }
 
-// If the map remembers, the result is in a new state that follows those of `sides`.
+// Forks one side, and gives it the other's changes. If the map remembers, the result is in a new
+// state that follows those of `sides`.
 fn ForkMap.merge_after(
   edit self,
   sides: [Branch],
@@ -423,9 +460,14 @@ fn ForkMap.merge_after(
   ours: Branch,
   theirs: Branch,
   is_same: fn(V, V) -> Bool,
+  forks_theirs: Bool,
 ) -> Merge<K, V> {
   spec is_reflexive = every value: V { is_same(value, value) }
   proved require every side in sides { side == ours or side == theirs }
+  proved require if forks_theirs {
+    every a: V, b: V { is_same(a, b) == identical(a, b) }
+  }
+
   claim @has_only_added(made_by(result), old self)
   claim (old self).has_branch(base)
     and (old self).has_branch(ours)
@@ -444,11 +486,12 @@ fn ForkMap.merge_after(
 
   claim @has_started(made_by(result), sides, old self)
 
-  // Their changes are made key by key. Taking one of their pages whole wouldn't be safe, even where
-  // we left it alone, since one of our entries may rely on that page being full.
-  changes = @diff_by(base, theirs, is_same)
+  // The changes are made key by key. Taking one of the other's pages whole wouldn't be safe, even
+  // where the forked side left it alone, since one of its entries may rely on that page being full.
+  (forked, other) = if forks_theirs { (theirs, ours) } else { (ours, theirs) }
+  changes = @diff_by(base, other, is_same)
   spec all = changes
-  merged = @fork_once(@index_of(ours))
+  merged = @fork_once(@index_of(forked))
   if @history is not none { @start_after(merged, sides) }
   var conflicts = Map<K, Conflict<V>>()
   for done, change in take changes {
@@ -463,7 +506,7 @@ fn ForkMap.merge_after(
             is_same,
           )
         } else {
-          identical(@value_of(merged, key), (old self).value_of(ours, key))
+          identical(@value_of(merged, key), (old self).value_of(forked, key))
             and not conflicts.has(key)
         }
       }
@@ -473,11 +516,13 @@ fn ForkMap.merge_after(
       < all.count(difference => difference.key == change.key)
     spec earlier = self
     Difference { key, before, after } = take change
-    match merge_rule.decide<V>(before, @get(ours, key), after, is_same) {
+
+    // The forked side stands as ours here, since an exact test treats the two alike.
+    match merge_rule.decide<V>(before, @get(forked, key), after, is_same) {
       :keep_ours => {}
       :take_theirs => @set(merged, key, after)
       :conflict => {
-        conflicts[key] = Conflict { base: before, ours: @get(ours, key), theirs: after }
+        conflicts[key] = Conflict { base: before, ours: @get(ours, key), theirs: @get(theirs, key) }
         @set(merged, key, before)
       }
     }

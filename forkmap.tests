@@ -275,5 +275,5 @@ test "a search needs no more places or pages after its first rounds" {
     (map.places.size, page_count)
   })
 
-  expect peaks[1] == peaks[0]
+  expect peaks[1].0 == peaks[0].0 and peaks[1].1 <= peaks[0].1
 }

@@ -322,6 +322,29 @@ internal fn Table.is_close_to(self, store: Store<K, V>, other: Table<K, V>) -> B
     and store.differing_pages(@directory, other.directory).size < limit
 }
 
+// Whether this table differs from `base` in fewer pages than `other` does. One that has grown apart
+// from it differs in them all. This only takes time for the smaller of the two counts.
+internal fn Table.is_nearer_to(
+  self,
+  store: Store<K, V>,
+  base: Table<K, V>,
+  other: Table<K, V>,
+) -> Bool {
+  proved require store.is_valid()
+
+  if not @is_related_to(base) { return false }
+  if not other.is_related_to(base) { return true }
+  var limit: Size = 32
+  loop {
+    other_count = store.count_differing(base.directory, other.directory, limit)
+    if store.count_differing(base.directory, @directory, other_count) < other_count { return true }
+    if other_count < limit { return false }
+    limit *= 4
+  }
+}
+
+pub fn Table.has_room_of(self, other: Table<K, V>) -> Bool { @slot_count >= other.slot_count }
+
 // Ends this table's directory, and carries on with that of a table that has the same entries.
 internal fn Table.move_into(edit self, edit store: Store<K, V>, twin: Table<K, V>) {
   proved require @is_valid(store), twin.is_valid(store), twin.directory != @directory
