@@ -39,6 +39,21 @@ fn main_and_worker(round_count: Int) {
   check(map.page_count() == pages_before, "main has only its own pages")
 }
 
+// The follower strays further in each round. No merge may read all of that, on either side.
+fn follower_that_never_gives(is_named_first: Bool) {
+  var (map, leader) = start(1_000_000)
+  var follower = map.fork(leader)
+  for key in -5..0 { map.put(follower, key, key) }
+  for round in 0..500_000 {
+    map.put(leader, round, 1)
+    (ours, theirs) = if is_named_first { (follower, leader) } else { (leader, follower) }
+    merged = clean_merge(edit map, ours, theirs)
+    map.release(replace(edit follower, merged))
+  }
+
+  check(map.diff(leader, follower).size == 5, "the follower differs in just its own keys")
+}
+
 fn search_with_a_fork_set_aside() {
   var (map, base) = start(90_000)
   aside = map.fork(base)
@@ -84,6 +99,7 @@ fn deep_stack_of_branches(is_oldest_first: Bool) {
 
 fn main() {
   for round_count in [100_000, 1_000_000] { main_and_worker(round_count) }
+  for is_named_first in [false, true] { follower_that_never_gives(is_named_first) }
   search_with_a_fork_set_aside()
   for is_oldest_first in [false, true] { deep_stack_of_branches(is_oldest_first) }
 }

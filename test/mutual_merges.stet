@@ -1,4 +1,4 @@
-// A main branch and its workers keep merging each other in, on a million facts.
+// A main branch and its workers keep merging each other in.
 
 import forkmap { Branch, ForkMap }
 
@@ -24,7 +24,7 @@ fn clean_merge(edit map: ForkMap<Int, Int>, a: Branch, b: Branch, is_swapped: Bo
   merged
 }
 
-// Logs how long the first and the last 1,000 rounds took.
+// Starts with a million facts. Logs how long the first and the last 1,000 rounds took.
 fn run(routine: Routine) -> Team {
   var map = ForkMap<Int, Int>.new(remembers: true)
   var trunk = map.new_branch()
@@ -74,6 +74,26 @@ fn eight_workers() {
   check(team.map.diff(team.trunk, team.workers[0]).is_empty(), "main is the same as worker 0")
 }
 
+// They start empty, so the array doubles many times.
+fn both_keep_adding_keys() {
+  var map = ForkMap<Int, Int>.new(remembers: true)
+  var trunk = map.new_branch()
+  var worker = map.fork(trunk)
+  for round in 1..=300_000 {
+    map.put(worker, 2 * round, round)
+    map.put(trunk, 2 * round + 1, round)
+    new_trunk = clean_merge(edit map, trunk, worker, false)
+    new_worker = clean_merge(edit map, worker, new_trunk, false)
+    map.release(replace(edit trunk, new_trunk))
+    map.release(replace(edit worker, new_worker))
+  }
+
+  page_count = map.page_count()
+  map.release(worker)
+  check(map.size(trunk) == 600_000, "main has every key")
+  check(map.page_count() == page_count, "the two share all their pages")
+}
+
 fn main() {
   for first in [false, true] {
     for second in [false, true] { one_worker((first, second)) }
@@ -81,4 +101,5 @@ fn main() {
 
   worker_that_changes_between_the_merges()
   eight_workers()
+  both_keep_adding_keys()
 }

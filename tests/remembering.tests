@@ -250,6 +250,51 @@ test "a merge has the room that was reserved in ours, though theirs has changed 
   expect map.page_count() == page_count
 }
 
+fn merge_onto_ours(edit map: Facts, ours: Branch, theirs: Branch) -> Branch {
+  merge = map.auto_merge_by(ours, theirs, (a, b) => a == b)
+  :clean(merged) = merge else panic("expected no conflicts")
+  merged
+}
+
+test "the pages that one-way merges took are freed by merging back, or by building on the giver" {
+  var map = Facts.new(remembers: true)
+  var giver = large_root(edit map, 1000)
+  pages_before = map.page_count()
+  var taker = trial_of(edit map, giver, "0", -1)
+  for n in 1..100 {
+    map.put(giver, "{n}", -1)
+    merged = clean_merge(edit map, taker, giver)
+    map.release(replace(edit taker, merged))
+  }
+
+  if each(false, true) {
+    merged = clean_merge(edit map, giver, taker)
+    map.release(replace(edit giver, merged))
+  } else {
+    merged = merge_onto_ours(edit map, giver, taker)
+    map.release(replace(edit taker, merged))
+  }
+
+  expect map.page_count() <= pages_before + 1 and map.get(taker, "0") == -1
+}
+
+test "merges with their own test stay cheap in both directions if one branch is always first" {
+  var map = Facts.new(remembers: true)
+  var trunk = large_root(edit map, 1000)
+  pages_before = map.page_count()
+  var worker = map.fork(trunk)
+  for round in 0..100 {
+    map.put(trunk, "{3 * round}", -1)
+    map.put(worker, "{3 * round + 1}", -1)
+    new_trunk = merge_onto_ours(edit map, trunk, worker)
+    map.put(worker, "{3 * round + 2}", -1)
+    new_worker = merge_onto_ours(edit map, new_trunk, worker)
+    map.release(replace(edit trunk, new_trunk))
+    map.release(replace(edit worker, new_worker))
+    expect map.page_count() <= pages_before + 1
+  }
+}
+
 test "a remembered state grows along with its trials, and goes on sharing their pages" {
   var map = Facts.new(remembers: true)
   root = large_root(edit map, 12_288)
