@@ -21,7 +21,8 @@ None.
 13. `auto_merge` and `starting_point` use the true starting point, with the entries that it had then, or refuse for the true reason. Nothing that's done to other branches changes their entries, conflicts or refusal.
 14. A refusal makes no branch and changes nothing.
 15. Remembering copies no entries. A remembered state isn't a branch: `branch_count` leaves it out, and no Branch reaches it.
-16. A long search doesn't pile up its past. While no two live branches are ambiguous, neither memory nor the time of a call grows with the number of rounds. With one branch left, only its own pages are in use, and with none, no pages are.
+16. A long search doesn't pile up its past. While no two live branches are ambiguous, neither what's remembered nor the time of a call grows with the number of rounds. With one branch left, only its own pages are in use, and with none, no pages are.
+17. Between branches that keep merging each other in by `auto_merge`, time and pages depend on how much changes in a round, and not on how many rounds have run. That's so whichever is named first, and if they change between the merges. README.md gives the limits for one-way merges and `auto_merge_by`.
 
 ## Other rules
 - The caller passes `merge` its base, and leaves that branch unchanged until then. That's so in a map that remembers too.
@@ -30,5 +31,6 @@ None.
 - A change is judged by its outcome. A key that was changed and then put back isn't a difference, and can't conflict.
 - Removing a key on one side and changing it on the other is a conflict. Removing it on both isn't.
 - A merge makes a new branch, and accepts any three branches of the map, related or not.
+- A merge's result has at least the room that ours has. That of `auto_merge` may have theirs, if that's more.
 - A branch never shrinks its array as entries are removed.
 - `page_count` leaves out the pages of an array that have never been written, so it depends on the page size and on where the keys' hashes fall.

@@ -116,6 +116,13 @@ A merge whose base you name doesn't join the two pasts, so its result is still r
 - **Two ambiguous branches keep the newest states that they share,** until you release one. Those pile up if you go on merging the same changes into both.
 - **A merge also takes time for each state that's kept in the two pasts since their starting point.** That's usually a few. But if you merge many trials into one branch, release each as you go. With all of them kept, a merge takes about 0.2 ms for 1,000 trials, and 2 ms for 10,000.
 
+### Keeping branches in step
+Branches that keep merging each other in with `auto_merge` go on sharing their pages, whichever you name first, and also if they change between the merges. So time and pages depend on how much changes in a round, and not on how many rounds have run. On a million facts, a round in which two branches each set a key and merge the other in takes about 5 µs.
+
+That's because `auto_merge` builds on the pages of the side that has strayed further from the starting point. The entries and conflicts are the same either way, though their order may not be. `merge`, `merge_by` and `auto_merge_by` always build on ours. There are two limits.
+- **Where merges only go one way, the branch that takes them may keep pages for the keys that it took,** up to a whole copy, whichever you name first. To free those, merge in the other direction now and then. If the giver mustn't have the taker's changes, replace the taker with `auto_merge_by(giver, taker, (a, b) => a == b)`, whose conflicts have the giver as ours.
+- **With `auto_merge_by`, two branches that each name themselves first get slower and take more pages with every round.** It has to keep our value wherever your test calls theirs the same, so it can't build on theirs. Name the same branch first in both merges, and swap `ours` and `theirs` as you read the other's conflicts. Both then get the first one's value wherever your test calls the two the same. Or else store values that `auto_merge` can compare, such as a float's `bits()`.
+
 ## When a branch grows
 A branch's array doubles when it's past three quarters full, or when `reserve` asks for more room than that leaves. Two things keep each trial from paying for that.
 
@@ -137,7 +144,7 @@ bench/planner.stet is a planner's search on a million facts. Each of its 300 rou
 | | Time | Memory |
 |-|-:|-:|
 | Int keys and values | 4 s | 53 MB |
-| The same in a map that remembers, with `auto_merge` | 5 s | 55 MB |
+| The same in a map that remembers, with `auto_merge` | 5 s | 57 MB |
 | Text keys of 20 to 40 bytes, and short Text values | 17 s | 175 MB |
 
 bench/main.stet times single calls, with a million Int keys and values.
@@ -165,7 +172,7 @@ Proved, for the calls that users make, on any branches of any map, whether or no
 - **A merge reports a conflict exactly when both sides changed a key to different outcomes.** The conflict has the three values. The new branch has the base's value for those keys, and every other change.
 - **A call only returns if its Branch has the map's id and hasn't been released,** apart from `has_branch`. A released one never comes back.
 - **`starting_point` gives the true starting point, with the entries that it had then, or refuses for the true reason.** That's judged against every state that the map has had, including those that it has let go of (ancestry.stet). Each call is proved to move its branch between states by the rules above. Where a branch's last state is in no other's past, the claims let its next one take that state's place.
-- **`auto_merge` follows the same rule as `merge`, with those entries as the base,** and refuses in the same cases. A refusal changes nothing.
+- **`auto_merge` follows the same rule as `merge`, with those entries as the base,** and refuses in the same cases. That's so whichever side it builds on. A refusal changes nothing.
 - **Two branches keep their starting point and its entries, or their reason for having none,** whatever is done to them or to any other. So a branch and its fork are never refused, and their starting point has what the branch had when it was forked.
 
 Those rest on proofs of all that lies below: searching, shifting and growth, the tags and their marks, the packing of short texts, the trees and their home bits, the patches, and the search and pruning of the past. It's also proved that each count of references equals the number of things that hold that page or node, that no page is freed while a branch can see it, and that the patches keep their chain rule. The terms and lemmas are in cells.stet and proofs/.
@@ -185,6 +192,7 @@ Only tested:
 - That valid calls return. tests/model.tests runs random histories beside plain Maps, also with keys that collide and wrap around the array and with branches that grow together or to unlike sizes. For a map that remembers, the plain version keeps every past. test/large.stet and test/planner.stet try a million entries.
 - `each`, `branch_count` and `page_count`, the `size` of the branch that a merge or `starting_point` makes, and that `reserve` makes room.
 - That the past is let go of. history.tests checks after each step that just the states that a call could need are kept, unless two branches are ambiguous. forkmap.tests and test/long_searches.stet count the pages of long searches. Times and memory were measured by hand.
+- That branches which merge each other in go on sharing their pages. test/mutual_merges.stet counts them on a million facts, and test/team_costs.stet does for teams of many shapes and habits. The times were measured by hand.
 - That a page is freed as soon as no branch or remembered state can see it. directories.tests checks after each step that the pages in use are exactly those that some branch can see.
 - The costs: that a fork copies no entries, a write copies only the pages that it changes, and a diff or a merge skips those that are shared. Tests count the pages that are copied and the values that are compared.
 - When a branch grows, and which others grow with it. test/small_trials.stet and test/trial_costs.stet count the pages of small trials and of whole searches, over a range of sizes.

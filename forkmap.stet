@@ -348,8 +348,9 @@ pub fn ForkMap.merge_by(
 }
 
 // Like `merge`, with the starting point of the two branches as the base. The result follows both,
-// so a later merge doesn't make their changes or raise their conflicts again. This panics unless
-// the map remembers.
+// so a later merge doesn't make their changes or raise their conflicts again. Branches that keep
+// merging each other in go on sharing their pages, whichever is `ours`. This panics unless the map
+// remembers.
 pub fn ForkMap.auto_merge<K: Hashed, V: Key + Owned + Copy>(
   edit self,
   ours: Branch,
@@ -367,7 +368,8 @@ pub fn ForkMap.auto_merge<K: Hashed, V: Key + Owned + Copy>(
   @merge_from_starting_point(ours, theirs, (a, b) => a == b, is_exact: true)
 }
 
-// Like `auto_merge`, with a test of whether two values are the same, as `diff_by` has.
+// Like `auto_merge`, with a test of whether two values are the same, as `diff_by` has. It always
+// builds on our pages, so if two branches keep merging each other in, pass the same one as `ours`.
 pub fn ForkMap.auto_merge_by(
   edit self,
   ours: Branch,
