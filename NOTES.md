@@ -23,6 +23,7 @@ None.
 15. Remembering copies no entries. A remembered state isn't a branch: `branch_count` leaves it out, and no Branch reaches it.
 16. A long search doesn't pile up its past. While no two live branches are ambiguous, neither what's remembered nor the time of a call grows with the number of rounds. With one branch left, only its own pages are in use, and with none, no pages are.
 17. Between branches that keep merging each other in by `auto_merge`, time and pages depend on how much changes in a round, and not on how many rounds have run. That's so whichever is named first, and if they change between the merges. README.md gives the limits for one-way merges and `auto_merge_by`.
+18. When a call returns, no branch takes more pages than it has entries, so an empty one takes none. That's so whichever call took its entries out, for any page size and type of key, where room is reserved, and in a map that remembers.
 
 ## Other rules
 - The caller passes `merge` its base, and leaves that branch unchanged until then. That's so in a map that remembers too.
@@ -32,5 +33,5 @@ None.
 - Removing a key on one side and changing it on the other is a conflict. Removing it on both isn't.
 - A merge makes a new branch, and accepts any three branches of the map, related or not.
 - A merge's result has at least the room that ours has. That of `auto_merge` may have theirs, if that's more.
-- A branch never shrinks its array as entries are removed.
-- `page_count` leaves out the pages of an array that have never been written, so it depends on the page size and on where the keys' hashes fall.
+- A branch gives up a page as soon as that has no entries. It never shrinks its array, so it keeps its room, and goes on sharing its other pages.
+- `page_count` leaves out the pages of an array that have no entries, so it depends on the page size and on where the keys' hashes fall.
