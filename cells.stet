@@ -70,7 +70,7 @@ pub spec fn is_tag_of<K: Hashed, V>(tag: u8, entry: Slot<K, V>) -> Bool {
   if entry.held_key() is some(key) {
     tag & 0x7f == tags.of_hash(hash_of(key)) and key.is_well_formed()
   } else {
-    tag & 0x7f == 0
+    tag == 0
   }
 }
 

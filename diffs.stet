@@ -237,7 +237,7 @@ inline fn may_differ<K: Hashed, V: Owned + Copy>(
   }
 
   (was, now) = (store.pool.tags_at(group.before), store.pool.tags_at(group.after))
-  if are_related { tags.marked(was, now) } else { tags.occupied_in_either(was, now) }
+  if are_related { tags.marked_or_unlike(was, now) } else { tags.occupied_in_either(was, now) }
 }
 
 inline fn compare_slots<K: Hashed, V: Owned + Copy>(

@@ -24,8 +24,8 @@ pub type Table<K: Hashed, V: Owned + Copy> {
   // None until the table is forked, and again once it has grown. It then has all of its pages to
   // itself, apart from blank ones, and no slot is marked.
   //
-  // Otherwise it marks each slot that it writes. So two tables of one lineage have the same entry,
-  // or none, in any slot that neither has marked.
+  // Otherwise it marks each slot that it fills. So two tables of one lineage have the same entry in
+  // any slot where both have one and neither has marked it.
   pub readonly lineage: Size? = none,
   // What the array holds, and what it held when its lineage began.
   pub readonly cells: ProofOnly<List<Cell<K, V>>>,
@@ -82,7 +82,7 @@ inline fn Table.start_lineage(edit self, edit store: Store<K, V>) {
   }
 }
 
-// Whether the two have the same entry, or none, in any slot that neither has marked.
+// Whether the two have the same entry in any slot where both have one and neither has marked it.
 pub inline fn Table.is_related_to(self, other: Table<K, V>) -> Bool {
   @lineage is not none and @lineage == other.lineage
 }
@@ -648,7 +648,7 @@ inline fn Table.replace_slot(
     store.own_page(@directory, store.pool.page_index(spot.slot), @is_dense())
   }
 
-  stored_tag = if is_forked { tag | tags.mark } else { tag }
+  stored_tag = if is_forked and tag != 0 { tag | tags.mark } else { tag }
   @cells = proof_only(@cells.with_item_at(spot.slot, Cell { tag: stored_tag, slot: entry }))
   proof cells.setting_a_slot(@cells, old @cells, spot.slot, entry)
   store.replace_slot(@directory, spot.slot, stored_tag, entry)

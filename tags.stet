@@ -1,9 +1,9 @@
-// Slots come in groups of eight, and one word holds a group's tags, a byte for each slot. A tag's
-// low seven bits are 0 for a vacant slot, and otherwise come from its key's hash. So a search tests
-// eight slots at once, and seldom reads a key other than the one that it wants.
+// Slots come in groups of eight, and one word holds a group's tags, a byte for each slot. A vacant
+// slot's tag is 0, and any other's low seven bits come from its key's hash. So a search tests eight
+// slots at once, and seldom reads a key other than the one that it wants.
 //
-// The top bit is the *mark*, which says that the slot has been written since its table was first
-// forked. A diff of two forks only has to read the slots that have it.
+// The top bit is the *mark*, which says that the slot has been filled since its table was first
+// forked. A diff of two forks only has to read the slots that have it, or whose tags differ.
 
 pub const group_size = 8
 
@@ -95,11 +95,11 @@ pub fn vacant(word: u64) -> Lanes {
   Lanes { bits: ~((word & ~high_bits) + ~high_bits) & high_bits }
 }
 
-// The lanes that are marked in either word.
-pub fn marked(a: u64, b: u64) -> Lanes {
+// The lanes that are marked in either word, or have a different tag in each.
+pub fn marked_or_unlike(a: u64, b: u64) -> Lanes {
   claim every lane in 0..8 {
-    result.has(lane) == (tag_at(a, lane) >= mark or tag_at(b, lane) >= mark)
+    result.has(lane) == (tag_at(a, lane) >= mark or tag_at(a, lane) != tag_at(b, lane))
   } by bits
 
-  Lanes { bits: (a | b) & high_bits }
+  Lanes { bits: ((a | b) & high_bits) | occupied(a ^ b).bits }
 }

@@ -16,3 +16,9 @@ test "the first lane from a start wraps around" (word: u64, start: Lane) {
   expect vacant(word).first_from(start)
     == (lanes.first_where(lane => lane >= start) else lanes.first())
 }
+
+test "a diff reads the lanes that are marked, or whose tags differ" {
+  (a, b) = (each(u8(0), 1, 0x7f, 1 | mark), each(u8(0), 1, 0x7f, 1 | mark))
+  lanes = marked_or_unlike(with_tag(low_bits, 3, a), with_tag(low_bits, 3, b))
+  expect lanes.map(lane => Int(lane)) == if a == b and a < mark { [] } else { [3] }
+}

@@ -16,11 +16,11 @@ spec fn Table.is_stored(self, store: Store<K, V>) -> Bool {
     }
 }
 
-// Any slot that isn't marked has what it had when the table's lineage began.
+// Any slot that isn't marked is vacant, or has what it had when the table's lineage began.
 spec fn Table.is_marked(self) -> Bool {
   @lineage is none
     or (@origin.size == @cells.size and every slot, cell in @cells {
-      cell.tag >= tags.mark or identical(cell.slot, @origin[slot].slot)
+      cell.tag >= tags.mark or cell.tag == 0 or identical(cell.slot, @origin[slot].slot)
     })
 }
 
@@ -174,7 +174,7 @@ pub proof fn slot_has_its_entry<K: Hashed, V: Owned + Copy>(
   }
 }
 
-// This is what lets a diff skip the slots that neither table has marked.
+// This is what lets a diff skip the slots where both tables have the same tag, with no mark.
 pub proof fn unmarked_slots_agree<K: Hashed, V: Owned + Copy>(
   a: Table<K, V>,
   b: Table<K, V>,
@@ -184,7 +184,7 @@ pub proof fn unmarked_slots_agree<K: Hashed, V: Owned + Copy>(
   require a.is_valid(store), b.is_valid(store), a.agrees_with(b), a.is_related_to(b)
 
   spec (first, second) = (store.cell(a.directory, slot), store.cell(b.directory, slot))
-  claim first.tag >= tags.mark or second.tag >= tags.mark or identical(first.slot, second.slot)
+  claim first.tag >= tags.mark or first.tag != second.tag or identical(first.slot, second.slot)
 
   unfold a.is_valid(store)
 }
