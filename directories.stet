@@ -20,7 +20,7 @@ pub type DirectoryId = Size
 // Enough for a merge of two small variations, and few enough to search one by one.
 const max_patches = 64
 
-// Holds one reference to `page`. The tree has `hidden` at the same index.
+// Holds one reference to `page`, unless that's blank. The tree has `hidden` at the same index.
 type Patch { index: Size, page: PageId, hidden: PageId }
 
 type Directory {
@@ -406,6 +406,23 @@ inline fn Directories.private_page_at(self, id: DirectoryId, index: Size) -> Pag
   }
 
   if patch.page != patch.hidden { patch.page } else { none }
+}
+
+// Gives up the page at this index if it has no entries, and leaves the blank page in its place.
+internal fn Directories.drop_page_if_empty(edit self, id: DirectoryId, index: Size) {
+  proved require @is_valid(), @is_used(id)
+  claim @is_valid() and @keeps_others(old self, none)
+
+  page = @page_at(id, index)
+  if not @pool.is_empty(page) { return }
+  if @all[id].find_patch(index) is some(at) {
+    @all[id].set_patch(at, pages.blank)
+  } else {
+    @settle(id)
+    _ = @forest.swap_page(edit @pool, edit @all[id].tree, index, pages.blank)
+  }
+
+  @pool.release([page])
 }
 
 // Leaves a blank page at this index, and puts the slots that were there in `drained`.

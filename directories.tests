@@ -21,13 +21,19 @@ test "the pages in use are exactly those that some directory can see" (seed: u64
   root = directories.add()
   directories.widen(root, page_count)
   var twins: List<Twin> = [Twin { id: root, pages: List.filled(page_count, pages.blank) }]
-  for _ in 0..120 {
+  for _ in 0..150 {
     at = rng.below(twins.size)
     id = twins[at].id
-    match rng.below(10) {
+    match rng.below(12) {
       0..=1 => twins.push(Twin { id: directories.fork(id), pages: twins[at].pages })
       2 => twins.push(Twin { id: directories.fork_as_it_is(id), pages: twins[at].pages })
       3..=5 if twins.size > 1 => directories.release(twins.swap_remove(at).id)
+      6..=7 => {
+        // No page here has an entry.
+        index = 21 * rng.below(3)
+        directories.drop_page_if_empty(id, index)
+        twins[at].pages[index] = pages.blank
+      }
       else => {
         // Most writes go to the same few pages, and now and then a run overfills the patches.
         start = 21 * rng.below(3)
@@ -111,6 +117,29 @@ test "a fork that's written and released copies no node" {
   trials = List.filled_by(3, _ => directories.fork(parent))
   for trial in trials { _ = directories.own_page(trial, 5) }
   expect directories.forest.node_count() == 1 and directories.pool.page_count() == 4
+}
+
+test "a page is kept while any of its groups has an entry" {
+  var directories = Directories.new(Pool<Int, Int>.new(32))
+  (id, slot) = (directories.add(), each(32, 47, 63))
+  page = directories.own_page(id, 1)
+  _ = directories.replace_slot(id, slot, 1, Slot.of(1, 1))
+  directories.drop_page_if_empty(id, 1)
+  expect directories.page_at(id, 1) == page
+
+  _ = directories.replace_slot(id, slot, 0, :vacant)
+  directories.drop_page_if_empty(id, 1)
+  expect directories.page_at(id, 1) == pages.blank and directories.pool.page_count() == 0
+}
+
+test "a fork that gives up a page that it had copied copies no node" {
+  var directories = Directories.new(Pool<Int, Int>.new(8))
+  parent = directories.add()
+  _ = directories.own_page(parent, 5)
+  trial = directories.fork(parent)
+  _ = directories.own_page(trial, 5)
+  directories.drop_page_if_empty(trial, 5)
+  expect directories.forest.node_count() == 1 and directories.pool.page_count() == 1
 }
 
 test "a patch that wasn't given a copy of its page doesn't count as private" {

@@ -21,8 +21,8 @@ pub type PageId = u32
 // The number of slots in a page. A group never spans two pages.
 pub type PageSize = Int where it >= group_size and it.is_power_of_two()
 
-// A page of vacant slots, which stands in for every page that hasn't been written yet. It's never
-// counted or freed, and a write always copies it.
+// A page of vacant slots, which stands in for every page that has no entries. It's never counted or
+// freed, and a write always copies it.
 pub const blank: PageId = 0
 
 pub fn home_id(index: Int) -> Int { index + 1 }
@@ -91,6 +91,11 @@ internal fn Pool.home_position(self, slot: Int) -> Int { slot + @page_size() }
 
 // The tags of the group that the slot at this position belongs to.
 internal fn Pool.tags_at(self, position: Int) -> u64 { @tags[position >> 3] }
+
+// Whether all of a page's tags are those of vacant slots.
+internal inline fn Pool.is_empty(self, page: PageId) -> Bool {
+  @tags.chunk(page, @page_size() >> 3).all(word => word == 0)
+}
 
 internal inline fn Pool.prefetch_tags(self, position: Int) { @tags.prefetch(position >> 3) }
 
