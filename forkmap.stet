@@ -188,7 +188,8 @@ pub fn ForkMap.put(edit self, branch: Branch, take key: K, take value: V) -> ign
   previous
 }
 
-// Removes a key from one branch, and returns the value that it had.
+// Removes a key from one branch, and returns the value that it had. The branch gives up any page
+// that this leaves with no entries.
 pub fn ForkMap.remove(edit self, branch: Branch, key: K) -> ignorable V? {
   claim @has_only_set(branch, key, none, old self)
   claim identical(result, (old self).value_of(branch, key))

@@ -226,6 +226,17 @@ test "a sparse branch beside a full one takes memory only for the pages that it 
   expect map.store.pool.slots.size <= slots_before + 10 * 8
 }
 
+test "a later branch reuses the memory of the pages that an earlier one gave up" {
+  var map = ForkMap<Int, Int>.new()
+  for _ in 0..10 {
+    stage = numbers(edit map, 3000)
+    for n in 10..3000 { map.remove(stage, n) }
+  }
+
+  // That's the blank page, one full array of 512 pages, and those that the stages have kept.
+  expect map.store.pool.slots.size <= 8 * (1 + 512 + 10 * 10)
+}
+
 // How the branches of a search are merged with each other in a round.
 type Habit = take_from_worker | take_turns | hub | ring | fold_trials | name_the_base
 

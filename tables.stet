@@ -624,7 +624,8 @@ fn Table.distance(self, from: Int, to: Int) -> Int {
   (to - from) & (@slot_count - 1)
 }
 
-// Every write goes through here, and copies the slot's page first if that's shared.
+// Every write goes through here. It copies the slot's page first if that's shared, and gives the
+// page up if it's left with no entries. So a table never has more pages than entries.
 inline fn Table.replace_slot(
   edit self,
   edit store: Store<K, V>,
@@ -643,13 +644,15 @@ inline fn Table.replace_slot(
   claim cells.have_only_changed(@cells, old @cells, entry.held_key() else had, entry.held_value())
   claim identical(result, (old @cells)[spot.slot].slot)
 
-  is_forked = @lineage is not none
+  (is_forked, index) = (@lineage is not none, store.pool.page_index(spot.slot))
   if is_forked or spot.position >> store.pool.page_bits == pages.blank {
-    store.own_page(@directory, store.pool.page_index(spot.slot), @is_dense())
+    store.own_page(@directory, index, @is_dense())
   }
 
   stored_tag = if is_forked and tag != 0 { tag | tags.mark } else { tag }
   @cells = proof_only(@cells.with_item_at(spot.slot, Cell { tag: stored_tag, slot: entry }))
   proof cells.setting_a_slot(@cells, old @cells, spot.slot, entry)
-  store.replace_slot(@directory, spot.slot, stored_tag, entry)
+  previous = store.replace_slot(@directory, spot.slot, stored_tag, entry)
+  if tag == 0 { store.drop_page_if_empty(@directory, index) }
+  previous
 }
