@@ -19,6 +19,7 @@ type Step =
   | release(u8)
   | reserve(u8, Room)
   | fill(u8, Count)
+  | keep_only(u8, u8)
   | new_branch
   | diff(u8, u8)
   | merge(u8, u8, u8)
@@ -85,6 +86,15 @@ fn World.take_step(edit self, step: Step, key_of: fn(Int) -> K) {
         expect @map.put(twin.branch, key_of(key), "0") == twin.entries.get(key_of(key))
         twin.entries[key_of(key)] = "0"
       }
+    }
+    :keep_only(number, count) => {
+      edit twin = @twins[@pick(number)]
+      keys = twin.entries.keys()
+      for key in keys[min(Int(count), keys.size)..] {
+        expect @map.remove(twin.branch, key) == twin.entries.swap_remove(key)
+      }
+
+      if count < keys.size { @move_on(number) }
     }
     :new_branch => @add_empty()
     :diff(before, after) => @expect_diff(@twins[@pick(before)], @twins[@pick(after)])
@@ -195,13 +205,27 @@ fn World.expect_agreement(self) {
   }
 }
 
+// Counts each branch's pages, by leaving it alone in a copy of the map. Only a test can make one.
+fn World.expect_only_needed_pages(self) {
+  for twin in @twins {
+    var alone = copy @map
+    for other in @twins {
+      if other.branch != twin.branch { alone.release(other.branch) }
+    }
+
+    expect alone.page_count() <= twin.entries.size
+  }
+}
+
 fn run<K: Hashed>(page_size: forkmap.PageSize, steps: [Step], key_of: fn(Int) -> K) {
   var world = World<K> { map: ForkMap.new(page_size) }
   for step in steps {
     world.take_step(step, key_of)
     world.expect_agreement()
+    expect world.map.page_count() <= world.twins.sum(twin => twin.entries.size)
   }
 
+  world.expect_only_needed_pages()
   for twin in world.twins { world.map.release(twin.branch) }
   expect world.map.page_count() == 0
 }
@@ -213,6 +237,7 @@ fn run_remembering<K: Hashed>(steps: [LaterStep], key_of: fn(Int) -> K) {
     world.expect_agreement()
   }
 
+  world.expect_only_needed_pages()
   world.release_all()
 }
 
@@ -318,6 +343,27 @@ fn growth_history(seed: u64) -> List<Step> {
   steps
 }
 
+// Branches and their forks are filled and then lose most of their keys, or all, again and again.
+// In between they're written, compared and merged.
+fn emptying_history(seed: u64) -> List<Step> {
+  var rng = random.new(seed), steps: List<Step> = [:reserve(0, 2000 * rng.below(2))]
+  for _ in 0..60 {
+    (a, b, c) = (u8(rng.below(256)), u8(rng.below(256)), u8(rng.below(256)))
+    match rng.below(20) {
+      0..=1 => steps.push(:fill(a, b / 2))
+      2..=4 => steps.push(:keep_only(a, b % 8))
+      5..=7 => steps.push(:put(a, b % 16, c))
+      8..=10 => steps.push(:remove(a, b % 16))
+      11..=13 => steps.push(:fork(a))
+      14..=15 => steps.extend([:diff(a, b), :diff(b, a)])
+      16..=17 => steps.push(:merge(a, b, c))
+      else => steps.push(:release(a))
+    }
+  }
+
+  steps
+}
+
 // A branch of 16,384 slots that has been forked grows at 12,800 entries. This starts a little short
 // of that, so a family of branches passes it as they're written and merged.
 fn run_past_slack<K: Hashed>(seed: u64, key_of: fn(Int) -> K, remembers: Bool = false) {
@@ -381,6 +427,14 @@ test "branches that grow to unlike sizes agree with the plain version" (seed: u6
   run(8, growth_history(seed), id => id)
 }
 
+test "branches that are emptied and refilled agree with the plain version" (seed: u64) {
+  run<Text>(8 << Int(seed % 5), emptying_history(seed), id => "key {id}")
+}
+
+test "branches with colliding keys that are emptied agree with the plain version" (seed: u64) {
+  run(8, emptying_history(seed), crowded_key)
+}
+
 test "branches that grow together agree with the plain version" (seed: u64) {
   set_time_limit(120s)
   run_past_slack(seed, id => id)
@@ -404,6 +458,10 @@ test "remembered states with colliding keys agree with the plain version" (seed:
 
 test "remembered states of unlike sizes agree with the plain version" (seed: u64) {
   run_remembering(without_bases(growth_history(seed)), id => id)
+}
+
+test "remembered states of emptied branches agree with the plain version" (seed: u64) {
+  run_remembering(without_bases(emptying_history(seed)), id => id)
 }
 
 test "remembered states that grow with their branches agree with the plain version" {
