@@ -422,7 +422,7 @@ internal fn Directories.drop_page_if_empty(edit self, id: DirectoryId, index: Si
     _ = @forest.swap_page(edit @pool, edit @all[id].tree, index, pages.blank)
   }
 
-  @pool.release([page])
+  @pool.release_page(page, is_empty: true)
 }
 
 // Leaves a blank page at this index, and puts the slots that were there in `drained`.

@@ -132,7 +132,8 @@ internal inline fn Pool.release(edit self, pages: [PageId]) {
   for page in pages { @release_page(page) }
 }
 
-inline fn Pool.release_page(edit self, page: PageId) {
+// A page that `is_empty` needn't be cleared, which would be slow for a large one.
+internal inline fn Pool.release_page(edit self, page: PageId, is_empty: Bool = false) {
   proved require @is_valid()
   claim @is_valid() and @has_only_freed(old self)
   claim every id: PageId {
@@ -141,7 +142,8 @@ inline fn Pool.release_page(edit self, page: PageId) {
 
   if page == blank { return }
   @references[page] -= 1
-  if @references[page] == 0 { @free_page(page) }
+  if @references[page] != 0 { return }
+  if is_empty { @free.add(page) } else { @free_page(page) }
 }
 
 fn Pool.free_page(edit self, page: PageId) {

@@ -634,7 +634,7 @@ inline fn Table.replace_slot(
   take entry: Slot<K, V>,
 ) -> Slot<K, V> {
   spec had = cells.key_at(old @cells, spot.slot)
-  proved require @is_sound(store), 0 <= spot.slot < @slot_count, cells.is_tag_of(tag, entry)
+  proved require @is_sound(store), @is_spot(store, spot), cells.is_tag_of(tag, entry)
   proved require if entry.held_key() is some(key) {
     had == key or (had is none and @lookup(key) is none)
   }
@@ -644,6 +644,7 @@ inline fn Table.replace_slot(
   claim cells.have_only_changed(@cells, old @cells, entry.held_key() else had, entry.held_value())
   claim identical(result, (old @cells)[spot.slot].slot)
 
+  empties_group = tag == 0 and @is_alone_in_group(store, spot)
   (is_forked, index) = (@lineage is not none, store.pool.page_index(spot.slot))
   if is_forked or spot.position >> store.pool.page_bits == pages.blank {
     store.own_page(@directory, index, @is_dense())
@@ -653,6 +654,13 @@ inline fn Table.replace_slot(
   @cells = proof_only(@cells.with_item_at(spot.slot, Cell { tag: stored_tag, slot: entry }))
   proof cells.setting_a_slot(@cells, old @cells, spot.slot, entry)
   previous = store.replace_slot(@directory, spot.slot, stored_tag, entry)
-  if tag == 0 { store.drop_page_if_empty(@directory, index) }
+  if empties_group { store.drop_page_if_empty(@directory, index) }
   previous
+}
+
+// Whether the other slots of a spot's group are all vacant.
+inline fn Table.is_alone_in_group(self, store: Store<K, V>, spot: Spot) -> Bool {
+  proved require @is_sound(store), @is_spot(store, spot)
+
+  tags.with_tag(@tags_of(store, spot), spot.slot & (group_size - 1), 0) == 0
 }
