@@ -109,7 +109,7 @@ pub type Directories<K: Hashed, V: Owned + Copy> {
 
 internal fn Directories.new(take pool: Pool<K, V>) -> Directories<K, V> {
   proved require pool.is_valid(), every page: PageId { pool.count(page) == 0 }
-  claim result.is_valid() and result.pool.page_bits == pool.page_bits
+  claim result.is_valid() and identical(result.pool, pool)
 
   Directories { pool, forest: Forest.new(), all: [], vacant: [] }
 }
@@ -159,6 +159,7 @@ internal fn Directories.fork(edit self, parent: DirectoryId) -> DirectoryId {
   proved require @is_valid(), @is_used(parent)
   claim @is_valid() and @keeps_others(old self, none) and @has_cells_of(result, old self, parent)
   claim @is_used(result) and not (old self).is_used(result)
+  claim @stays_tidy(old self) by { pages.freeing_keeps_it_tidy(@pool, old @pool) }
 
   if not @all[parent].patches.is_empty() { @settle(parent) }
   @fork_as_it_is(parent)
@@ -172,6 +173,7 @@ internal fn Directories.fork_as_it_is(edit self, parent: DirectoryId) -> Directo
 
   // A fork copies no entries.
   claim @pool.has_only_freed(old @pool)
+  claim @stays_tidy(old self) by { pages.freeing_keeps_it_tidy(@pool, old @pool) }
 
   id = @take_vacant()
   @share_tree(id, parent)
@@ -202,8 +204,7 @@ inline fn Directories.share_tree(edit self, id: DirectoryId, parent: DirectoryId
 
 inline fn Directories.share_patch(edit self, id: DirectoryId, patch: Patch) {
   proved require @is_counted(), id < @all.size, @all[id].patch(patch.index) is none
-  proved require @pool.count(patch.page) > 0,
-    patch.hidden == @forest.page(@all[id].tree, patch.index)
+  proved require @pool.is_live(patch.page), patch.hidden == @forest.page(@all[id].tree, patch.index)
   claim @is_counted() and have_same_others(@all, old @all, id) and @pool.has_only_freed(old @pool)
   claim @all[id].tree == (old @all)[id].tree
     and @all[id].patches == (old @all)[id].patches + [patch]
@@ -215,6 +216,7 @@ inline fn Directories.share_patch(edit self, id: DirectoryId, patch: Patch) {
 internal fn Directories.release(edit self, id: DirectoryId) {
   proved require @is_valid(), @is_used(id)
   claim @is_valid() and @keeps_others(old self, id)
+  claim @stays_tidy(old self) by { pages.freeing_keeps_it_tidy(@pool, old @pool) }
 
   neighbor = @unlink(id)
   spec unlinked = self
@@ -280,17 +282,20 @@ internal fn Directories.own_page(
 ) -> ignorable PageId {
   proved require @is_valid(), @is_used(id)
   claim @is_valid() and @keeps_others(old self, none)
+  claim if (old @pool).is_tidy() { @pool.is_tidy_but(@page(id, index)) }
 
   wanted: Int? = if is_dense { pages.home_id(index) } else { none }
   if @all[id].find_patch(index) is some(at) { return @own_patched_page(id, at) }
   if @may_patch(id, index) { return @patch_with_copy(id, index, wanted) }
   @settle(id)
+  proof pages.freeing_keeps_it_tidy(@pool, old @pool)
   @own_page_in_tree(id, index, wanted)
 }
 
 inline fn Directories.own_patched_page(edit self, id: DirectoryId, at: Int) -> PageId {
   proved require @is_valid(), @is_used(id), 0 <= at < @all[id].patches.size
   claim @is_valid() and @keeps_others(old self, none)
+  claim if (old @pool).is_tidy() { @pool.is_tidy_but(@page(id, @all[id].patches[at].index)) }
 
   proof patches_are_counted(self, id)
   page = @pool.unshare(@all[id].patches[at].page)
@@ -310,6 +315,7 @@ inline fn Directories.patch_with_copy(
     @all[id].patch(index) is none,
     rule_allows_patch(@all, id, index)
   claim @is_valid() and @keeps_others(old self, none)
+  claim if (old @pool).is_tidy() { @pool.is_tidy_but(@page(id, index)) }
 
   proof seen_page_is_live(self, id, index)
   hidden = @forest.page_at(@all[id].tree, index)
@@ -328,6 +334,7 @@ inline fn Directories.own_page_in_tree(
 ) -> PageId {
   proved require @is_valid(), @is_used(id), @all[id].is_alone(), @all[id].patches.is_empty()
   claim @is_valid() and @keeps_others(old self, none)
+  claim if (old @pool).is_tidy() { @pool.is_tidy_but(@page(id, index)) }
 
   proof others_have_their_trees(self, id)
   page = @forest.own_page(edit @pool, edit @all[id].tree, index, wanted)
@@ -335,9 +342,9 @@ inline fn Directories.own_page_in_tree(
   page
 }
 
-// Fills a slot of a directory's array, and returns what it held. Call `own_page` first, since this
-// panics if another directory could see the page. It checks that no node above the page is shared,
-// and the pool then checks that only one leaf or patch holds it.
+// Fills a slot of a directory's array, and returns what it held. If that leaves its page with no
+// entries, the page is given up. Call `own_page` first, since this panics if another directory
+// could see the page.
 internal inline fn Directories.replace_slot(
   edit self,
   id: DirectoryId,
@@ -345,15 +352,30 @@ internal inline fn Directories.replace_slot(
   tag: u8,
   take entry: Slot<K, V>,
 ) -> Slot<K, V> {
-  proved require @is_valid(), @is_used(id)
-  claim @is_valid() and @is_used(id) and @keeps_others(old self, id)
+  proved require @is_ready_for(id, slot), (tag == 0) == (entry is :vacant)
+  claim @has_only_set(id, slot, Cell { tag, slot: entry }, old self) and @pool.is_tidy()
   claim identical(result, (old self).cell(id, slot).slot)
-  claim every at: Size {
-    identical(
-      @cell(id, at),
-      if at == slot { Cell { tag, slot: entry } } else { (old self).cell(id, at) },
-    )
-  }
+
+  (page, previous) = @write_slot(id, slot, tag, entry)
+  proof pages.written_page_is_settled(@pool, page)
+  prove @pool.cell(page, @pool.offset_of(slot)).tag == tag
+  if tag == 0 and @pool.is_empty(page, slot) { @drop_page(id, @pool.page_index(slot)) }
+  previous
+}
+
+// Returns the slot's page and what the slot held. This checks that no node above the page is
+// shared, and the pool then checks that only one leaf or patch holds it.
+inline fn Directories.write_slot(
+  edit self,
+  id: DirectoryId,
+  slot: Size,
+  tag: u8,
+  take entry: Slot<K, V>,
+) -> (PageId, Slot<K, V>) {
+  proved require @is_ready_for(id, slot), (tag == 0) == (entry is :vacant)
+  claim @has_only_set(id, slot, Cell { tag, slot: entry }, old self)
+  claim result.0 == @page(id, @pool.index_of(slot)) and @pool.count(result.0) > 0
+  claim @pool.is_tidy_but(result.0) and identical(result.1, (old self).cell(id, slot).slot)
 
   spec written = Cell { tag, slot: entry }
   index = @pool.page_index(slot)
@@ -366,7 +388,7 @@ internal inline fn Directories.replace_slot(
     )
   }
 
-  previous
+  (page, previous)
 }
 
 // The page at this index, unless it's reached through a node that's shared. A directory that has
@@ -388,7 +410,7 @@ inline fn Directories.private_page_at(self, id: DirectoryId, index: Size) -> Pag
     }
 
     prove every other, each in @all, patch in each.patches {
-      @forest.spare_in(@pool, patch.page) >= 1
+      patch.page == pages.blank or @forest.spare_in(@pool, patch.page) >= 1
     } by {
       patches_are_counted(self, other)
     }
@@ -408,21 +430,47 @@ inline fn Directories.private_page_at(self, id: DirectoryId, index: Size) -> Pag
   if patch.page != patch.hidden { patch.page } else { none }
 }
 
-// Gives up the page at this index if it has no entries, and leaves the blank page in its place.
-internal fn Directories.drop_page_if_empty(edit self, id: DirectoryId, index: Size) {
-  proved require @is_valid(), @is_used(id)
-  claim @is_valid() and @keeps_others(old self, none)
-
-  page = @page_at(id, index)
-  if not @pool.is_empty(page) { return }
-  if @all[id].find_patch(index) is some(at) {
-    @all[id].set_patch(at, pages.blank)
-  } else {
-    @settle(id)
-    _ = @forest.swap_page(edit @pool, edit @all[id].tree, index, pages.blank)
+// Frees a page that has no entries, which nothing else may hold, and leaves the blank page there.
+fn Directories.drop_page(edit self, id: DirectoryId, index: Size) {
+  spec page = (old self).page(id, index)
+  proved require @is_valid(), @is_used(id), @pool.is_like_blank(page)
+  claim @has_dropped(page, old self)
+  claim if (old @pool).is_tidy_but(page) { @pool.is_tidy() } by {
+    pages.freeing_keeps_it_tidy(@pool, old @pool)
   }
 
-  @pool.release_page(page, is_empty: true)
+  proof seen_page_is_live(self, id, index)
+  if @all[id].find_patch(index) is some(at) { return @drop_patched_page(id, at) }
+  @settle(id)
+  @drop_page_in_tree(id, index)
+}
+
+inline fn Directories.drop_patched_page(edit self, id: DirectoryId, at: Int) {
+  proved require @is_valid(), @is_used(id), 0 <= at < @all[id].patches.size
+  proved require @pool.is_like_blank(@all[id].patches[at].page)
+  claim @has_dropped((old @all)[id].patches[at].page, old self)
+
+  proof patches_are_counted(self, id)
+  @pool.release_empty(@all[id].patches[at].page)
+  @all[id].set_patch(at, pages.blank)
+  prove @is_counted()
+  proof blank_has_same_cells(self, old self, id, @all[id].patches[at].index)
+}
+
+inline fn Directories.drop_page_in_tree(edit self, id: DirectoryId, index: Size) {
+  proved require @is_valid(), @is_used(id), @all[id].is_alone(), @all[id].patches.is_empty()
+  proved require @pool.is_like_blank(@page(id, index))
+  claim @has_dropped((old self).page(id, index), old self)
+
+  proof {
+    others_have_their_trees(self, id)
+    seen_page_is_live(self, id, index)
+  }
+
+  page = @forest.swap_page(edit @pool, edit @all[id].tree, index, pages.blank)
+  @pool.release_empty(page)
+  prove @is_counted()
+  proof blank_has_same_cells(self, old self, id, index)
 }
 
 // Leaves a blank page at this index, and puts the slots that were there in `drained`.
@@ -435,6 +483,7 @@ internal fn Directories.drain_page(
   spec start = pages.page_start(old @pool.page_bits, index)
   proved require @is_valid(), @is_used(id)
   claim @is_valid() and @is_used(id) and @keeps_others(old self, id)
+  claim @stays_tidy(old self) by { pages.freeing_keeps_it_tidy(@pool, old @pool) }
   claim drained.size == @pool.size_of_page()
   claim every slot: Size {
     if start <= slot < start + drained.size {
@@ -471,6 +520,7 @@ internal fn Directories.drain_page(
 internal fn Directories.widen(edit self, id: DirectoryId, page_count: Size) {
   proved require @is_valid(), @is_used(id)
   claim @is_valid() and @keeps_others(old self, none)
+  claim @stays_tidy(old self) by { pages.freeing_keeps_it_tidy(@pool, old @pool) }
 
   @settle(id)
   spec settled = self

@@ -29,9 +29,10 @@ test "the pages in use are exactly those that some directory can see" (seed: u64
       2 => twins.push(Twin { id: directories.fork_as_it_is(id), pages: twins[at].pages })
       3..=5 if twins.size > 1 => directories.release(twins.swap_remove(at).id)
       6..=7 => {
-        // No page here has an entry.
+        // No page here has an entry, so this write leaves one empty.
         index = 21 * rng.below(3)
-        directories.drop_page_if_empty(id, index)
+        directories.own_page(id, index)
+        _ = directories.replace_slot(id, 8 * index, 0, :vacant)
         twins[at].pages[index] = pages.blank
       }
       else => {
@@ -124,11 +125,10 @@ test "a page is kept while any of its groups has an entry" {
   (id, slot) = (directories.add(), each(32, 47, 63))
   page = directories.own_page(id, 1)
   _ = directories.replace_slot(id, slot, 1, Slot.of(1, 1))
-  directories.drop_page_if_empty(id, 1)
+  _ = directories.replace_slot(id, 50, 0, :vacant)
   expect directories.page_at(id, 1) == page
 
   _ = directories.replace_slot(id, slot, 0, :vacant)
-  directories.drop_page_if_empty(id, 1)
   expect directories.page_at(id, 1) == pages.blank and directories.pool.page_count() == 0
 }
 
@@ -138,7 +138,7 @@ test "a fork that gives up a page that it had copied copies no node" {
   _ = directories.own_page(parent, 5)
   trial = directories.fork(parent)
   _ = directories.own_page(trial, 5)
-  directories.drop_page_if_empty(trial, 5)
+  _ = directories.replace_slot(trial, 8 * 5, 0, :vacant)
   expect directories.forest.node_count() == 1 and directories.pool.page_count() == 1
 }
 

@@ -38,7 +38,7 @@ pub type Pool<K: Hashed, V: Owned + Copy> {
 }
 
 internal fn Pool.new(page_size: PageSize) -> Pool<K, V> {
-  claim result.is_valid() and every page: PageId { result.count(page) == 0 }
+  claim result.is_valid() and result.is_tidy() and every page: PageId { result.count(page) == 0 }
 
   Pool {
     page_bits: page_size.trailing_zeros(),
@@ -92,9 +92,30 @@ internal fn Pool.home_position(self, slot: Int) -> Int { slot + @page_size() }
 // The tags of the group that the slot at this position belongs to.
 internal fn Pool.tags_at(self, position: Int) -> u64 { @tags[position >> 3] }
 
-// Whether all of a page's tags are those of vacant slots.
-internal inline fn Pool.is_empty(self, page: PageId) -> Bool {
-  @tags.chunk(page, @page_size() >> 3).all(word => word == 0)
+// Whether a page has no entries. This looks first at the group of a slot that has just been
+// written, which is in cache and usually settles it.
+internal inline fn Pool.is_empty(self, page: PageId, slot: Size) -> Bool {
+  proved require @is_valid()
+  claim result == every offset in 0..@size_of_page() { @cell(page, offset).tag == 0 }
+
+  if not @is_group_empty(page, slot & (@page_size() - group_size)) { return false }
+  for number in 0..@page_size() >> 3 {
+    invariant every offset in 0..group_size * number { @cell(page, offset).tag == 0 }
+
+    if not @is_group_empty(page, group_size * number) { return false }
+  }
+
+  true
+}
+
+inline fn Pool.is_group_empty(self, page: PageId, group: Int) -> Bool {
+  proved require 0 <= group <= @size_of_page() - group_size, group % group_size == 0
+  claim result == every offset in group..group + group_size { @cell(page, offset).tag == 0 }
+
+  word = @tags_at(@start_of(page) + group)
+  prove (word == 0) == every lane in 0..8 { tags.tag_at(word, lane) == 0 } by bits
+  prove every lane in 0..8 { tags.tag_at(word, lane) == @cell(page, group + lane).tag }
+  word == 0
 }
 
 internal inline fn Pool.prefetch_tags(self, position: Int) { @tags.prefetch(position >> 3) }
@@ -132,8 +153,7 @@ internal inline fn Pool.release(edit self, pages: [PageId]) {
   for page in pages { @release_page(page) }
 }
 
-// A page that `is_empty` needn't be cleared, which would be slow for a large one.
-internal inline fn Pool.release_page(edit self, page: PageId, is_empty: Bool = false) {
+inline fn Pool.release_page(edit self, page: PageId) {
   proved require @is_valid()
   claim @is_valid() and @has_only_freed(old self)
   claim every id: PageId {
@@ -142,8 +162,19 @@ internal inline fn Pool.release_page(edit self, page: PageId, is_empty: Bool = f
 
   if page == blank { return }
   @references[page] -= 1
-  if @references[page] != 0 { return }
-  if is_empty { @free.add(page) } else { @free_page(page) }
+  if @references[page] == 0 { @free_page(page) }
+}
+
+// Gives up the only reference to a page that has no entries. Unlike `release`, this takes no longer
+// for a large page, since there's nothing to clear.
+internal inline fn Pool.release_empty(edit self, page: PageId) {
+  require @references[page] == 1
+  proved require @is_valid(), @is_like_blank(page)
+  claim @is_valid() and @has_only_freed(old self) and not @is_live(page)
+  claim every id: PageId { @count(id) == (old self).count(id) - Int(id == page) }
+
+  @references[page] = 0
+  @free.add(page)
 }
 
 fn Pool.free_page(edit self, page: PageId) {
@@ -311,6 +342,15 @@ internal inline fn Pool.replace_slot(
       @cell(id, at),
       if id == page and at == offset { Cell { tag, slot: entry } } else { (old self).cell(id, at) },
     )
+  }
+
+  claim if (tag == 0) == (entry is :vacant)
+      and ((old self).is_tidy() or (old self).is_tidy_but(page)) {
+    @is_tidy_but(page)
+  } by {
+    unfold (old self).is_tidy_but(blank)
+    unfold (old self).is_tidy_but(page)
+    unfold @is_tidy_but(page)
   }
 
   position = @position_of(page, slot)

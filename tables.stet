@@ -39,8 +39,9 @@ type Spot { slot: Int, position: Int }
 type Search = found(Spot) | vacant(Spot)
 
 internal fn Table.new(edit store: Store<K, V>) -> Table<K, V> {
-  proved require store.is_valid()
+  proved require store.is_valid(), store.pool.is_tidy()
   claim store.is_valid()
+    and store.pool.is_tidy()
     and store.keeps_others(old store, none)
     and store.lineage_count == old store.lineage_count
   claim result.is_valid(store) and not (old store).is_used(result.directory)
@@ -348,7 +349,7 @@ pub fn Table.has_room_of(self, other: Table<K, V>) -> Bool { @slot_count >= othe
 // Ends this table's directory, and carries on with that of a table that has the same entries.
 internal fn Table.move_into(edit self, edit store: Store<K, V>, twin: Table<K, V>) {
   proved require @is_valid(store), twin.is_valid(store), twin.directory != @directory
-  claim @is_valid(store) and store.keeps_others(old store, old @directory)
+  claim @is_valid(store) and store.pool.is_tidy() and store.keeps_others(old store, old @directory)
   claim identical(self, Table { ..twin, size: old @size })
   claim store.lineage_count == old store.lineage_count
 
@@ -634,7 +635,7 @@ inline fn Table.replace_slot(
   take entry: Slot<K, V>,
 ) -> Slot<K, V> {
   spec had = cells.key_at(old @cells, spot.slot)
-  proved require @is_sound(store), @is_spot(store, spot), cells.is_tag_of(tag, entry)
+  proved require @is_sound(store), 0 <= spot.slot < @slot_count, cells.is_tag_of(tag, entry)
   proved require if entry.held_key() is some(key) {
     had == key or (had is none and @lookup(key) is none)
   }
@@ -644,23 +645,13 @@ inline fn Table.replace_slot(
   claim cells.have_only_changed(@cells, old @cells, entry.held_key() else had, entry.held_value())
   claim identical(result, (old @cells)[spot.slot].slot)
 
-  empties_group = tag == 0 and @is_alone_in_group(store, spot)
-  (is_forked, index) = (@lineage is not none, store.pool.page_index(spot.slot))
+  is_forked = @lineage is not none
   if is_forked or spot.position >> store.pool.page_bits == pages.blank {
-    store.own_page(@directory, index, @is_dense())
+    store.own_page(@directory, store.pool.page_index(spot.slot), @is_dense())
   }
 
   stored_tag = if is_forked and tag != 0 { tag | tags.mark } else { tag }
   @cells = proof_only(@cells.with_item_at(spot.slot, Cell { tag: stored_tag, slot: entry }))
   proof cells.setting_a_slot(@cells, old @cells, spot.slot, entry)
-  previous = store.replace_slot(@directory, spot.slot, stored_tag, entry)
-  if empties_group { store.drop_page_if_empty(@directory, index) }
-  previous
-}
-
-// Whether the other slots of a spot's group are all vacant.
-inline fn Table.is_alone_in_group(self, store: Store<K, V>, spot: Spot) -> Bool {
-  proved require @is_sound(store), @is_spot(store, spot)
-
-  tags.with_tag(@tags_of(store, spot), spot.slot & (group_size - 1), 0) == 0
+  store.replace_slot(@directory, spot.slot, stored_tag, entry)
 }

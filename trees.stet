@@ -422,6 +422,7 @@ internal inline fn Forest.own_page<K: Hashed, V: Owned + Copy>(
   claim @is_valid_with(pool) and @has_only_changed(tree, old self, old tree)
   claim pool.has_only_added(old pool) and @has_same_spare_pages(pool, old self, old pool)
   claim pool.has_copy(result, old pool, (old self).page(old tree, index))
+  claim pool.has_added_at_most(result, old pool)
   claim every at: Size {
     @page(tree, at) == if at == index { result } else { (old self).page(old tree, at) }
   }

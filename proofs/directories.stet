@@ -58,7 +58,7 @@ spec fn Directories.is_counted(self) -> Bool {
     })
     and every directory in @all {
       @forest.has(directory.tree) and every patch in directory.patches {
-        patch.page != pages.blank and patch.hidden == @forest.page(directory.tree, patch.index)
+        patch.hidden == @forest.page(directory.tree, patch.index)
       }
     }
 }
@@ -169,6 +169,39 @@ pub spec fn Directories.keeps_others(
   }
 }
 
+// Every page in use has an entry, apart perhaps from that of the slot that's about to be written.
+pub spec fn Directories.is_ready_for(self, id: DirectoryId, slot: Size) -> Bool {
+  @is_valid()
+    and @is_used(id)
+    and (@pool.is_tidy() or @pool.is_tidy_but(@page(id, @pool.index_of(slot))))
+}
+
+// One slot of one directory now has this cell, and nothing else has changed.
+pub spec fn Directories.has_only_set(
+  self,
+  id: DirectoryId,
+  slot: Size,
+  cell: Cell<K, V>,
+  earlier: Directories<K, V>,
+) -> Bool {
+  @is_valid() and @is_used(id) and @keeps_others(earlier, id) and every at: Size {
+    identical(@cell(id, at), if at == slot { cell } else { earlier.cell(id, at) })
+  }
+}
+
+// The page has been freed, and no directory's array has changed.
+spec fn Directories.has_dropped(self, page: PageId, earlier: Directories<K, V>) -> Bool {
+  @is_valid()
+    and @keeps_others(earlier, none)
+    and @pool.has_only_freed(earlier.pool)
+    and @pool.count(page) == 0
+}
+
+// No page has been left in use with no entries.
+pub spec fn Directories.stays_tidy(self, earlier: Directories<K, V>) -> Bool {
+  not earlier.pool.is_tidy() or @pool.is_tidy()
+}
+
 // Any directory that was alone with no patches still is.
 spec fn stay_settled(all: [Directory], earlier: [Directory]) -> Bool {
   all.size == earlier.size and every id, directory in earlier {
@@ -241,7 +274,9 @@ proof fn patches_are_counted<K: Hashed, V: Owned + Copy>(
   id: DirectoryId,
 ) {
   require store.is_counted(), id < store.all.size
-  claim every patch in store.all[id].patches { store.forest.spare_in(store.pool, patch.page) >= 1 }
+  claim every patch in store.all[id].patches {
+    patch.page == pages.blank or store.forest.spare_in(store.pool, patch.page) >= 1
+  }
 }
 
 // No page is freed while a directory can see it.
@@ -287,10 +322,36 @@ proof fn copy_has_same_cells<K: Hashed, V: Owned + Copy>(
     (other == id and at == index) or now.page(other, at) == was.page(other, at)
   }
 
+  require now.pool.has_added_at_most(now.page(id, index), was.pool)
   claim every other: DirectoryId, slot: Size {
     identical(now.cell(other, slot), was.cell(other, slot))
   } by {
     seen_page_is_live(was, other, now.pool.index_of(slot))
+  }
+
+  claim if was.pool.is_tidy() { now.pool.is_tidy_but(now.page(id, index)) } by {
+    seen_page_is_live(was, id, index)
+    pages.copying_keeps_it_tidy(now.pool, was.pool, now.page(id, index), was.page(id, index))
+  }
+}
+
+// Nor does replacing a page that's like the blank one with that.
+proof fn blank_has_same_cells<K: Hashed, V: Owned + Copy>(
+  now: Directories<K, V>,
+  was: Directories<K, V>,
+  id: DirectoryId,
+  index: Size,
+) {
+  require now.is_counted(), was.is_counted(), now.pool.has_only_freed(was.pool)
+  require now.page(id, index) == pages.blank, was.pool.is_like_blank(was.page(id, index))
+  require every other: DirectoryId, at: Size {
+    (other == id and at == index) or now.page(other, at) == was.page(other, at)
+  }
+
+  claim every other: DirectoryId, slot: Size {
+    identical(now.cell(other, slot), was.cell(other, slot))
+  } by {
+    seen_page_is_live(now, other, now.pool.index_of(slot))
   }
 }
 

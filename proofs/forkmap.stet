@@ -86,7 +86,7 @@ spec fn fits_among<K: Hashed, V: Owned + Copy>(
 
 // Each branch has a valid table, with a directory of its own.
 spec fn are_valid<K: Hashed, V: Owned + Copy>(places: [Place<K, V>], store: Store<K, V>) -> Bool {
-  store.is_valid() and every index, place in places {
+  store.is_valid() and store.pool.is_tidy() and every index, place in places {
     if place.table() is some(table) { fits_among(table, places, index, store) }
   }
 }
@@ -103,7 +103,8 @@ proof fn tables_stay_valid<K: Hashed, V: Owned + Copy>(
   earlier: Store<K, V>,
   changed: DirectoryId?,
 ) {
-  require are_valid(places, earlier), store.is_valid(), store.keeps_others(earlier, changed)
+  require are_valid(places, earlier), store.is_valid(), store.pool.is_tidy()
+  require store.keeps_others(earlier, changed)
   claim every place in places {
     if place.table() is some(table) {
       earlier.is_used(table.directory) and (table.directory == changed or table.is_valid(store))

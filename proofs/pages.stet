@@ -40,6 +40,10 @@ pub spec fn Pool.cell(self, page: Int, offset: Int) -> Cell<K, V> {
   @cell_at(page_start(@page_bits, page) + offset)
 }
 
+pub spec fn Pool.is_like_blank(self, page: Int) -> Bool {
+  every offset in 0..@size_of_page() { @cell(page, offset).is_blank() }
+}
+
 // The lists have the same pages, and the blank page is blank.
 spec fn Pool.is_laid_out(self) -> Bool {
   1 <= @references.size <= 1 << 32
@@ -79,6 +83,70 @@ pub spec fn Pool.has_only_added(self, earlier: Pool<K, V>) -> Bool {
   @page_bits == earlier.page_bits and every page: PageId {
     if earlier.is_live(page) { @is_live(page) and @has_copy(page, earlier, page) }
   }
+}
+
+// Every page that's live now was live before, apart from this one.
+pub spec fn Pool.has_added_at_most(self, page: PageId, earlier: Pool<K, V>) -> Bool {
+  every other: PageId {
+    other == page or not @is_live(other) or earlier.is_live(other)
+  }
+}
+
+// A page's tags say which of its slots are vacant.
+spec fn Pool.is_tagged(self, page: Int) -> Bool {
+  every offset in 0..@size_of_page() {
+    (@cell(page, offset).tag == 0) == (@cell(page, offset).slot is :vacant)
+  }
+}
+
+// Every page that's in use has an entry.
+pub spec fn Pool.is_tidy(self) -> Bool { @is_tidy_but(blank) }
+
+// The same, apart from one that's in the middle of a write.
+pub spec fn Pool.is_tidy_but(self, written: PageId) -> Bool {
+  opaque
+
+  every page: PageId {
+    @count(page) == 0 or (@is_tagged(page) and (page == written or not @is_like_blank(page)))
+  }
+}
+
+pub proof fn freeing_keeps_it_tidy<K: Hashed, V: Owned + Copy>(now: Pool<K, V>, was: Pool<K, V>) {
+  require now.is_valid(), now.has_only_freed(was)
+  claim every page: PageId {
+    if was.is_tidy_but(page) and now.count(page) == 0 { now.is_tidy() }
+  }
+
+  claim if was.is_tidy() { now.is_tidy() }
+}
+
+// A copy of the blank page is the only one that has no entries.
+pub proof fn copying_keeps_it_tidy<K: Hashed, V: Owned + Copy>(
+  now: Pool<K, V>,
+  was: Pool<K, V>,
+  page: PageId,
+  original: PageId,
+) {
+  require was.is_valid(), now.is_valid(), now.has_only_added(was)
+  require was.is_live(original), now.has_copy(page, was, original)
+  require now.has_added_at_most(page, was)
+  claim if was.is_tidy() { now.is_tidy_but(page) }
+
+  unfold was.is_tidy_but(blank)
+  unfold now.is_tidy_but(page)
+}
+
+// The page that was in the middle of a write has an entry, or else is like the blank one.
+pub proof fn written_page_is_settled<K: Hashed, V: Owned + Copy>(pool: Pool<K, V>, page: PageId) {
+  require pool.is_tidy_but(page), pool.count(page) > 0
+  claim if every offset in 0..pool.size_of_page() { pool.cell(page, offset).tag == 0 } {
+    pool.is_like_blank(page)
+  } else {
+    pool.is_tidy()
+  }
+
+  unfold pool.is_tidy_but(page)
+  unfold pool.is_tidy_but(blank)
 }
 
 // The index of the page that a slot of a whole array is in.

@@ -26,7 +26,11 @@ spec fn Table.is_marked(self) -> Bool {
 
 // All that holds even while entries are being moved.
 spec fn Table.is_sound(self, store: Store<K, V>) -> Bool {
-  store.is_valid() and @is_stored(store) and @is_marked() and cells.are_sound(@cells)
+  store.is_valid()
+    and store.pool.is_tidy()
+    and @is_stored(store)
+    and @is_marked()
+    and cells.are_sound(@cells)
 }
 
 pub spec fn Table.is_valid(self, store: Store<K, V>) -> Bool {
@@ -46,6 +50,7 @@ pub spec fn Table.follows(
 ) -> Bool {
   @directory == earlier.directory
     and store.is_valid()
+    and store.pool.is_tidy()
     and store.keeps_others(earlier_store, @directory)
     and store.lineage_count == earlier_store.lineage_count
     and (@lineage is none or @lineage == earlier.lineage)
@@ -61,6 +66,7 @@ pub spec fn Table.is_fork_of(
   earlier_store: Store<K, V>,
 ) -> Bool {
   store.is_valid()
+    and store.pool.is_tidy()
     and store.keeps_others(earlier_store, none)
     and parent.is_valid(store)
     and parent.has_lineage_of(store, earlier, earlier_store)
@@ -187,6 +193,8 @@ pub proof fn unmarked_slots_agree<K: Hashed, V: Owned + Copy>(
   claim first.tag >= tags.mark or first.tag != second.tag or identical(first.slot, second.slot)
 
   unfold a.is_valid(store)
+  slot_has_its_entry(a, store, slot)
+  slot_has_its_entry(b, store, slot)
 }
 
 // The order of visits
