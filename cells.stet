@@ -408,3 +408,83 @@ pub proof fn run_has_each_key_once<K: Hashed, V>(
     run_has_each_key_once(cells, start, run[..run.size - 1], key)
   }
 }
+
+// Counting
+
+pub spec fn entry_count<K: Hashed, V>(cells: [Cell<K, V>]) -> Int {
+  opaque
+
+  claim result >= 0
+
+  cells.count(cell => cell.slot is not :vacant)
+}
+
+// The slots from `start` to `end` add to the count, if one of them has an entry.
+pub proof fn counting_a_run<K: Hashed, V>(cells: [Cell<K, V>], start: Int, end: Int, slot: Int) {
+  require 0 <= start <= end <= cells.size
+  claim entry_count(cells[..end])
+    >= entry_count(cells[..start]) + Int(start <= slot < end and key_at(cells, slot) is not none)
+
+  unfold entry_count(cells[..start])
+  unfold entry_count(cells[..end])
+}
+
+spec fn without<K: Hashed, V>(cells: [Cell<K, V>], key: SlotKey<K>) -> [Cell<K, V>] {
+  opaque
+
+  if slot_of(cells, key) is some(slot) and 0 <= slot < cells.size {
+    cells.with_item_at(slot, Cell<K, V> { tag: 0, slot: :vacant })
+  } else {
+    cells
+  }
+}
+
+proof fn taking_out_a_key<K: Hashed, V>(cells: [Cell<K, V>], key: SlotKey<K>) {
+  spec rest = without(cells, key)
+
+  require are_sound(cells)
+
+  claim are_sound(rest) and have_only_changed(rest, cells, key, none)
+  claim entry_count(rest) == entry_count(cells) - Int(lookup(cells, key) is not none)
+
+  unfold without(cells, key)
+  unfold entry_count(cells)
+  unfold entry_count(rest)
+  if slot_of(cells, key) is some(slot) { setting_a_slot(rest, cells, slot, :vacant) }
+}
+
+// Two arrays with the same entries have as many, wherever those are.
+pub proof fn same_entries_count_alike<K: Hashed, V>(a: [Cell<K, V>], b: [Cell<K, V>]) {
+  require are_sound(a), are_sound(b), have_same_entries(a, b)
+  decreases entry_count(a)
+  claim entry_count(a) == entry_count(b)
+
+  if a.find_where(cell => cell.slot is not :vacant) is some(slot) and key_at(a, slot) is some(key) {
+    taking_out_a_key(a, key)
+    taking_out_a_key(b, key)
+    same_entries_count_alike(without(a, key), without(b, key))
+  } else {
+    prove every slot in 0..b.size { key_at(b, slot) is none } by {
+      if key_at(b, slot) is some(key) { prove lookup(a, key) is none }
+    }
+
+    unfold entry_count(a)
+    unfold entry_count(b)
+  }
+}
+
+// A change to one key changes the count by just that key.
+pub proof fn counting_a_change<K: Hashed, V>(
+  cells: [Cell<K, V>],
+  earlier: [Cell<K, V>],
+  key: SlotKey<K>,
+) {
+  require are_sound(cells), are_sound(earlier)
+  require have_only_changed(cells, earlier, key, lookup(cells, key))
+  claim entry_count(cells) - entry_count(earlier)
+    == Int(lookup(cells, key) is not none) - Int(lookup(earlier, key) is not none)
+
+  taking_out_a_key(cells, key)
+  taking_out_a_key(earlier, key)
+  same_entries_count_alike(without(cells, key), without(earlier, key))
+}

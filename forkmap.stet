@@ -708,6 +708,7 @@ fn ForkMap.remake_as_fork(edit self, parent: Branch, take relative: Relative<K, 
   proof tables_stay_valid(places, @store, forked, twin.directory)
   spec applied = @store
   prove have_same_values<K, V>(twin.cells, cells_in(old @places, index))
+  proof same_values_count_alike(twin, applied, old @places, old @store, index)
 
   table_at(edit @places, index).move_into(edit @store, twin)
   proof tables_stay_valid(places, @store, applied, places[index].table()?.directory)
@@ -822,6 +823,23 @@ pub spec fn ForkMap.value_of(self, branch: Branch, key: K) -> V? {
 }
 
 pub spec fn ForkMap.size_of(self, branch: Branch) -> Int { table_in(@places, branch)?.size else 0 }
+
+// How many pages a branch takes, including those that it shares.
+pub spec fn ForkMap.pages_of(self, branch: Branch) -> Int {
+  if table_in(@places, branch) is some(table) { table.pages_taken(@store) } else { 0 }
+}
+
+// A branch never takes more pages than it has entries, whatever calls led to the map.
+pub proof fn branch_has_an_entry_for_each_page<K: Hashed, V: Owned + Copy>(
+  map: ForkMap<K, V>,
+  branch: Branch,
+) {
+  claim map.pages_of(branch) <= map.size_of(branch)
+
+  if table_in(map.places, branch) is some(table) {
+    tables.pages_are_no_more_than_entries(table, map.store)
+  }
+}
 
 // The branch's place has moved on to a later generation, so `has_branch` is false.
 pub spec fn ForkMap.has_released(self, branch: Branch) -> Bool {

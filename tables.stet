@@ -46,6 +46,7 @@ internal fn Table.new(edit store: Store<K, V>) -> Table<K, V> {
     and store.lineage_count == old store.lineage_count
   claim result.is_valid(store) and not (old store).is_used(result.directory)
   claim result.size == 0
+    and result.has_true_size()
     and result.lineage is none
     and every key: SlotKey<K> { result.lookup(key) is none }
 
@@ -136,6 +137,9 @@ internal inline fn Table.put(edit self, edit store: Store<K, V>, take entry: Slo
   claim cells.have_only_changed(@cells, old @cells, entry.held_key(), entry.held_value())
   claim entry.held_key() is some(key) and identical(result, (old self).lookup(key))
   claim @size == old @size + Int(result is none)
+  claim (old self).has_true_size() == @has_true_size() by {
+    counting_entries(self, store, old self, old store, entry.held_key())
+  }
 
   hash = hash_key(entry.key())
   @prefetch_for_write(store, hash)
@@ -161,6 +165,9 @@ internal inline fn Table.remove(edit self, edit store: Store<K, V>, key: SlotKey
   claim @is_valid(store) and @follows(store, old self, old store)
   claim cells.have_only_changed(@cells, old @cells, key, none)
   claim identical(result, (old self).lookup(key)) and @size == old @size - Int(result is not none)
+  claim (old self).has_true_size() == @has_true_size() by {
+    counting_entries(self, store, old self, old store, key)
+  }
 
   hash = hash_key(key)
   @prefetch_for_write(store, hash)
@@ -285,6 +292,9 @@ internal fn Table.reserve(edit self, edit store: Store<K, V>, more: Size) {
   proved require @is_valid(store)
   claim @is_valid(store) and @follows(store, old self, old store)
   claim cells.have_same_entries(@cells, old @cells) and @size == old @size
+  claim (old self).has_true_size() == @has_true_size() by {
+    counting_entries(self, store, old self, old store, none)
+  }
 
   var page_count = @page_count(store)
   while max_size(page_count << store.pool.page_bits) < @size + more { page_count *= 2 }

@@ -355,6 +355,43 @@ proof fn blank_has_same_cells<K: Hashed, V: Owned + Copy>(
   }
 }
 
+// How many pages a directory has at the indexes below `end`, apart from blank ones.
+pub spec fn Directories.pages_below(self, id: DirectoryId, end: Int) -> Int {
+  decreases end
+
+  if end <= 0 {
+    0
+  } else {
+    @pages_below(id, end - 1) + Int(@page(id, end - 1) != pages.blank)
+  }
+}
+
+// The slot of an entry in the page that a directory has at an index, unless that's blank.
+pub spec fn Directories.first_entry(self, id: DirectoryId, index: Size) -> Int? {
+  opaque
+
+  offset = try range_list(0, @pool.size_of_page())
+    .first_where(offset => @pool.cell(@page(id, index), offset).slot is not :vacant)
+  pages.page_start(@pool.page_bits, index) + offset
+}
+
+pub proof fn seen_page_has_an_entry<K: Hashed, V: Owned + Copy>(
+  store: Directories<K, V>,
+  id: DirectoryId,
+  index: Size,
+) {
+  require store.is_valid(), store.pool.is_tidy(), store.page(id, index) != pages.blank
+  claim store.first_entry(id, index) is some(slot)
+    and pages.page_start(store.pool.page_bits, index) <= slot
+    and slot < pages.page_start(store.pool.page_bits, index + 1)
+    and store.cell(id, slot).slot is not :vacant
+
+  seen_page_is_live(store, id, index)
+  unfold store.pool.is_tidy_but(pages.blank)
+  unfold store.first_entry(id, index)
+  if store.first_entry(id, index) is some(slot) { prove store.pool.index_of(slot) == index }
+}
+
 // A page that only a patch holds is nowhere else.
 proof fn patched_page_has_one_place<K: Hashed, V: Owned + Copy>(
   store: Directories<K, V>,

@@ -76,6 +76,7 @@ spec fn fits_among<K: Hashed, V: Owned + Copy>(
   store: Store<K, V>,
 ) -> Bool {
   table.is_valid(store)
+    and table.has_true_size()
     and (table.lineage else 0) <= store.lineage_count
     and every index, place in places {
       if index != own and place.table() is some(other) {
@@ -130,6 +131,7 @@ proof fn one_table_changed<K: Hashed, V: Owned + Copy>(
   require places[changed].table() is some(now)
     and earlier_places[changed].table() is some(was)
     and now.is_valid(store)
+    and now.has_true_size()
     and now.follows(store, was, earlier)
   claim are_valid(places, store)
 
@@ -178,6 +180,30 @@ proof fn same_tables_stay_remembered<K: Hashed, V: Owned + Copy>(
   require have_same_tables(places, earlier)
   claim if history is some(known) and are_remembered(earlier, known, states) {
     are_remembered(places, known, states)
+  }
+}
+
+// A table with the values of the one in a place has as many entries.
+proof fn same_values_count_alike<K: Hashed, V: Owned + Copy>(
+  twin: Table<K, V>,
+  store: Store<K, V>,
+  places: [Place<K, V>],
+  earlier: Store<K, V>,
+  index: Int,
+) {
+  require twin.is_valid(store), are_valid(places, earlier), table_on(places, index) is not none
+  require have_same_values<K, V>(twin.cells, cells_in(places, index))
+  claim cells.entry_count(twin.cells) == cells.entry_count(cells_in(places, index))
+
+  if table_on(places, index) is some(table) {
+    prove every key: SlotKey<K> { identical(twin.lookup(key), table.lookup(key)) } by {
+      tables.slot_has_its_entry(twin, store, cells.slot_of(twin.cells, key) else 0)
+      tables.slot_has_its_entry(table, earlier, cells.slot_of(table.cells, key) else 0)
+      prove key.is_well_formed()
+      unfold key.is_well_formed()
+    }
+
+    tables.counting_entries(twin, store, table, earlier, none)
   }
 }
 

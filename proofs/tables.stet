@@ -197,6 +197,88 @@ pub proof fn unmarked_slots_agree<K: Hashed, V: Owned + Copy>(
   slot_has_its_entry(b, store, slot)
 }
 
+// Counting
+
+// The size is the number of entries. That isn't so while one is being added or the table grows.
+pub spec fn Table.has_true_size(self) -> Bool { @size == cells.entry_count(@cells) }
+
+// How many of the array's pages aren't the blank one.
+pub spec fn Table.pages_taken(self, store: Store<K, V>) -> Int {
+  store.pages_below(@directory, store.pool.index_of(@slot_count))
+}
+
+// Two tables that differ in one key at most have as many entries, apart from that one.
+pub proof fn counting_entries<K: Hashed, V: Owned + Copy>(
+  table: Table<K, V>,
+  store: Store<K, V>,
+  earlier: Table<K, V>,
+  earlier_store: Store<K, V>,
+  key: SlotKey<K>?,
+) {
+  require table.is_valid(store), earlier.is_valid(earlier_store)
+  require every other: SlotKey<K> {
+    other == key or identical(table.lookup(other), earlier.lookup(other))
+  }
+
+  claim cells.entry_count(table.cells) - cells.entry_count(earlier.cells)
+    == if key is some(changed) {
+      Int(table.lookup(changed) is not none) - Int(earlier.lookup(changed) is not none)
+    } else {
+      0
+    }
+
+  unfold table.is_valid(store)
+  unfold earlier.is_valid(earlier_store)
+  if key is some(changed) {
+    cells.counting_a_change(table.cells, earlier.cells, changed)
+  } else {
+    cells.same_entries_count_alike(table.cells, earlier.cells)
+  }
+}
+
+// Each of the first pages that isn't blank has an entry of its own.
+proof fn pages_have_their_entries<K: Hashed, V: Owned + Copy>(
+  table: Table<K, V>,
+  store: Store<K, V>,
+  count: Size,
+) {
+  spec end = pages.page_start(store.pool.page_bits, count)
+
+  require table.is_stored(store), store.is_valid(), store.pool.is_tidy(), end <= table.cells.size
+  decreases count
+
+  claim store.pages_below(table.directory, count) <= cells.entry_count(table.cells[..end])
+
+  if count > 0 {
+    start = pages.page_start(store.pool.page_bits, count - 1)
+    prove start <= end
+    pages_have_their_entries(table, store, count - 1)
+    if store.page(table.directory, count - 1) != pages.blank {
+      directories.seen_page_has_an_entry(store, table.directory, count - 1)
+    }
+
+    cells.counting_a_run(
+      table.cells,
+      start,
+      end,
+      store.first_entry(table.directory, count - 1) else 0,
+    )
+  }
+}
+
+pub proof fn pages_are_no_more_than_entries<K: Hashed, V: Owned + Copy>(
+  table: Table<K, V>,
+  store: Store<K, V>,
+) {
+  require table.is_valid(store)
+  claim table.pages_taken(store) <= cells.entry_count(table.cells)
+
+  unfold table.is_valid(store)
+  slot_count_is_whole_pages(table.slot_count, store.pool.page_bits)
+  pages_have_their_entries(table, store, store.pool.index_of(table.slot_count))
+  prove identical(table.cells[..table.slot_count], table.cells)
+}
+
 // The order of visits
 
 // Times the stride, this is 1 modulo 2^56.
