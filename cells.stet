@@ -424,9 +424,6 @@ pub proof fn counting_a_run<K: Hashed, V>(cells: [Cell<K, V>], start: Int, end: 
   require 0 <= start <= end <= cells.size
   claim entry_count(cells[..end])
     >= entry_count(cells[..start]) + Int(start <= slot < end and key_at(cells, slot) is not none)
-
-  unfold entry_count(cells[..start])
-  unfold entry_count(cells[..end])
 }
 
 spec fn without<K: Hashed, V>(cells: [Cell<K, V>], key: SlotKey<K>) -> [Cell<K, V>] {
@@ -447,9 +444,6 @@ proof fn taking_out_a_key<K: Hashed, V>(cells: [Cell<K, V>], key: SlotKey<K>) {
   claim are_sound(rest) and have_only_changed(rest, cells, key, none)
   claim entry_count(rest) == entry_count(cells) - Int(lookup(cells, key) is not none)
 
-  unfold without(cells, key)
-  unfold entry_count(cells)
-  unfold entry_count(rest)
   if slot_of(cells, key) is some(slot) { setting_a_slot(rest, cells, slot, :vacant) }
 }
 
@@ -463,13 +457,6 @@ pub proof fn same_entries_count_alike<K: Hashed, V>(a: [Cell<K, V>], b: [Cell<K,
     taking_out_a_key(a, key)
     taking_out_a_key(b, key)
     same_entries_count_alike(without(a, key), without(b, key))
-  } else {
-    prove every slot in 0..b.size { key_at(b, slot) is none } by {
-      if key_at(b, slot) is some(key) { prove lookup(a, key) is none }
-    }
-
-    unfold entry_count(a)
-    unfold entry_count(b)
   }
 }
 

@@ -173,7 +173,7 @@ internal fn Directories.fork_as_it_is(edit self, parent: DirectoryId) -> Directo
 
   // A fork copies no entries.
   claim @pool.has_only_freed(old @pool)
-  claim @stays_tidy(old self) by { pages.freeing_keeps_it_tidy(@pool, old @pool) }
+  claim @stays_tidy(old self)
 
   id = @take_vacant()
   @share_tree(id, parent)
@@ -439,7 +439,6 @@ fn Directories.drop_page(edit self, id: DirectoryId, index: Size) {
     pages.freeing_keeps_it_tidy(@pool, old @pool)
   }
 
-  proof seen_page_is_live(self, id, index)
   if @all[id].find_patch(index) is some(at) { return @drop_patched_page(id, at) }
   @settle(id)
   @drop_page_in_tree(id, index)
@@ -453,7 +452,6 @@ inline fn Directories.drop_patched_page(edit self, id: DirectoryId, at: Int) {
   proof patches_are_counted(self, id)
   @pool.release_empty(@all[id].patches[at].page)
   @all[id].set_patch(at, pages.blank)
-  prove @is_counted()
   proof blank_has_same_cells(self, old self, id, @all[id].patches[at].index)
 }
 
@@ -462,11 +460,7 @@ inline fn Directories.drop_page_in_tree(edit self, id: DirectoryId, index: Size)
   proved require @pool.is_like_blank(@page(id, index))
   claim @has_dropped((old self).page(id, index), old self)
 
-  proof {
-    others_have_their_trees(self, id)
-    seen_page_is_live(self, id, index)
-  }
-
+  proof others_have_their_trees(self, id)
   page = @forest.swap_page(edit @pool, edit @all[id].tree, index, pages.blank)
   @pool.release_empty(page)
   prove @is_counted()

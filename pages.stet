@@ -113,7 +113,6 @@ inline fn Pool.is_group_empty(self, page: PageId, group: Int) -> Bool {
   claim result == every offset in group..group + group_size { @cell(page, offset).tag == 0 }
 
   word = @tags_at(@start_of(page) + group)
-  prove (word == 0) == every lane in 0..8 { tags.tag_at(word, lane) == 0 } by bits
   prove every lane in 0..8 { tags.tag_at(word, lane) == @cell(page, group + lane).tag }
   word == 0
 }
@@ -348,7 +347,6 @@ internal inline fn Pool.replace_slot(
       and ((old self).is_tidy() or (old self).is_tidy_but(page)) {
     @is_tidy_but(page)
   } by {
-    unfold (old self).is_tidy_but(blank)
     unfold (old self).is_tidy_but(page)
     unfold @is_tidy_but(page)
   }

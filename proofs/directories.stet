@@ -330,7 +330,6 @@ proof fn copy_has_same_cells<K: Hashed, V: Owned + Copy>(
   }
 
   claim if was.pool.is_tidy() { now.pool.is_tidy_but(now.page(id, index)) } by {
-    seen_page_is_live(was, id, index)
     pages.copying_keeps_it_tidy(now.pool, was.pool, now.page(id, index), was.page(id, index))
   }
 }
@@ -388,6 +387,8 @@ pub proof fn seen_page_has_an_entry<K: Hashed, V: Owned + Copy>(
 
   seen_page_is_live(store, id, index)
   unfold store.pool.is_tidy_but(pages.blank)
+
+  // The entry's slot of the array lies in this page.
   unfold store.first_entry(id, index)
   if store.first_entry(id, index) is some(slot) { prove store.pool.index_of(slot) == index }
 }

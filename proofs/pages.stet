@@ -132,7 +132,6 @@ pub proof fn copying_keeps_it_tidy<K: Hashed, V: Owned + Copy>(
   require now.has_added_at_most(page, was)
   claim if was.is_tidy() { now.is_tidy_but(page) }
 
-  unfold was.is_tidy_but(blank)
   unfold now.is_tidy_but(page)
 }
 
@@ -144,9 +143,6 @@ pub proof fn written_page_is_settled<K: Hashed, V: Owned + Copy>(pool: Pool<K, V
   } else {
     pool.is_tidy()
   }
-
-  unfold pool.is_tidy_but(page)
-  unfold pool.is_tidy_but(blank)
 }
 
 // The index of the page that a slot of a whole array is in.

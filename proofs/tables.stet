@@ -227,8 +227,6 @@ pub proof fn counting_entries<K: Hashed, V: Owned + Copy>(
       0
     }
 
-  unfold table.is_valid(store)
-  unfold earlier.is_valid(earlier_store)
   if key is some(changed) {
     cells.counting_a_change(table.cells, earlier.cells, changed)
   } else {
@@ -251,7 +249,6 @@ proof fn pages_have_their_entries<K: Hashed, V: Owned + Copy>(
 
   if count > 0 {
     start = pages.page_start(store.pool.page_bits, count - 1)
-    prove start <= end
     pages_have_their_entries(table, store, count - 1)
     if store.page(table.directory, count - 1) != pages.blank {
       directories.seen_page_has_an_entry(store, table.directory, count - 1)
@@ -273,10 +270,7 @@ pub proof fn pages_are_no_more_than_entries<K: Hashed, V: Owned + Copy>(
   require table.is_valid(store)
   claim table.pages_taken(store) <= cells.entry_count(table.cells)
 
-  unfold table.is_valid(store)
-  slot_count_is_whole_pages(table.slot_count, store.pool.page_bits)
   pages_have_their_entries(table, store, store.pool.index_of(table.slot_count))
-  prove identical(table.cells[..table.slot_count], table.cells)
 }
 
 // The order of visits
