@@ -56,6 +56,7 @@ demo/main.stet is a longer example. Build it with `stet build demo/main.stet -o 
 - **Keep the base unchanged** until you've merged against it. To carry on changing it, fork it. `merge` can't tell that it has changed, and may undo those changes. `auto_merge` has no such trap.
 - **Your own test for equal values has to be an equivalence,** such as `(a, b) => a.bits() == b.bits()`. With `==` on floats, a NaN that nobody touched can show up as a difference or a conflict. With a tolerance, a merge can drop a change.
 - **A branch that grows stops sharing,** apart from with those that grow along with it. A diff against any other then reads every entry. [When a branch grows](#when-a-branch-grows) says what that costs.
+- **A branch never takes more pages than it has entries,** so an empty one takes none. It [gives up each page](#when-a-branch-loses-entries) as the last entry leaves it.
 - **A map keeps the room of its freed pages** for later ones, until it's dropped. What their keys and values owned is freed at once.
 - **A Branch belongs to one map.** Using another map's panics, as does using one that has been released.
 - **A map can't be copied,** and a program that would copy one doesn't build. Fork a branch instead. You can move a map into a list or a record, lend it and return it, and its Branches still work.
@@ -136,6 +137,12 @@ Every trial still pays for growing, if it passes the limit, in these cases:
 
 For the first two, `reserve` room in the base before you fork it.
 
+## When a branch loses entries
+Whichever call takes a page's last entry out, the branch gives that page up before the call returns. That's so for any page size and type of key, forked or not, with reserved room, and in a map that remembers. The page leaves `page_count` once no other branch or remembered state holds it, and later pages reuse its memory. Twenty stages that each fill a branch with a million Int facts, and keep 10,000, end with 196,290 pages in 93 MB.
+
+- **The array doesn't shrink.** So the branch keeps its room, goes on sharing its other pages, and can be filled again without growing. But what's left is spread out, at up to a page for each entry, where a new branch would have about four entries in each page of the default size. It also keeps its directory, which is about 1 MB for a million entries.
+- **Very large pages are slow if they're nearly empty.** A removal may read a byte for each of its page's slots, to see if it was the last, and the next write to a page that was given up clears as many. If ten keys come and go in room for a million, a `put` and a `remove` take about 0.1 µs with pages of 8 or 64 slots, 1 µs with 4,096, and 10 µs with 65,536.
+
 ## Speed
 These times are from one core of a shared x86-64 machine, where they vary by half from run to run.
 
@@ -168,6 +175,7 @@ bench/main.stet times single calls, with a million Int keys and values.
 Proved, for the calls that users make, on any branches of any map, whether or not it remembers. The claims are in forkmap.stet, and those about several calls are in proved.stet.
 - **A branch gives back what was put in it.** `put`, `remove` and `set` change that one key, and the size to match. `get` and `has` find what they left. A fork starts with its parent's entries, and `reserve` changes none.
 - **Changing one branch never changes another,** and nor does forking, merging or releasing one. That's about its entries and its size, also when branches grow together, and not about their order.
+- **A branch never takes more pages than it has entries.** That counts every page of its array, shared or not, apart from the one blank page that stands in for all that are empty. Its size is exactly the number of entries in those pages, and every page that's in use has an entry.
 - **A diff lists each key whose values differ, once, with both values, and no other key.** So an entry that only moved isn't listed.
 - **A merge reports a conflict exactly when both sides changed a key to different outcomes.** The conflict has the three values. The new branch has the base's value for those keys, and every other change.
 - **A call only returns if its Branch has the map's id and hasn't been released,** apart from `has_branch`. A released one never comes back.
@@ -186,14 +194,15 @@ Checked by the compiler: that a program never copies a map. test/no_copies.sh tr
 
 Checked on every call:
 - A write to a page that another branch can see stops the program, and so does a change to a shared part of a directory. The proof that branches are independent relies on these checks. It shows that they're enough, and not that they always pass.
+- Nothing else holds a page that a write has just emptied. The proof that every page in use has an entry relies on that check in the same way.
 - A branch that's used is this map's, and hasn't been released. Two maps from `new` have the same id about once in 2^63 pairs.
 
 Only tested:
 - That valid calls return. tests/model.tests runs random histories beside plain Maps, also with keys that collide and wrap around the array and with branches that grow together or to unlike sizes. For a map that remembers, the plain version keeps every past. test/large.stet and test/planner.stet try a million entries.
-- `each`, `branch_count` and `page_count`, the `size` of the branch that a merge or `starting_point` makes, and that `reserve` makes room.
+- `each`, `branch_count` and `page_count`, and that `reserve` makes room, which lasts when entries go.
 - That the past is let go of. history.tests checks after each step that just the states that a call could need are kept, unless two branches are ambiguous. forkmap.tests and test/long_searches.stet count the pages of long searches. Times and memory were measured by hand.
 - That branches which merge each other in go on sharing their pages. test/mutual_merges.stet counts them on a million facts, and test/team_costs.stet does for teams of many shapes and habits. The times were measured by hand.
-- That a page is freed as soon as no branch or remembered state can see it. directories.tests checks after each step that the pages in use are exactly those that some branch can see.
+- That a page is freed as soon as no branch or remembered state can see it. directories.tests checks after each step that the pages in use are exactly those that some branch can see. tests/emptying.tests and test/stages.stet see `page_count` fall as entries go, and forkmap.tests sees the memory reused.
 - The costs: that a fork copies no entries, a write copies only the pages that it changes, and a diff or a merge skips those that are shared. Tests count the pages that are copied and the values that are compared.
 - When a branch grows, and which others grow with it. test/small_trials.stet and test/trial_costs.stet count the pages of small trials and of whole searches, over a range of sizes.
 - That the order of entries and `page_count` don't depend on a map's id.
