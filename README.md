@@ -175,26 +175,27 @@ bench/main.stet times single calls, with a million Int keys and values.
 Proved, for the calls that users make, on any branches of any map, whether or not it remembers. The claims are in forkmap.stet, and those about several calls are in proved.stet.
 - **A branch gives back what was put in it.** `put`, `remove` and `set` change that one key, and the size to match. `get` and `has` find what they left. A fork starts with its parent's entries, and `reserve` changes none.
 - **Changing one branch never changes another,** and nor does forking, merging or releasing one. That's about its entries and its size, also when branches grow together, and not about their order.
-- **A branch never takes more pages than it has entries.** That counts every page of its array, shared or not, apart from the one blank page that stands in for all that are empty. Its size is exactly the number of entries in those pages, and every page that's in use has an entry.
+- **A branch never takes more pages than it has entries.** That counts the pages that it shares too, and `size` is exactly its number of entries. The limit is for each branch. None is proved for `page_count`, which also counts the pages of remembered states, or for memory.
 - **A diff lists each key whose values differ, once, with both values, and no other key.** So an entry that only moved isn't listed.
 - **A merge reports a conflict exactly when both sides changed a key to different outcomes.** The conflict has the three values. The new branch has the base's value for those keys, and every other change.
 - **A call only returns if its Branch has the map's id and hasn't been released,** apart from `has_branch`. A released one never comes back.
-- **`starting_point` gives the true starting point, with the entries that it had then, or refuses for the true reason.** That's judged against every state that the map has had, including those that it has let go of (ancestry.stet). Each call is proved to move its branch between states by the rules above. Where a branch's last state is in no other's past, the claims let its next one take that state's place.
+- **`starting_point` gives the true starting point, with the entries that it had then, or refuses for the true reason.** The answer is the one that you'd get if the map had never let go of any of its past (ancestry.stet). Each call adds to that past by [the rules above](#merging-without-a-base), except that a branch's changes count as one state until another branch shares it.
 - **`auto_merge` follows the same rule as `merge`, with those entries as the base,** and refuses in the same cases. That's so whichever side it builds on. A refusal changes nothing.
-- **Two branches keep their starting point and its entries, or their reason for having none,** whatever is done to them or to any other. So a branch and its fork are never refused, and their starting point has what the branch had when it was forked.
+- **Two branches keep their starting point and its entries, or their reason for having none,** whatever is done to them or to any other, until you release one. So a branch and its fork are never refused, and their starting point has what the branch had when it was forked. A merge's result is a new branch, so it may be refused where its sides weren't.
 
-Those rest on proofs of all that lies below: searching, shifting and growth, the tags and their marks, the packing of short texts, the trees and their home bits, the patches, and the search and pruning of the past. It's also proved that each count of references equals the number of things that hold that page or node, that no page is freed while a branch can see it, and that the patches keep their chain rule. The terms and lemmas are in cells.stet and proofs/.
+The proofs go all the way down to the slots and pages. They also show that each page's count of references is exact, that every page in use has an entry, and that no page is freed while a branch can see it. Their terms and lemmas are in cells.stet and proofs/.
 
 Where the proofs stop:
-- They cover the calls that return. They don't show that a call ends, or that it doesn't panic.
-- They're for any types of key and value that have the built-in `==`, and they suppose that hashing a key returns. Values that hold a Map, a Set or another type with its own test of equality aren't covered.
+- They cover the calls that return. They don't show that a call ends or doesn't panic, or how much time or memory it takes.
+- They're made for stand-in types of key and value that have the built-in `==`, and they suppose that hashing a key returns. Values that hold a Map, a Set or another type with its own test of equality aren't covered.
+- If your program has a claim, its release repeats the proofs that it needs for your own types. That fails today if the values are a record with no fields, so use Bool values to make a set.
 - For `diff_by`, `merge_by` and `auto_merge_by`, your test has to have no effects, and say that each value is the same as itself. "Differ" and "changed" then mean whatever that test says.
 
 Checked by the compiler: that a program never copies a map. test/no_copies.sh tries the ways that it might. Stet lets the code in a test copy one.
 
 Checked on every call:
 - A write to a page that another branch can see stops the program, and so does a change to a shared part of a directory. The proof that branches are independent relies on these checks. It shows that they're enough, and not that they always pass.
-- Nothing else holds a page that a write has just emptied. The proof that every page in use has an entry relies on that check in the same way.
+- Nothing else holds a page that a write has just emptied. The proof that a branch takes no more pages than it has entries relies on that check in the same way.
 - A branch that's used is this map's, and hasn't been released. Two maps from `new` have the same id about once in 2^63 pairs.
 
 Only tested:
