@@ -60,3 +60,51 @@ README.md or NOTES.md gives each of these. I tried them, and they could hurt a u
 - Twelve kinds of key from another project, among them recursive variants, optionals, tuples, arrays and ranged types. All worked, and all released beside a claim.
 - Thinning a million entries in the order of `each`, and then merging or copying the rest into a new branch, with pages of up to 65,536 slots. Each took under half a second.
 - Searches of 100 trials a round across a doubling, on 0.8 and 3.1 million facts. With old bases released, they stayed within about one doubled array.
+
+## 2027-01-09, at d57d620
+One new bug, which stops a release. I saw no wrong answer, lost data or panic. The code hasn't changed since the review above, so its two bugs are still open.
+
+### Bugs
+**3. A program with a claim can't be released if it merges floats by a named function.** Add the package to a new project, as test/importer_with_claim.sh does, and run `stet release` on this:
+
+```stet
+import local/forkmap { ForkMap }
+
+fn twice(n: u8) -> Int {
+  claim result >= n
+
+  Int(n) * 2
+}
+
+fn is_same(a: F64, b: F64) -> Bool { a.bits() == b.bits() }
+
+fn main() {
+  var map = ForkMap<Int, F64>.with_id(1)
+  base = map.new_branch()
+  _ = map.merge_by(base, base, base, is_same)
+  Console.print("{twice(2)} {map.branch_count()}")
+}
+```
+- Right answer: a release that prints `4 2`, as `stet run` does. README.md sends floats to the `_by` calls, and this is the very test that it suggests, given a name. It's an equivalence, and has no effects.
+- What it did: "release: FAILED: 3 claims aren't proved", at diffs.stet:35, forkmap.stet:469 and forkmap.stet:470. For the last two, the prover "can't read one of the calls that it leads to", and adds that this may be Stet's fault.
+- It also fails with `auto_merge_by`, with F32 values, with `(a, b) => is_same(a, b)`, and with no claim at all if a key's type has an `is Hashed` line.
+- It passes if the test is written out in the closure, with `diff_by`, with a named function on Ints or on a record or List of floats, or with neither a claim nor such a line.
+
+**Bug 2 is wider than README.md says.** It also fails for `data W { n: Nil }`, whose only field is a record with none.
+
+### Named gaps, for the owner to decide
+I tried these, which the review above doesn't list, and they could hurt a user.
+- **A merge's test that has an effect stops a release too.** In a program with a claim, pass `merge_by` a closure on Ints that counts its calls in a `var`, or that logs. It fails at bug 3's lines. README.md gives "no effects" only as a place where the proofs stop, and `diff_by` releases with a closure that counts.
+- **Using a branch as a worklist takes quadratic time.** Get any one entry, by failing from the first call of `each`'s closure, remove it, and repeat. Emptying 100,000 Int keys takes 4 s, and a million take 9 minutes. README.md says that `each` takes time for a branch's room, but there's no other way to ask for one entry.
+- **A plain hash of your own makes removals quadratic.** With `state *% 31 +% u64.wrap(@n)` on ids in a row, a million puts take 50 ms, and removing them in order takes 115 s. Only a comment in hashing.stet says that the bits have to be well mixed.
+- **Open trials on a full base take gigabytes if the base is small or its pages are large.** Each trial here adds ten Int keys, and all are kept.
+  - 10,000 trials take 20 MB on 6,100 facts, and 2.9 GB on 6,144.
+  - With pages of 512 slots, and a base that was first forked at 98,000 facts, 1,000 trials take 93 MB on 102,300 facts, and 4.6 GB on 102,390. With the default pages, the latter takes 10 MB.
+
+### What else I tried
+- Releases of other projects that have a claim. They passed with nine more kinds of key, among them distinct types, Box and Frozen, and with some twenty kinds of value, among them Decimals, Paths, Deques, stored functions and Branches. Closures for `each` that fail, print or edit another map passed too.
+- README.md's two examples, a server with a map behind a locked port, and a program with `must only panic explicitly`. All released, and the examples print what they should.
+- The package's tests as JavaScript and as Wasm. All that can run there passed.
+- 600 random histories of 150 steps in a release build, beside a plain model, with `Int?` values, so that a stored none has to differ from a missing key. Half the diffs and merges used a test that calls some unequal values the same. Every answer agreed.
+- Forty stages of 200 MB each in long Text keys and values, which were released, emptied or thinned. The peak was 300 MB.
+- Many branches on a million facts, in a map that remembers: 500,000 open trials, undo lists of 100,000 released in three orders, a search tree with 400,000 leaves, a tournament of 100,000 merges, one-way merges and a queue of 1,000 late trials. Each took under 6 s, and no run of merges slowed as it went on.
